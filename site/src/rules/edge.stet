@@ -26,6 +26,12 @@ pub fn Slot.mark(self) -> Mark? {
   }
 }
 
+// The tab that a person with this role has here, if any.
+pub fn Slot.tab_for(self, person: Int, role: Int) -> Mark? {
+  :open(zone) = self else return none
+  if zone.roles.has(role) and not zone.barred.has(person) { zone.mark } else { none }
+}
+
 pub fn Slot.is_printed(self) -> Bool {
   match self {
     :spare => false

@@ -1,0 +1,158 @@
+// Everything about one fair, and who may go where in it.
+import json { Json }
+import ./edge { Edge, Spot, only_changes, spot_count }
+import ./marks { Mark }
+import ./pass { Format, Pass }
+
+pub data Person { name: Text, role: Int }
+
+// Roles and people are known by ids that are never used twice.
+pub type Fair {
+  pub title: Text = "",
+  pub readonly format: Format = :lanyard,
+  pub readonly edge: Edge,
+  pub readonly roles: Map<Int, Text> = Map(),
+  pub readonly people: Map<Int, Person> = Map(),
+  next_id: Int = 0,
+}
+  // Every zone's tab fits on the pass.
+  claim every spot in 0..spot_count {
+    if @edge.slots[spot] is :open(_) { spot < @format.spots }
+  }
+  claim every id, _ in @roles { id < @next_id }
+  claim every id, person in @people { id < @next_id and @roles.has(person.role) }
+
+pub Fair is Json
+
+pub fn Fair.new() -> Fair { Fair { edge: Edge() } }
+
+// This is the rule that passes are held to.
+pub spec fn is_allowed(fair: Fair, id: Int, spot: Spot) -> Bool {
+  fair.people.get(id) is some(person)
+    and fair.edge.slots[spot] is :open(zone)
+    and zone.roles.has(person.role)
+    and not zone.barred.has(id)
+}
+
+pub fn Fair.pass_for(self, id: Int) -> Pass? {
+  claim (result is none) == not @people.has(id)
+  claim if result is some(made) {
+    made.wearer == id and made.format == @format and @people.get(id)?.name == made.name
+  }
+
+  // A pass keeps a tab exactly when its wearer is allowed in that zone.
+  claim if result is some(made) {
+    every spot in 0..spot_count { made.keeps(spot) == is_allowed(self, id, spot) }
+  }
+
+  // Each tab is on the pass, and shows the zone whose spot it's in.
+  claim if result is some(made) {
+    every spot in 0..spot_count {
+      if made.keeps(spot) {
+        spot < made.format.spots and made.tabs[spot] == @edge.slots[spot].mark()
+      }
+    }
+  }
+
+  @pass_of(id, try @people.get(id))
+}
+
+pub fn Fair.passes(self) -> List<Pass> { @people.keys().filter_map(id => @pass_for(id)) }
+
+// The pass that a newcomer with this role would get.
+pub fn Fair.specimen(self, role: Int) -> Pass {
+  @pass_of(@next_id, Person { name: "Wearer’s Name", role })
+}
+
+fn Fair.pass_of(self, id: Int, person: Person) -> Pass {
+  Pass {
+    wearer: id,
+    name: person.name,
+    role: @roles.get(person.role) else "Role",
+    format: @format,
+    tabs: @edge.slots.map(slot => slot.tab_for(id, person.role)),
+  }
+}
+
+pub fn Fair.add_zone(edit self, spot: Spot, mark: Mark) {
+  claim only_changes(spot, old @edge, @edge)
+  claim every id, _ in @people {
+    every other in 0..spot_count {
+      is_allowed(self, id, other) == is_allowed(old self, id, other)
+    }
+  }
+
+  if spot < @format.spots { @edge.add(spot, mark) }
+}
+
+pub fn Fair.remove_zone(edit self, spot: Spot) {
+  claim only_changes(spot, old @edge, @edge)
+  claim every id, _ in @people {
+    every other in 0..spot_count {
+      is_allowed(self, id, other) == (other != spot and is_allowed(old self, id, other))
+    }
+  }
+
+  @edge.remove(spot)
+}
+
+pub fn Fair.set_mark(edit self, spot: Spot, mark: Mark) { @edge.set_mark(spot, mark) }
+
+pub fn Fair.set_admitted(edit self, spot: Spot, role: Int, is_admitted: Bool) {
+  if @roles.has(role) { @edge.set_admitted(spot, role, is_admitted) }
+}
+
+pub fn Fair.set_barred(edit self, spot: Spot, id: Int, is_barred: Bool) {
+  claim if is_barred { not is_allowed(self, id, spot) }
+
+  if @people.has(id) { @edge.set_barred(spot, id, is_barred) }
+}
+
+pub fn Fair.fits(self, format: Format) -> Bool {
+  @edge.slots[format.spots..].all(slot => slot is not :open(_))
+}
+
+pub fn Fair.set_format(edit self, format: Format) {
+  claim identical(@edge, old @edge)
+
+  if @fits(format) { @format = format }
+}
+
+pub fn Fair.add_role(edit self, name: Str) -> ignorable Int {
+  @roles[@next_id] = name
+  @next_id += 1
+  @next_id - 1
+}
+
+pub fn Fair.rename_role(edit self, role: Int, name: Str) {
+  if @roles.has(role) { @roles[role] = name }
+}
+
+pub fn Fair.headcount(self, role: Int) -> Int { @people.count((_, person) => person.role == role) }
+
+// A role stays for as long as anyone has it.
+pub fn Fair.remove_role(edit self, role: Int) {
+  if @people.any((_, person) => person.role == role) { return }
+  @roles.retain((id, _) => id != role)
+}
+
+// Gives a role's people another role, and then removes it.
+pub fn Fair.merge_role(edit self, role: Int, heir: Int) {
+  for id, person in copy @people {
+    if person.role == role { @set_person(id, Person { ..person, role: heir }) }
+  }
+
+  @remove_role(role)
+}
+
+pub fn Fair.add_person(edit self, person: Person) {
+  if not @roles.has(person.role) { return }
+  @people[@next_id] = person
+  @next_id += 1
+}
+
+pub fn Fair.set_person(edit self, id: Int, person: Person) {
+  if @people.has(id) and @roles.has(person.role) { @people[id] = person }
+}
+
+pub fn Fair.remove_person(edit self, id: Int) { @people.retain((other, _) => other != id) }

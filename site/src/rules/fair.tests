@@ -1,0 +1,47 @@
+import ./sample { sample_fair }
+
+// These are ids in the sample.
+const judge = 0
+const marisol = 1
+const walt = 2
+const vendor = 9
+
+fn zones_of(fair: Fair, id: Int) -> Text {
+  (fair.pass_for(id) else panic("no such person")).zone_names().join(", ")
+}
+
+test "a pass has the tabs of its wearer's role" {
+  expect zones_of(sample_fair(), marisol) == "Main Gate, Show Ring, Barns, Stage, Night Camp"
+}
+
+test "barring one person leaves the rest of their role alone" {
+  var fair = sample_fair()
+  fair.set_barred(2, marisol, true)
+  expect zones_of(fair, marisol) == "Main Gate, Show Ring, Stage, Night Camp"
+  expect zones_of(fair, walt) == "Main Gate, Show Ring, Barns, Stage, Night Camp"
+}
+
+test "a pass can't be made too narrow for its zones" {
+  var fair = sample_fair()
+  fair.remove_zone(5)
+  fair.set_format(:pocket)
+  expect fair.format == :lanyard
+  fair.remove_zone(6)
+  fair.set_format(:pocket)
+  expect fair.format.stated_size() == "75 × 85 mm"
+}
+
+test "a role only goes once its people have another" {
+  var fair = sample_fair()
+  fair.remove_role(judge)
+  expect fair.roles.has(judge)
+  fair.merge_role(judge, vendor)
+  expect not fair.roles.has(judge) and fair.headcount(vendor) == 4
+  expect zones_of(fair, walt) == "Main Gate, Food Court, Cash Office"
+}
+
+test "a fair reads back as it was saved, unless it breaks a rule" {
+  saved = json.encode(sample_fair())
+  expect json.try_decode<Fair>(saved) == sample_fair()
+  expect json.try_decode<Fair>(saved.replace("lanyard", "pocket")) is none
+}

@@ -1,0 +1,32 @@
+// One pass, and its measurements. Every length is in tenths of a millimeter.
+import json { Json }
+import ./edge { spot_count }
+import ./marks { Mark }
+
+// Passes differ only in how many spots they have. So a tab is the same distance from the left edge
+// on all of them, and a fair that needs more zones can move to a wider pass at any time.
+pub const tab_width = 150
+pub const body_height = 620
+pub const pass_height = 850
+
+pub table Format | label: Str | spots: Int {
+  pocket         | "Pocket"   | 5
+  lanyard        | "Lanyard"  | 8
+  wide           | "Wide"     | 10
+  grand          | "Grand"    | 12
+}
+
+pub fn Format.width(self) -> Int { @spots * tab_width }
+
+pub fn Format.stated_size(self) -> Text { "{@width() / 10} × {pass_height / 10} mm" }
+
+// `tabs` has an item for each spot, which is none where the tab is cut away.
+pub data Pass { wearer: Int, name: Text, role: Text, format: Format, tabs: List<Mark?> }
+  where tabs.size == spot_count
+
+pub Pass is Json
+
+pub fn Pass.keeps(self, spot: edge.Spot) -> Bool { @tabs[spot] is not none }
+
+// The names of the zones that it opens.
+pub fn Pass.zone_names(self) -> List<Text> { @tabs.filter_map(tab => tab?.name) }
