@@ -8,6 +8,10 @@ pub data Area { left: Int, top: Int, right: Int, bottom: Int }
 pub fn Area.width(self) -> Int { @right - @left }
 pub fn Area.height(self) -> Int { @bottom - @top }
 
+pub fn Area.inset(self, x: Int, y: Int) -> Area {
+  Area { left: @left + x, top: @top + y, right: @right - x, bottom: @bottom - y }
+}
+
 pub spec fn is_inside(inner: Area, outer: Area) -> Bool {
   outer.left <= inner.left <= inner.right <= outer.right
     and outer.top <= inner.top <= inner.bottom <= outer.bottom

@@ -1,6 +1,7 @@
 // Everything about one fair, and who may go where in it.
 import json { Json }
 import ./edge { Edge, Spot, only_changes, spot_count }
+import ./layout { Layout }
 import ./marks { Mark }
 import ./pass { Format, Pass }
 
@@ -9,6 +10,7 @@ pub data Person { name: Text, role: Int }
 // Roles and people are known by ids that are never used twice.
 pub type Fair {
   pub title: Text = "",
+  pub layout: Layout,
   pub readonly format: Format = :lanyard,
   pub readonly edge: Edge,
   pub readonly roles: Map<Int, Text> = Map(),
@@ -24,7 +26,7 @@ pub type Fair {
 
 pub Fair is Json
 
-pub fn Fair.new() -> Fair { Fair { edge: Edge() } }
+pub fn Fair.new() -> Fair { Fair { layout: Layout(), edge: Edge() } }
 
 // This is the rule that passes are held to.
 pub spec fn is_allowed(fair: Fair, id: Int, spot: Spot) -> Bool {

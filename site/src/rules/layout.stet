@@ -16,10 +16,11 @@ pub table Align | label: Str {
   right         | "Right"
 }
 
-pub table SymbolPlace | label: Str {
-  above               | "Above name"
-  below               | "Below name"
-  alone               | "Alone"
+// Where a symbol and its zone's name go, measured from the root of the tab.
+pub table SymbolPlace | label: Str    | size: Int | top: Int | label_top: Int {
+  above               | "Above words" | 108       | 22       | 138
+  below               | "Below words" | 108       | 106      | 18
+  alone               | "Alone"       | 124       | 57       | 0
 }
 
 // A strip that runs across the face of the pass.

@@ -22,6 +22,7 @@ pub fn fit(text: Str, area: Area, align: Align) -> List<Line> {
   var lines = List<Line>(), top = area.top + (area.height() - rows.size * height) / 2
   for i, row in rows {
     invariant area.top <= top and top + (rows.size - i) * height <= area.bottom
+
     width = min(measure(row) * size / 1000, area.width())
     left = area.left + indent(align, area.width() - width)
     lines.push(Line {

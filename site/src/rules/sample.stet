@@ -6,7 +6,7 @@ import ./marks { Mark }
 const zones = [
   Mark { name: "Main Gate", symbol: :star, ink: :red },
   Mark { name: "Show Ring", symbol: :horseshoe, ink: :yellow },
-  Mark { name: "Barns", symbol: :barn, ink: :green },
+  Mark { name: "Barns", symbol: :barn, ink: :lime },
   Mark { name: "Food Court", symbol: :heart, ink: :pink },
   Mark { name: "Stage", symbol: :bolt, ink: :blue },
   Mark { name: "Cash Office", symbol: :crown, ink: :orange },

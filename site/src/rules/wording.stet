@@ -11,10 +11,7 @@ pub fn lines(pass: Pass, layout: Layout, part: Part) -> List<Line> {
   claim every line in result { cuts.is_inside(line.area, layout.area(part, pass.format)) }
 
   var area = layout.area(part, pass.format)
-  if part is :role and layout.has_ribbon {
-    area.left += ribbon_end
-    area.right -= ribbon_end
-  }
+  if part is :role and layout.has_ribbon { area = area.inset(ribbon_end, 8) }
 
   lettering.fit(if part is :name { pass.name } else { pass.role }, area, layout.band(part).align)
 }

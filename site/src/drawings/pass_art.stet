@@ -1,0 +1,128 @@
+// The one drawing of a pass, which every preview and every sheet uses.
+import icons
+import ../rules/cuts { Area, corner }
+import ../rules/edge { Spot }
+import ../rules/layout { Layout, SymbolPlace }
+import ../rules/lettering { Line }
+import ../rules/marks { Mark }
+import ../rules/pass { Format, Pass, pass_height, tab_width }
+import ../rules/wording { ribbon_end }
+import ./shapes { Block, Lines, Shape, Words, points_text }
+
+// A pass as it looks once it has been cut out. Its children are drawn over it.
+pub view PassPicture(pass: Pass, title: Str, layout: Layout, children: view(), ...svg) {
+  zones = if pass.zone_names().is_empty() { "no zones" } else { pass.zone_names().join(", ") }
+  <svg
+    class="pass-picture"
+    viewBox="0 0 {pass.format.width()} {pass_height}"
+    role="img"
+    aria-label="Pass for {pass.name}, {pass.role}: {zones}"
+    ...
+  >
+    <polygon points={points_text(cuts.outline(pass))} fill="white" stroke="black" stroke-width="3"/>
+    <Face pass={pass} title={title} layout={layout}/>
+    children()
+  </svg>
+}
+
+// A pass as it's printed, with its cuts marked.
+pub view UncutPass(pass: Pass, title: Str, layout: Layout, ...g) {
+  <g class="uncut-pass" ...>
+    <Face pass={pass} title={title} layout={layout}/>
+    for spot in 0..pass.format.spots {
+      if not pass.keeps(spot) { <Waste spot={spot}/> }
+    }
+    <polygon
+      class="cut"
+      points={points_text(cuts.outline(pass))}
+      fill="none"
+      stroke="black"
+      stroke-width="4"
+    />
+  </g>
+}
+
+view Face(pass: Pass, title: Str, layout: Layout) {
+  role_lines = wording.lines(pass, layout, :role)
+
+  <Awning title={title} format={pass.format}/>
+  <Lines class="name" lines={wording.lines(pass, layout, :name)} fill="black"/>
+  if layout.has_ribbon {
+    <Ribbon lines={role_lines} band={layout.area(:role, pass.format)}/>
+  }
+  <Lines class="role" lines={role_lines} fill={if layout.has_ribbon { "white" } else { "black" }}/>
+  for spot in 0..pass.format.spots {
+    if pass.tabs[spot] is some(mark) { <Tab spot={spot} mark={mark} place={layout.symbols}/> }
+  }
+}
+
+view Awning(title: Str, format: Format) {
+  hole = cuts.hole(format)
+  scallops = "q-37.5 56-75 0".repeat(format.spots * 2)
+
+  <path d="M0 {corner}L{corner} 0H{format.width()}V125{scallops}Z" fill="#14213d"/>
+  <Words
+    class="title"
+    text={title}
+    area={Area { left: 60, top: 28, right: hole.left - 30, bottom: 118 }}
+    align={:left}
+    fill="white"
+  />
+  <Words
+    text="GATE PASS"
+    area={Area { left: hole.right + 30, top: 48, right: format.width() - 50, bottom: 100 }}
+    align={:right}
+    fill="#ffd21f"
+  />
+  <Block class="hole" area={hole} rx="30" fill="white"/>
+}
+
+view Ribbon(lines: [Line], band: Area) {
+  left = (lines.map(line => line.area.left).min() else return) - ribbon_end
+  right = (lines.map(line => line.area.right).max() else return) + ribbon_end
+  middle = (band.top + band.bottom) / 2
+
+  <path
+    d="M{left} {band.top}H{right}L{right - 32} {middle}L{right} {band.bottom}H{left}L{left + 32} {middle}Z"
+    fill="#14213d"
+  />
+}
+
+// The dotted line is where to snip if the zone is withdrawn later.
+pub view Tab(spot: Spot, mark: Mark, place: SymbolPlace) {
+  tab = cuts.tab_area(spot)
+  label_top = tab.top + place.label_top
+
+  <g class="tab" fill={mark.ink.lettering}>
+    <Block area={tab.inset(6, 7)} fill={mark.ink.color}/>
+    <Block area={tab} fill="none" stroke="black" stroke-width="2" stroke-dasharray="3 7"/>
+    <Shape
+      symbol={mark.symbol}
+      left={tab.left + (tab_width - place.size) / 2}
+      top={tab.top + place.top}
+      size={place.size}
+    />
+    if place is not :alone {
+      <Words
+        text={mark.name}
+        area={Area {
+          left: tab.left + 14,
+          top: label_top,
+          right: tab.right - 14,
+          bottom: label_top + 80,
+        }}
+      />
+    }
+  </g>
+}
+
+// A forbidden tab has no symbol or color, so it opens nothing even if it's left on by mistake.
+pub view Waste(spot: Spot) {
+  tab = cuts.tab_area(spot)
+
+  <g class="waste" transform="translate({tab.left} {tab.top})" fill="none" stroke="black">
+    <path d="M0 0L{tab.width()} {tab.height()}M{tab.width()} 0L0 {tab.height()}" stroke-width="3"/>
+    <circle cx="75" cy="115" r="52" fill="white" stroke="none"/>
+    <icons.Icon name={icons.scissors} x="39" y="79" width="72" height="72"/>
+  </g>
+}
