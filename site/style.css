@@ -25,8 +25,8 @@
   font-size: 112.5%;
 }
 
-h2 { font-size: 1.6rem; font-weight: 700 }
-h3 { font-size: 1.2rem; font-weight: 700 }
+h2 { font: 700 1.6rem/1.2 var(--font-heading) }
+h3 { font: 700 1.25rem/1.2 var(--font-heading); overflow-wrap: anywhere }
 small { font-size: 0.9rem }
 label, legend { font-size: 1rem; font-weight: 700 }
 :focus-visible { outline: 4px solid #1446c0; outline-offset: 2px; box-shadow: 0 0 0 2px white }
@@ -39,10 +39,41 @@ button, select, textarea, input:not([type="checkbox"]) {
   font-size: 1rem;
 }
 
-button { min-width: var(--touch); height: auto; font-weight: 700; touch-action: manipulation }
+button { min-width: var(--touch); height: auto; font-weight: 700; line-height: 1.25; white-space: normal; touch-action: manipulation }
+button:where(:not(.primary, .danger)), select, textarea, input { background-color: white }
 button > svg { width: 1.4rem; height: 1.4rem; flex: none; stroke-width: 2.5 }
 button:disabled { border-style: dashed; opacity: 0.6 }
 button[aria-pressed="true"] { color: black; background: var(--sun); box-shadow: inset 0 0 0 2px var(--ink) }
+
+button small { font-weight: 400 }
+button.two-lines { flex-direction: column; gap: 0; padding: 0.4rem 0.5rem }
+button.remove { margin-inline-end: auto; border-color: var(--red); color: var(--red) }
+
+fieldset { min-width: 0; margin: 0; padding: 0; border: 0 }
+.choices { display: flex; flex-wrap: wrap; gap: 0.5rem }
+.choices > button { flex: 1 1 auto }
+.choices.swatches > button { flex: none; padding: 0.4rem }
+
+.notice { padding: 0.7rem 1rem; border: var(--line); border-radius: var(--radius); color: black; background: #fff1b3 }
+.notice.problem { border-color: var(--red); background: #ffe9e6; font-weight: 700 }
+
+dialog { width: min(38rem, 100vw - 1.5rem); max-width: none; border: var(--line); background: var(--cream) }
+
+/* Steps */
+
+[role="tablist"] { display: flex; flex-wrap: wrap; gap: 0.4rem; margin-bottom: 1.2rem; overflow: visible; border: 0; box-shadow: none }
+[role="tab"] { flex: 1 1 auto; margin: 0; padding: 0 0.5rem; border-radius: var(--radius); color: var(--ink); box-shadow: none }
+[role="tab"][aria-selected="true"] { color: white; background: var(--ink) }
+[role="tab"] b { font-family: var(--font-heading); color: var(--red) }
+[role="tab"][aria-selected="true"] b { color: var(--sun) }
+[role="tabpanel"] { padding: 0 }
+
+.work { display: grid; grid-template-columns: minmax(0, 1fr); gap: 1.1rem }
+.beside-preview { display: grid; grid-template-columns: minmax(0, 1fr); align-items: start; gap: 1.5rem }
+
+@media (width >= 960px) {
+  .beside-preview { grid-template-columns: minmax(0, 6fr) minmax(0, 5fr) }
+}
 
 /* Drawings */
 

@@ -1,14 +1,47 @@
 import icons { Icon }
-import ./preview { Preview }
+import widgets/tabs
+import ./desk
+import ./steps/zones { Zones }
+
+table Step | label: Str {
+  zones    | "Zones"
+}
+
+var step = Step.zones
 
 view Page() {
   <div class="app light">
-    <header class="masthead">
-      <hgroup>
-        <h1><Icon name={icons.scissors}/>"Notched"</h1>
-        <p>"Gate passes that you can snip"</p>
-      </hgroup>
-    </header>
-    <main><Preview/></main>
+    <Masthead/>
+    <tabs.Tabs
+      id="steps"
+      aria-label="Steps"
+      items={Step.all}
+      selected={@step}
+      on.select={@step = value}
+    >
+      view label(item) { <b aria-hidden="true">"{Int(item) + 1}"</b> {item.label} }
+    </tabs.Tabs>
+    <main>
+      <tabs.Panel id="steps">
+        match @step {
+          :zones => <Zones/>
+        }
+      </tabs.Panel>
+    </main>
   </div>
+}
+
+view Masthead() {
+  <header class="masthead">
+    <hgroup>
+      <h1><Icon name={icons.scissors}/>"Notched"</h1>
+      <p>"Gate passes that you can snip"</p>
+    </hgroup>
+    <button disabled={not desk.can_undo} on.click={desk.undo_change()}>
+      <Icon name={icons.undo_2}/>"Undo"
+    </button>
+    <button disabled={not desk.can_redo} on.click={desk.redo_change()}>
+      <Icon name={icons.redo_2}/>"Redo"
+    </button>
+  </header>
 }

@@ -1,9 +1,39 @@
 // The fair that's being worked on. It's saved in the browser at every change.
 import storage
+import extra/undo
 import ./rules/fair { Fair }
 import ./rules/sample { sample_fair }
 
-live saved = storage.slot("fair", sample_fair(), area: :unsent)
+var history = undo.History<Fair>.new(max_steps: 100)
+
+live saved = storage.slot("fair", sample_fair(), area: :unsent, on.outside_change: @history.clear())
 
 pub live fair: Fair = @saved.value
 pub live passes = @fair.passes()
+pub live can_undo = @history.can_undo()
+pub live can_redo = @history.can_redo()
+
+// A tab that was asleep may have missed what another one saved.
+fn newest() -> Fair {
+  @saved.read_again()
+  @fair
+}
+
+// Makes a change that Undo can take back.
+pub fn change(make_change: fn(edit Fair)) {
+  var next = newest()
+  make_change(edit next)
+  if next == @fair { return }
+  @history.record(@fair)
+  @saved.set(next)
+}
+
+pub fn undo_change() {
+  var next = newest()
+  if @history.undo(edit next) { @saved.set(next) }
+}
+
+pub fn redo_change() {
+  var next = newest()
+  if @history.redo(edit next) { @saved.set(next) }
+}

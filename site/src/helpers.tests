@@ -1,4 +1,4 @@
-import test_tabs { BrowserTab, css }
+import test_tabs { BrowserTab, css, open_tab }
 
 // What a screen reader says of the pass in the preview.
 pub fn previewed(tab: BrowserTab) -> Text { tab.name_of(css(".preview .pass-picture")) }
@@ -6,4 +6,28 @@ pub fn previewed(tab: BrowserTab) -> Text { tab.name_of(css(".preview .pass-pict
 // The words on the tabs that are drawn inside an element, from left to right.
 pub fn tab_words(tab: BrowserTab, within: Str) -> Text {
   tab.texts(css("{within} .tab text")).join(" ")
+}
+
+pub fn go_to(tab: BrowserTab, step: Str) { tab.click(css("[role=tab]", showing: step)) }
+
+pub fn open_step(step: Str) -> BrowserTab {
+  tab = open_tab("/")
+  go_to(tab, step)
+  tab
+}
+
+// Spots are numbered from 1 here, as they are on the page.
+pub fn spot_tile(number: Int) -> Text { css(".spots li:nth-child({number}) button") }
+
+pub fn name_zone(tab: BrowserTab, number: Int, name: Str) {
+  go_to(tab, "Zones")
+  tab.click(spot_tile(number))
+  tab.type("Name", name)
+  tab.click("Save")
+}
+
+pub fn remove_zone(tab: BrowserTab, number: Int) {
+  go_to(tab, "Zones")
+  tab.click(spot_tile(number))
+  tab.click("Remove")
 }

@@ -1,0 +1,62 @@
+// The controls that several steps share.
+import widgets/dialog
+
+pub view Heading(title: Str, children: view()) {
+  <hgroup><h2>{title}</h2><p>children()</p></hgroup>
+}
+
+// A row of buttons that each have `aria-pressed`.
+pub view Choices(label: Str, children: view(), ...div) {
+  <fieldset>
+    <legend>{label}</legend>
+    <div class="choices" ...>children()</div>
+  </fieldset>
+}
+
+// A dialog that names something. `problem` is shown once a save has been tried, and blocks it.
+pub view NameDialog(
+  title: Str,
+  edit name: Text,
+  problem: Str?,
+  can_remove: Bool,
+  children: view(),
+  on.save,
+  on.remove,
+  on.close,
+) {
+  var has_tried = false
+
+  fn submit() {
+    @has_tried = true
+    if problem is not none { return Window.focus("name") }
+    on.save()
+    on.close()
+  }
+
+  <dialog.AlertDialog aria-label={title} on.close={on.close()}>
+    <form on.submit={submit()}>
+      <h2>{title}</h2>
+      <label>"Name" <input id="name" autocomplete="off" value={edit @name}/></label>
+      if @has_tried and problem is some(words) {
+        <p class="notice problem" role="alert">{words}</p>
+      }
+      children()
+      <footer>
+        if can_remove {
+          <button
+            type="button"
+            class="remove"
+            on.click={
+              on.remove()
+              on.close()
+            }
+          >
+            "Remove"
+          </button>
+        }
+        <button type="button" on.click={on.close()}>"Cancel"</button>
+        <button class="primary">"Save"</button>
+      </footer>
+    </form>
+  </dialog.AlertDialog>
+}

@@ -1,0 +1,36 @@
+// The names that people type: of the fair, its zones, its roles and its people.
+import unicode
+
+// Longer names would still fit, but would print too small to read.
+pub table Kind | most_letters: Int {
+  fair         | 48
+  zone         | 28
+  role         | 32
+  person       | 70
+}
+
+// Puts a name on one line, with single spaces.
+pub fn tidy(typed: Str) -> Text { unicode.words(typed).join(" ") }
+
+pub fn are_alike(a: Str, b: Str) -> Bool { unicode.name_key(a) == unicode.name_key(b) }
+
+// Says why a name can't be used, or gives none if it can.
+pub fn problem(typed: Str, kind: Kind, taken: [Text] = []) -> Text? {
+  name = tidy(typed)
+  if unicode.name_key(name).is_blank() { return "A name is needed." }
+  if name.char_count() > kind.most_letters {
+    return "Keep a {kind.name}’s name to {kind.most_letters} letters."
+  }
+
+  twin = try taken.first_where(other => are_alike(other, name))
+  "There’s already a {kind.name} called {twin}."
+}
+
+expect tidy("  Show\u{a0}\t Ring ") == "Show Ring"
+expect problem(" \u{200b} ", :zone) == "A name is needed."
+
+expect problem("show  RING", :zone, taken: ["Show Ring"])
+  == "There’s already a zone called Show Ring."
+
+expect problem("é".repeat(28), :zone) is none
+expect problem("é".repeat(29), :zone) == "Keep a zone’s name to 28 letters."

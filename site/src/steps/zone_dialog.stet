@@ -1,0 +1,62 @@
+import ../controls { Choices, NameDialog }
+import ../desk
+import ../drawings/shapes { Swatch }
+import ../rules/edge { Spot }
+import ../rules/marks { Ink, Mark, Symbol }
+import ../rules/names
+
+// Changes the zone in a spot, or adds one if it's spare.
+pub view ZoneDialog(spot: Spot, on.close) {
+  var draft = desk.fair.edge.slots[spot].mark() else desk.fair.edge.unused_mark()
+
+  live zone = desk.fair.edge.zone(spot)
+  live taken = desk.fair.edge.gates().filter(gate => gate.spot != spot).map(gate => gate.mark.name)
+
+  fn save() {
+    mark = Mark { ..@draft, name: names.tidy(@draft.name) }
+    is_new = @zone is none
+    desk.change(fair => if is_new { fair.add_zone(spot, mark) } else { fair.set_mark(spot, mark) })
+  }
+
+  <NameDialog
+    title="Zone in spot {spot + 1}"
+    name={edit @draft.name}
+    problem={names.problem(@draft.name, :zone, taken: @taken)}
+    can_remove={@zone is not none}
+    on.save={save()}
+    on.remove={desk.change(fair => fair.remove_zone(spot))}
+    on.close={on.close()}
+  >
+    if @zone?.is_printed == true {
+      <p class="notice">
+        "This tab has been printed, so any change means reprinting its passes and its card. For a different place, remove this zone and add another."
+      </p>
+    }
+    <Choices label="Symbol" class="swatches">
+      for symbol in Symbol.all {
+        if symbol == @zone?.mark.symbol or not desk.fair.edge.uses_symbol(symbol) {
+          <button
+            type="button"
+            aria-label={symbol.label}
+            aria-pressed={symbol == @draft.symbol}
+            on.click={@draft.symbol = symbol}
+          >
+            <Swatch mark={Mark { ..@draft, symbol }}/>
+          </button>
+        }
+      }
+    </Choices>
+    <Choices label="Color" class="swatches">
+      for ink in Ink.all {
+        <button
+          type="button"
+          aria-label={ink.label}
+          aria-pressed={ink == @draft.ink}
+          on.click={@draft.ink = ink}
+        >
+          <Swatch mark={Mark { ..@draft, ink }}/>
+        </button>
+      }
+    </Choices>
+  </NameDialog>
+}

@@ -1,0 +1,91 @@
+import icons { Icon }
+import ../controls { Choices, Heading }
+import ../desk
+import ../drawings/shapes { Swatch }
+import ../preview { Preview }
+import ../rules/edge { Spot }
+import ../rules/names
+import ../rules/pass { Format }
+import ./zone_dialog { ZoneDialog }
+
+pub view Zones() {
+  var editing: Spot? = none
+
+  <div class="beside-preview">
+    <section class="work">
+      <Heading title="Name your zones">
+        "Each zone owns one spot on the edge of every pass. A tab there lets the wearer in, and a gap keeps them out."
+      </Heading>
+      <ol class="spots">
+        for spot in 0..desk.fair.format.spots {
+          <li><SpotTile spot={spot} on.open={@editing = spot}/></li>
+        }
+      </ol>
+      <Formats/>
+      <label>
+        "Name of the fair"
+        <input
+          maxlength={names.Kind.fair.most_letters}
+          value={desk.fair.title}
+          on.change={desk.change(fair => fair.title = names.tidy(value))}
+        />
+      </label>
+    </section>
+    <Preview/>
+  </div>
+  if @editing is some(spot) {
+    <ZoneDialog key={spot} spot={spot} on.close={@editing = none}/>
+  }
+}
+
+view SpotTile(spot: Spot, on.open) {
+  slot = desk.fair.edge.slots[spot]
+
+  <button
+    class="spot"
+    class.vacant={slot is not :open(_)}
+    disabled={slot is :retired(_)}
+    on.click={on.open()}
+  >
+    <b>"{spot + 1} "</b>
+    match slot {
+      :open(zone) => {
+        wearers = desk.passes.count(pass => pass.keeps(spot))
+        <Swatch mark={zone.mark}/>
+        <span>
+          <strong>"{zone.mark.name} "</strong><small>{wearers.with_noun("person", "people")}</small>
+        </span>
+      }
+      :spare => {
+        <Icon name={icons.plus}/>
+        <span>
+          <strong>"Add a zone "</strong><small>"Cut off until it’s used"</small>
+        </span>
+      }
+      :retired(mark) => {
+        <Icon name={icons.lock}/>
+        <span><strong>"Retired "</strong><small>"{mark.name} tabs may still be worn"</small></span>
+      }
+    }
+  </button>
+}
+
+view Formats() {
+  <div class="stack">
+    <Choices label="Pass size">
+      for format in Format.all {
+        <button
+          class="two-lines"
+          aria-pressed={format == desk.fair.format}
+          disabled={not desk.fair.fits(format)}
+          on.click={desk.change(fair => fair.set_format(format))}
+        >
+          "{format.spots} spots " <small>{format.stated_size()}</small>
+        </button>
+      }
+    </Choices>
+    <small>
+      "A wider pass adds spots on the right, and moves no tab. A narrower one has to reach your last zone."
+    </small>
+  </div>
+}

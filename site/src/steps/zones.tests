@@ -1,0 +1,64 @@
+import test_tabs { css, open_tab, role }
+import ../helpers { name_zone, previewed, remove_zone, spot_tile, tab_words }
+
+with test_tabs
+
+test "each spot says whose it is, and how many may enter" {
+  expect open_tab("/").texts(css(".spot")) == [
+    "1 Main Gate 10 people",
+    "2 Show Ring 6 people",
+    "3 Barns 6 people",
+    "4 Food Court 5 people",
+    "5 Stage 5 people",
+    "6 Cash Office 3 people",
+    "7 Night Camp 6 people",
+    "8 Add a zone Cut off until it’s used",
+  ]
+}
+
+test "a new zone admits nobody, and outlasts a reload" {
+  tab = open_tab("/")
+  name_zone(tab, 8, "  Pie   Tent ")
+  tab.reload()
+  expect tab.texts(spot_tile(8)) == ["8 Pie Tent 0 people"]
+}
+
+test "removing a zone moves no other tab, and can be undone" {
+  tab = open_tab("/")
+  before = tab.bounding_boxes(css(".preview .tab")).map(box => box.x)
+  remove_zone(tab, 2)
+  expect tab.bounding_boxes(css(".preview .tab")).map(box => box.x) == before[..1] + before[2..]
+  tab.click("Undo")
+  expect tab_words(tab, ".preview") == "Main Gate Show Ring Barns Stage Night Camp"
+  tab.click("Redo")
+  expect tab_words(tab, ".preview") == "Main Gate Barns Stage Night Camp"
+}
+
+test "a zone needs a name and a symbol of its own" {
+  tab = open_tab("/")
+  name_zone(tab, 8, "barns")
+  expect tab.texts(role(:alert)) == ["There’s already a zone called Barns."]
+  expect tab.count(role(:button, "Barn")) == 0 and tab.count(role(:button, "Tree")) == 1
+  tab.click("Cancel")
+  expect tab.is_disabled("Undo")
+}
+
+test "a wider pass has more spots, and one that's too narrow is refused" {
+  tab = open_tab("/")
+  before = previewed(tab)
+  expect tab.is_disabled("5 spots 75 × 85 mm")
+  tab.click("12 spots 180 × 85 mm")
+  expect tab.count(css(".spot")) == 12 and previewed(tab) == before
+}
+
+test "two tabs keep each other's changes, and neither undoes the other's" {
+  (first, second) = (open_tab("/"), open_tab("/"))
+  first.type("Name of the fair", "Elm Show")
+  first.click(spot_tile(8))
+  first.type("Name", "Pie Tent")
+  remove_zone(second, 1)
+  first.click("Save")
+  expect second.texts(spot_tile(8)) == ["8 Pie Tent 0 people"] and second.is_disabled("Undo")
+  expect second.texts(css(".preview .title text")) == ["Elm Show"]
+  expect tab_words(first, ".preview") == "Show Ring Barns Stage Night Camp"
+}
