@@ -54,6 +54,12 @@ fieldset { min-width: 0; margin: 0; padding: 0; border: 0 }
 .choices > button { flex: 1 1 auto }
 .choices.swatches > button { flex: none; padding: 0.4rem }
 
+.zone-toggles { display: grid; grid-template-columns: repeat(auto-fill, minmax(10.5rem, 1fr)); gap: 0.5rem }
+.zone-toggle { padding: 0.3rem 0.5rem }
+.zone-toggle span { flex: 1; text-align: start; overflow-wrap: anywhere }
+.zone-toggle[aria-pressed="false"] { border-style: dashed; font-weight: 400 }
+.zone-toggle[aria-pressed="true"] { background: #fff1b3 }
+
 .notice { padding: 0.7rem 1rem; border: var(--line); border-radius: var(--radius); color: black; background: #fff1b3 }
 .notice.problem { border-color: var(--red); background: #ffe9e6; font-weight: 700 }
 
@@ -69,11 +75,18 @@ dialog { width: min(38rem, 100vw - 1.5rem); max-width: none; border: var(--line)
 [role="tabpanel"] { padding: 0 }
 
 .work { display: grid; grid-template-columns: minmax(0, 1fr); gap: 1.1rem }
+.work > header { display: flex; flex-wrap: wrap; align-items: center; gap: 0.6rem }
+.work > header > hgroup { flex: 1 1 10rem }
 .beside-preview { display: grid; grid-template-columns: minmax(0, 1fr); align-items: start; gap: 1.5rem }
 
 @media (width >= 960px) {
   .beside-preview { grid-template-columns: minmax(0, 6fr) minmax(0, 5fr) }
 }
+
+/* This is a pass on the grass, with its controls beside it. */
+.pass-card { display: flex; flex-wrap: wrap; overflow: hidden; border: var(--line); border-radius: 1rem; background: white }
+.pass-card > figure { display: grid; flex: 1 1 15rem; align-items: center; margin: 0; padding: 1rem; background: var(--grass) }
+.pass-card > .work { flex: 9 1 22rem; align-content: center; gap: 0.7rem; padding: 0.9rem }
 
 /* Drawings */
 

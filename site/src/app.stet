@@ -1,10 +1,12 @@
 import icons { Icon }
 import widgets/tabs
 import ./desk
+import ./steps/roles { Roles }
 import ./steps/zones { Zones }
 
 table Step | label: Str {
   zones    | "Zones"
+  roles    | "Roles"
 }
 
 var step = Step.zones
@@ -25,6 +27,7 @@ view Page() {
       <tabs.Panel id="steps">
         match @step {
           :zones => <Zones/>
+          :roles => <Roles/>
         }
       </tabs.Panel>
     </main>

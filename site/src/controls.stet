@@ -1,5 +1,9 @@
 // The controls that several steps share.
+import icons { Icon }
 import widgets/dialog
+import ./desk
+import ./drawings/shapes { Swatch }
+import ./rules/marks { Mark }
 
 pub view Heading(title: Str, children: view()) {
   <hgroup><h2>{title}</h2><p>children()</p></hgroup>
@@ -59,4 +63,19 @@ pub view NameDialog(
       </footer>
     </form>
   </dialog.AlertDialog>
+}
+
+// Whether someone may enter a zone. It says so by an icon too, since colors wash out in the sun.
+pub view ZoneToggle(mark: Mark, is_allowed: Bool, ...button) {
+  <button type="button" class="zone-toggle" aria-pressed={is_allowed} ...>
+    <Swatch mark={mark}/>
+    <span>{mark.name}</span>
+    <Icon name={if is_allowed { icons.check } else { icons.scissors }}/>
+  </button>
+}
+
+pub view RoleOptions(except: Int? = none) {
+  for role, name in desk.fair.roles key role {
+    if role != except { <option value="{role}">{name}</option> }
+  }
 }
