@@ -39,6 +39,10 @@ button, select, textarea, input:not([type="checkbox"]) {
   font-size: 1rem;
 }
 
+textarea { min-height: 7rem; max-height: 12rem }
+input[type="checkbox"] { width: 2rem; height: 2rem; border: var(--line) }
+label:has(> [type="checkbox"]) { align-items: center; min-height: var(--touch) }
+
 button { min-width: var(--touch); height: auto; font-weight: 700; line-height: 1.25; white-space: normal; touch-action: manipulation }
 button:where(:not(.primary, .danger)), select, textarea, input { background-color: white }
 button > svg { width: 1.4rem; height: 1.4rem; flex: none; stroke-width: 2.5 }
@@ -55,15 +59,17 @@ fieldset { min-width: 0; margin: 0; padding: 0; border: 0 }
 .choices.swatches > button { flex: none; padding: 0.4rem }
 
 .zone-toggles { display: grid; grid-template-columns: repeat(auto-fill, minmax(10.5rem, 1fr)); gap: 0.5rem }
-.zone-toggle { padding: 0.3rem 0.5rem }
+.zone-toggle { gap: 0.35rem; padding: 0.3rem 0.4rem; font-size: 0.95rem }
 .zone-toggle span { flex: 1; text-align: start; overflow-wrap: anywhere }
-.zone-toggle[aria-pressed="false"] { border-style: dashed; font-weight: 400 }
+.zone-toggle[aria-pressed="false"] { border-style: dashed }
 .zone-toggle[aria-pressed="true"] { background: #fff1b3 }
 
 .notice { padding: 0.7rem 1rem; border: var(--line); border-radius: var(--radius); color: black; background: #fff1b3 }
 .notice.problem { border-color: var(--red); background: #ffe9e6; font-weight: 700 }
 
 dialog { width: min(38rem, 100vw - 1.5rem); max-width: none; border: var(--line); background: var(--cream) }
+dialog form { gap: 0.75rem }
+dialog form > * { margin-block: 0 }
 
 /* Steps */
 

@@ -2,11 +2,13 @@ import icons { Icon }
 import widgets/tabs
 import ./desk
 import ./steps/roles { Roles }
+import ./steps/people { People }
 import ./steps/zones { Zones }
 
 table Step | label: Str {
   zones    | "Zones"
   roles    | "Roles"
+  people   | "People"
 }
 
 var step = Step.zones
@@ -28,6 +30,7 @@ view Page() {
         match @step {
           :zones => <Zones/>
           :roles => <Roles/>
+          :people => <People/>
         }
       </tabs.Panel>
     </main>

@@ -31,3 +31,9 @@ pub fn remove_zone(tab: BrowserTab, number: Int) {
   tab.click(spot_tile(number))
   tab.click("Remove")
 }
+
+pub fn paste_people(tab: BrowserTab, list: Str) {
+  go_to(tab, "People")
+  tab.click("Add people")
+  tab.paste(css("textarea"), list)
+}

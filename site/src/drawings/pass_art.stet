@@ -11,12 +11,11 @@ import ./shapes { Block, Lines, Shape, Words, points_text }
 
 // A pass as it looks once it has been cut out. Its children are drawn over it.
 pub view PassPicture(pass: Pass, title: Str, layout: Layout, children: view(), ...svg) {
-  zones = if pass.zone_names().is_empty() { "no zones" } else { pass.zone_names().join(", ") }
   <svg
     class="pass-picture"
     viewBox="0 0 {pass.format.width()} {pass_height}"
     role="img"
-    aria-label="Pass for {pass.name}, {pass.role}: {zones}"
+    aria-label="Pass for {pass.name}, {pass.role}: {pass.zones_text()}"
     ...
   >
     <polygon points={points_text(cuts.outline(pass))} fill="white" stroke="black" stroke-width="3"/>

@@ -7,7 +7,7 @@ const walt = 2
 const vendor = 9
 
 fn zones_of(fair: Fair, id: Int) -> Text {
-  (fair.pass_for(id) else panic("no such person")).zone_names().join(", ")
+  (fair.pass_for(id) else panic("no such person")).zones_text()
 }
 
 test "a pass has the tabs of its wearer's role" {

@@ -28,5 +28,8 @@ pub Pass is Json
 
 pub fn Pass.keeps(self, spot: edge.Spot) -> Bool { @tabs[spot] is not none }
 
-// The names of the zones that it opens.
-pub fn Pass.zone_names(self) -> List<Text> { @tabs.filter_map(tab => tab?.name) }
+// The zones that it opens, in words.
+pub fn Pass.zones_text(self) -> Text {
+  names = @tabs.filter_map(tab => tab?.name)
+  if names.is_empty() { "no zones" } else { names.join(", ") }
+}

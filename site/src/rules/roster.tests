@@ -32,8 +32,8 @@ test "an unknown role is added once, and may go nowhere" {
   roster = read("Ann, Vet\nBen, VET\nCy, vendor", fair, none)
   expect new_roles(fair, roster.entries) == ["Vet"]
   enroll(edit fair, roster.entries)
-  expect fair.passes()[10..].map(pass => "{pass.role} {pass.zone_names().size}")
-    == ["Vet 0", "Vet 0", "Vendor 3"]
+  expect fair.passes()[10..].map(pass => "{pass.role}: {pass.zones_text()}")
+    == ["Vet: no zones", "Vet: no zones", "Vendor: Main Gate, Food Court, Cash Office"]
 }
 
 test "every entry becomes a person, whatever was pasted" (rows: List<(Text, Text)>) {

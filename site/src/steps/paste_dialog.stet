@@ -1,0 +1,89 @@
+import widgets/dialog
+import ../controls { RoleOptions }
+import ../desk
+import ../rules/roster { Entry, Reject }
+
+const most_shown = 4
+
+// This outlasts the dialog, so closing that by accident loses nothing.
+var pasted = ""
+
+pub view PasteDialog(on.close) {
+  var shared_role: Int? = none
+  var adds_repeats = false
+
+  live role_name: Text? = if @shared_role is some(role) { desk.fair.roles.get(role) } else { none }
+  live found = roster.read(@pasted, desk.fair, @role_name)
+  live entries = @found.entries.filter(entry => @adds_repeats or not entry.is_repeat)
+  live repeats = @found.entries.count(entry => entry.is_repeat)
+
+  // The lines that couldn't be used stay in the box, to be mended.
+  fn add() {
+    (newcomers, rejects) = (@entries, @found.rejects)
+    desk.change(fair => roster.enroll(edit fair, newcomers))
+    @pasted = rejects.map(reject => reject.line).join("\n")
+    if rejects.is_empty() { on.close() }
+  }
+
+  <dialog.AlertDialog aria-label="Add people" on.close={on.close()}>
+    <form on.submit={add()}>
+      <h2>"Add people"</h2>
+      <label>
+        "One person on each line"
+        <textarea
+          rows="4"
+          placeholder="Ada Finch, Judge"
+          spellcheck="false"
+          value={edit @pasted}
+        ></textarea>
+      </label>
+      <label>
+        "Their role"
+        <select value={edit @shared_role}>
+          <option value="">"It’s after each name, or in the last column"</option>
+          <RoleOptions/>
+        </select>
+      </label>
+      <Newcomers entries={@entries}/>
+      if @repeats > 0 {
+        <label>
+          <input type="checkbox" checked={edit @adds_repeats}/>
+          "Also add {@repeats.with_noun("repeated name", "repeated names")}"
+        </label>
+      }
+      <Rejects rejects={@found.rejects}/>
+      <footer>
+        <button type="button" on.click={on.close()}>"Close"</button>
+        <button class="primary" disabled={@entries.is_empty()}>
+          "Add {@entries.size.with_noun("person", "people")}"
+        </button>
+      </footer>
+    </form>
+  </dialog.AlertDialog>
+}
+
+view Newcomers(entries: [Entry]) {
+  if entries.is_empty() { return }
+
+  unknown = roster.new_roles(desk.fair, entries)
+
+  <ul class="newcomers">
+    for i, entry in entries[..min(entries.size, most_shown)] key i {
+      <li><strong>{entry.name}</strong>" as {entry.role}"</li>
+    }
+    if entries.size > most_shown { <li>"and {entries.size - most_shown} more"</li> }
+  </ul>
+  if not unknown.is_empty() {
+    <p class="notice">
+      "New roles start with no zones, so set them in step 2: {unknown.join(", ")}."
+    </p>
+  }
+}
+
+view Rejects(rejects: [Reject]) {
+  first = rejects.first() else return
+
+  <p class="notice">
+    "{rejects.size.with_noun("line", "lines")} will be left here to mend. Start with “{first.line.trim()}”. {first.reason}"
+  </p>
+}

@@ -1,0 +1,60 @@
+import test_tabs { BrowserTab, css, in_row }
+import ../helpers { open_step, paste_people }
+
+with test_tabs
+
+fn zones_of(tab: BrowserTab, name: Str) -> Text { tab.name_of(in_row(name, css(".tab-strip"))) }
+
+test "a paste shows what it will add, and leaves the bad lines to be mended" {
+  tab = open_step("People")
+  paste_people(tab, "Ann Lee, vendor\nBo Yi, Exhibitor\nCy Cole\nDee Fox, Vet")
+  expect tab.texts(css(".newcomers li")) == ["Ann Lee as vendor", "Dee Fox as Vet"]
+  expect tab.texts(css("dialog .notice")) == [
+    "New roles start with no zones, so set them in step 2: Vet.",
+    "1 line will be left here to mend. Start with “Cy Cole”. It has no role.",
+  ]
+  tab.click("Add 2 people")
+  expect tab.value(css("textarea")) == "Cy Cole"
+  tab.type("Their role", "Performer")
+  tab.click("Add 1 person")
+  expect tab.count(css("tbody tr")) == 13
+  expect zones_of(tab, "Ann Lee") == "Main Gate, Food Court, Cash Office"
+  expect zones_of(tab, "Cy Cole") == "Main Gate, Food Court, Stage"
+  expect zones_of(tab, "Dee Fox") == "no zones"
+}
+
+test "a namesake can be added on purpose, and Escape doesn't lose the list" {
+  tab = open_step("People")
+  paste_people(tab, "Bo Yi, Exhibitor")
+  tab.press("escape")
+  tab.click("Add people")
+  expect tab.is_disabled("Add 0 people")
+  tab.click("Also add 1 repeated name")
+  tab.click("Add 1 person")
+  expect tab.count(css("tbody tr"), showing: "Bo Yi") == 2
+}
+
+test "a zone that's withdrawn from one person stays so when their role changes" {
+  tab = open_step("People")
+  tab.click("Edit Gus Delacroix")
+  tab.click("Cash Office")
+  tab.click("Save")
+  expect zones_of(tab, "Gus Delacroix") == "Main Gate, Food Court"
+  expect zones_of(tab, "Priya Raman") == "Main Gate, Food Court, Cash Office"
+  tab.click("Edit Gus Delacroix")
+  tab.type(css("dialog select"), "Fair Board")
+  tab.click("Save")
+  expect zones_of(tab, "Gus Delacroix")
+    == "Main Gate, Show Ring, Barns, Food Court, Stage, Night Camp"
+}
+
+test "someone can be found, removed and brought back" {
+  tab = open_step("People")
+  tab.type("Find a name or a role", "judge")
+  tab.click("Edit Marisol Okafor")
+  tab.click("Remove")
+  expect tab.texts(css("tbody strong")) == ["Walt Lindqvist"]
+  tab.click("Undo")
+  expect tab.texts(css("tbody strong")) == ["Marisol Okafor", "Walt Lindqvist"]
+  expect tab.count(css("dialog")) == 0
+}

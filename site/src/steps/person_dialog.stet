@@ -1,0 +1,47 @@
+import ../controls { Choices, NameDialog, RoleOptions, ZoneToggle }
+import ../desk
+import ../rules/edge { Gate }
+import ../rules/fair { Person }
+import ../rules/names
+
+pub view PersonDialog(id: Int, person: Person, on.close) {
+  var draft = person
+
+  // This has an item for each spot.
+  var barred = desk.fair.edge.slots.map(slot => slot is :open(zone) and zone.barred.has(id))
+
+  live specimen = desk.fair.specimen(@draft.role)
+  live gates: List<Gate> = desk.fair.edge.gates().filter(gate => @specimen.keeps(gate.spot))
+
+  fn save() {
+    desk.change(fair => {
+      fair.set_person(id, Person { ..@draft, name: names.tidy(@draft.name) })
+      for spot, is_barred in @barred { fair.set_barred(spot, id, is_barred) }
+    })
+  }
+
+  <NameDialog
+    title="Edit person"
+    name={edit @draft.name}
+    problem={names.problem(@draft.name, :person)}
+    can_remove={true}
+    on.save={save()}
+    on.remove={desk.change(fair => fair.remove_person(id))}
+    on.close={on.close()}
+  >
+    <label>"Role" <select value={edit @draft.role}><RoleOptions/></select></label>
+    if @gates.is_empty() {
+      <p>"This role has no zones yet."</p>
+    } else {
+      <Choices label="Tap a zone to withdraw it from this person" class="zone-toggles">
+        for gate in @gates {
+          <ZoneToggle
+            mark={gate.mark}
+            is_allowed={not @barred[gate.spot]}
+            on.click={@barred[gate.spot] = not @barred[gate.spot]}
+          />
+        }
+      </Choices>
+    }
+  </NameDialog>
+}
