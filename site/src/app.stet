@@ -3,12 +3,14 @@ import widgets/tabs
 import ./desk
 import ./steps/roles { Roles }
 import ./steps/people { People }
+import ./steps/arrange { Arrange }
 import ./steps/zones { Zones }
 
 table Step | label: Str {
   zones    | "Zones"
   roles    | "Roles"
   people   | "People"
+  arrange  | "Arrange"
 }
 
 var step = Step.zones
@@ -31,6 +33,7 @@ view Page() {
           :zones => <Zones/>
           :roles => <Roles/>
           :people => <People/>
+          :arrange => <Arrange/>
         }
       </tabs.Panel>
     </main>

@@ -2,6 +2,7 @@
 import icons { Icon }
 import ./desk
 import ./drawings/pass_art { PassPicture }
+import ./rules/layout { Layout }
 
 var chosen: Int? = none
 
@@ -14,10 +15,10 @@ fn step_by(offset: Int) {
   @chosen = desk.passes[(@position + offset).floor_mod(desk.passes.size)].wearer
 }
 
-pub view Preview(children: view(), ...PassPicture) {
+pub view Preview(layout: Layout, children: view(), ...PassPicture) {
   <aside class="preview" aria-label="Preview">
     <div class="lanyard format-{@shown.format.name}">
-      <PassPicture pass={@shown} title={desk.fair.title} layout={desk.fair.layout} ...>
+      <PassPicture pass={@shown} title={desk.fair.title} layout={layout} ...>
         children()
       </PassPicture>
     </div>

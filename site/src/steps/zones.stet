@@ -31,7 +31,7 @@ pub view Zones() {
         />
       </label>
     </section>
-    <Preview/>
+    <Preview layout={desk.fair.layout}/>
   </div>
   if @editing is some(spot) {
     <ZoneDialog key={spot} spot={spot} on.close={@editing = none}/>
