@@ -4,6 +4,7 @@ import ./desk
 import ./steps/roles { Roles }
 import ./steps/people { People }
 import ./steps/arrange { Arrange }
+import ./steps/paces { StepBack }
 import ./steps/zones { Zones }
 
 table Step | label: Str {
@@ -11,6 +12,7 @@ table Step | label: Str {
   roles    | "Roles"
   people   | "People"
   arrange  | "Arrange"
+  paces    | "Paces"
 }
 
 var step = Step.zones
@@ -34,6 +36,7 @@ view Page() {
           :roles => <Roles/>
           :people => <People/>
           :arrange => <Arrange/>
+          :paces => <StepBack/>
         }
       </tabs.Panel>
     </main>

@@ -32,7 +32,7 @@
 .lanyard::before { rotate: 16deg; background: #dba800 }
 
 .chooser { display: flex; align-items: center; justify-content: space-between; gap: 0.75rem }
-.chooser p { display: grid; text-align: center }
+.chooser p { display: grid; margin: 0; text-align: center }
 
 @media (width < 960px) {
   .preview { position: static; order: -1; padding: 2.5rem max(1rem, 50% - 13rem) 1rem }

@@ -11,6 +11,8 @@ live position = desk.passes.find_where(pass => pass.wearer == @chosen) else 0
 pub live shown =
   desk.passes.get(@position) else desk.fair.specimen(desk.fair.roles.keys().first() else 0)
 
+pub fn choose(wearer: Int) { @chosen = wearer }
+
 fn step_by(offset: Int) {
   @chosen = desk.passes[(@position + offset).floor_mod(desk.passes.size)].wearer
 }

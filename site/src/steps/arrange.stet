@@ -113,7 +113,7 @@ view DraggablePass() {
       <Block
         class="grip grip-{part.name}"
         class.chosen={part == @chosen}
-        area={@shown.area(part, desk.fair.format)}
+        area={@shown.area(part, desk.fair.format).inset(-20, 0)}
         on.pointerdown={grab(part, event)}
         on.pointermove={follow(event)}
         on.pointerup={release(event)}
