@@ -13,8 +13,8 @@
   --touch: 56px;
 
   --background: var(--cream);
-  --foreground: #0b1222;
-  --muted-foreground: #252f47;
+  --foreground: var(--ink);
+  --muted-foreground: var(--ink);
   --border: var(--ink);
   --input: var(--ink);
   --radius: 12px;
@@ -22,6 +22,7 @@
   --font-sans: system-ui, Helvetica, Arial, sans-serif;
   --font-heading: Rockwell, "Roboto Slab", Georgia, "DejaVu Serif", serif;
 
+  color-scheme: only light;
   font-size: 112.5%;
 }
 

@@ -126,10 +126,13 @@ pub fn Edge.set_barred(edit self, spot: Spot, person: Int, is_barred: Bool) {
   if edit @slots[spot] is :open(zone) { set_member(edit zone.barred, person, is_barred) }
 }
 
-pub fn Edge.note_printed(edit self, spot: Spot) {
+// Notes that a tab with this mark is on paper.
+pub fn Edge.note_printed(edit self, spot: Spot, mark: Mark) {
   claim only_changes(spot, old self, self)
+  claim @slots[spot].is_printed()
 
   if edit @slots[spot] is :open(zone) { zone.is_printed = true }
+  if @slots[spot] is :spare { @slots[spot] = :retired(mark) }
 }
 
 fn set_member(edit ids: Set<Int>, id: Int, is_member: Bool) {

@@ -25,7 +25,7 @@ test "a spot that was never printed can be used again, and admits nobody" {
 
 test "a printed spot is retired, along with its symbol" {
   var edge = three_zones()
-  edge.note_printed(1)
+  edge.note_printed(1, barns)
   edge.remove(1)
   edge.add(1, Mark { name: "Vault", symbol: :crown, ink: :black })
   expect edge.slots[1] == :retired(barns)

@@ -15,16 +15,27 @@ pub type Fair {
   pub readonly edge: Edge,
   pub readonly roles: Map<Int, Text> = Map(),
   pub readonly people: Map<Int, Person> = Map(),
+  pub readonly worn: List<Pass> = [],  // The passes that are on paper, as they are now.
   next_id: Int = 0,
 }
   // Every zone's tab fits on the pass.
   claim every spot in 0..spot_count {
     if @edge.slots[spot] is :open(_) { spot < @format.spots }
   }
+  // A spot is never spare while someone is wearing a tab there.
+  claim every paper in @worn { has_spots_reserved(paper, @edge) }
   claim every id, _ in @roles { id < @next_id }
   claim every id, person in @people { id < @next_id and @roles.has(person.role) }
 
 pub Fair is Json
+
+fn has_spots_reserved(paper: Pass, edge: Edge) -> Bool {
+  for spot in 0..spot_count {
+    if paper.keeps(spot) and not edge.slots[spot].is_printed() { return false }
+  }
+
+  true
+}
 
 pub fn Fair.new() -> Fair { Fair { layout: Layout(), edge: Edge() } }
 
@@ -82,6 +93,11 @@ pub fn Fair.add_zone(edit self, spot: Spot, mark: Mark) {
     every other in 0..spot_count {
       is_allowed(self, id, other) == is_allowed(old self, id, other)
     }
+  }
+
+  // No pass that's already being worn opens the new zone.
+  claim if not identical(@edge.slots[spot], old @edge.slots[spot]) {
+    every paper in @worn { not paper.keeps(spot) }
   }
 
   if spot < @format.spots { @edge.add(spot, mark) }
@@ -158,3 +174,16 @@ pub fn Fair.set_person(edit self, id: Int, person: Person) {
 }
 
 pub fn Fair.remove_person(edit self, id: Int) { @people.retain((other, _) => other != id) }
+
+pub fn Fair.note_printed(edit self, paper: Pass) {
+  claim @worn.has(paper)
+
+  for spot in 0..spot_count {
+    if paper.tabs[spot] is some(mark) { @edge.note_printed(spot, mark) }
+  }
+
+  if not @worn.has(paper) { @worn.push(paper) }
+}
+
+// Its spots stay marked as printed, since there may be another copy.
+pub fn Fair.note_gone(edit self, paper: Pass) { @worn.retain(other => other != paper) }

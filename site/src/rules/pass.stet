@@ -33,3 +33,14 @@ pub fn Pass.zones_text(self) -> Text {
   names = @tabs.filter_map(tab => tab?.name)
   if names.is_empty() { "no zones" } else { names.join(", ") }
 }
+
+pub fn Pass.without(self, spots: [edge.Spot]) -> Pass {
+  // Snipping takes off those tabs, and never adds or moves one.
+  claim every spot in 0..spot_count {
+    result.tabs[spot] == if spots.has(spot) { none } else { @tabs[spot] }
+  }
+
+  var snipped = self
+  for spot in spots { snipped.tabs[spot] = none }
+  snipped
+}

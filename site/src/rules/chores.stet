@@ -1,0 +1,68 @@
+// What has to be done to bring the passes on paper into line with the fair as it is now.
+import ./edge { Spot, spot_count }
+import ./fair { Fair, is_allowed }
+import ./pass { Pass }
+
+pub type Remedy = snip(List<Spot>) | collect_unlisted | collect_replaced
+pub data Chore { paper: Pass, remedy: Remedy }
+
+// Whether a pass would get its wearer through a gate that's closed to them.
+pub spec fn wrongly_opens(fair: Fair, paper: Pass, spot: Spot) -> Bool {
+  paper.keeps(spot)
+    and fair.edge.slots[spot] is :open(_)
+    and not is_allowed(fair, paper.wearer, spot)
+}
+
+pub fn list(fair: Fair) -> List<Chore> {
+  // No pass that opens too much is missed.
+  claim every paper in fair.worn {
+    every spot in 0..spot_count {
+      if wrongly_opens(fair, paper, spot) {
+        any chore in result { chore.paper == paper }
+      }
+    }
+  }
+
+  fair.worn.filter_map(paper => Chore { paper, remedy: try remedy_for(fair, paper) })
+}
+
+fn remedy_for(fair: Fair, paper: Pass) -> Remedy? {
+  claim if result is none {
+    every spot in 0..spot_count { not wrongly_opens(fair, paper, spot) }
+  }
+
+  // A snip takes off every tab that's wrong, and no other.
+  claim if result is some(:snip(spots)) {
+    every spot in 0..spot_count { spots.has(spot) == wrongly_opens(fair, paper, spot) }
+  }
+
+  due = fair.pass_for(paper.wearer) else return :collect_unlisted
+  if not serves_as(paper, due) and not needs_printing(fair, due) { return :collect_replaced }
+  var extra = List<Spot>()
+  for spot in 0..spot_count {
+    if paper.keeps(spot) and not due.keeps(spot) and fair.edge.zone(spot) is not none {
+      extra.push(spot)
+    }
+  }
+
+  if extra.is_empty() { none } else { :snip(extra) }
+}
+
+pub fn needs_printing(fair: Fair, due: Pass) -> Bool {
+  not fair.worn.any(paper => serves_as(paper, due))
+}
+
+// Whether scissors alone could make a printed pass do for the one that's due.
+fn serves_as(paper: Pass, due: Pass) -> Bool {
+  if paper.wearer != due.wearer or paper.name != due.name or paper.role != due.role { return false }
+  for spot in 0..spot_count {
+    if due.keeps(spot) and paper.tabs[spot] != due.tabs[spot] { return false }
+  }
+
+  true
+}
+
+pub fn Chore.finish(self, edit fair: Fair) {
+  fair.note_gone(@paper)
+  if @remedy is :snip(spots) { fair.note_printed(@paper.without(spots)) }
+}

@@ -1,0 +1,82 @@
+import ./fair { Person }
+import ./sample { sample_fair }
+
+// These are ids in the sample.
+const judge = 0
+const marisol = 1
+
+fn print_waiting(edit fair: Fair) {
+  for due in fair.passes() {
+    if needs_printing(fair, due) { fair.note_printed(due) }
+  }
+}
+
+fn printed_fair() -> Fair {
+  var fair = sample_fair()
+  print_waiting(edit fair)
+  fair
+}
+
+fn waiting(fair: Fair) -> Int { fair.passes().count(due => needs_printing(fair, due)) }
+
+fn remedies(fair: Fair) -> List<Remedy> { list(fair).map(chore => chore.remedy) }
+
+test "losing a zone takes scissors, and no printer" {
+  var fair = printed_fair()
+  fair.set_admitted(2, judge, false)
+  expect remedies(fair) == [:snip([2]), :snip([2])] and waiting(fair) == 0
+}
+
+test "gaining a zone takes a new pass, and then the old one is collected" {
+  var fair = printed_fair()
+  fair.set_admitted(3, judge, true)
+  expect remedies(fair).is_empty() and waiting(fair) == 2
+  print_waiting(edit fair)
+  expect remedies(fair) == [:collect_replaced, :collect_replaced]
+}
+
+test "a new name takes a new pass, and someone who leaves gives theirs back" {
+  var fair = printed_fair()
+  fair.set_person(marisol, Person { name: "Mari Okafor", role: judge })
+  expect waiting(fair) == 1
+  fair.remove_person(marisol)
+  expect remedies(fair) == [:collect_unlisted]
+}
+
+test "a removed zone's tabs open nothing, so they can stay" {
+  var fair = printed_fair()
+  fair.remove_zone(0)
+  expect remedies(fair).is_empty() and waiting(fair) == 0
+}
+
+type Id = Int where 0 <= it < 15
+
+type Event =
+  | add(Spot)
+  | remove(Spot)
+  | admit(Spot, Id, Bool)
+  | bar(Spot, Id, Bool)
+  | leave(Id)
+  | print
+
+test "once the chores are done, the paper opens exactly the right gates" (events: List<Event>) {
+  var fair = printed_fair()
+  for event in events {
+    match event {
+      :add(spot) => fair.add_zone(spot, fair.edge.unused_mark())
+      :remove(spot) => fair.remove_zone(spot)
+      :admit(spot, role, is_admitted) => fair.set_admitted(spot, role, is_admitted)
+      :bar(spot, id, is_barred) => fair.set_barred(spot, id, is_barred)
+      :leave(id) => fair.remove_person(id)
+      :print => print_waiting(edit fair)
+    }
+  }
+
+  print_waiting(edit fair)
+  for chore in list(fair) { chore.finish(edit fair) }
+  expect list(fair).is_empty() and waiting(fair) == 0
+  for paper in fair.worn {
+    due = fair.pass_for(paper.wearer) else panic("a stranger still has a pass")
+    for gate in fair.edge.gates() { expect paper.tabs[gate.spot] == due.tabs[gate.spot] }
+  }
+}
