@@ -100,3 +100,17 @@ dialog form > * { margin-block: 0 }
 svg.swatch { width: 2.2rem; height: 2.2rem; flex: none }
 .pass-picture { display: block; width: 100%; overflow: visible; user-select: none }
 .pass-picture .hole { fill: var(--grass); stroke: white; stroke-width: 8 }
+
+/* Paper */
+
+@page { size: portrait; margin: 10mm }
+
+@media screen {
+  .print-advice { display: none }
+}
+
+@media print {
+  :root { --background: white }
+  :is(.masthead, [role="tablist"], .work, .beside-preview) { display: none !important }
+  .app:has(.papers) .print-advice { display: none }
+}

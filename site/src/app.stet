@@ -5,6 +5,7 @@ import ./steps/roles { Roles }
 import ./steps/people { People }
 import ./steps/arrange { Arrange }
 import ./steps/paces { StepBack }
+import ./steps/printing { Printing }
 import ./steps/zones { Zones }
 
 table Step | label: Str {
@@ -13,6 +14,7 @@ table Step | label: Str {
   people   | "People"
   arrange  | "Arrange"
   paces    | "Paces"
+  printing | "Print"
 }
 
 var step = Step.zones
@@ -37,9 +39,11 @@ view Page() {
           :people => <People/>
           :arrange => <Arrange/>
           :paces => <StepBack/>
+          :printing => <Printing/>
         }
       </tabs.Panel>
     </main>
+    <p class="print-advice">"To print passes or gate cards, choose them in step 6."</p>
   </div>
 }
 

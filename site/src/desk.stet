@@ -28,6 +28,12 @@ pub fn change(make_change: fn(edit Fair)) {
   @saved.set(next)
 }
 
+// Undo can't go back past a print, or it would free a spot whose tab is being worn.
+pub fn change_for_good(make_change: fn(edit Fair)) {
+  change(make_change)
+  @history.clear()
+}
+
 pub fn undo_change() {
   var next = newest()
   if @history.undo(edit next) { @saved.set(next) }

@@ -37,3 +37,9 @@ pub fn paste_people(tab: BrowserTab, list: Str) {
   tab.click("Add people")
   tab.paste(css("textarea"), list)
 }
+
+pub fn print_waiting(tab: BrowserTab) {
+  go_to(tab, "Print")
+  tab.click(css("button.primary"))
+  tab.click("Yes, all good")
+}

@@ -116,12 +116,17 @@ pub view Tab(spot: Spot, mark: Mark, place: SymbolPlace) {
 }
 
 // A forbidden tab has no symbol or color, so it opens nothing even if it's left on by mistake.
-pub view Waste(spot: Spot) {
+view Waste(spot: Spot) {
   tab = cuts.tab_area(spot)
 
-  <g class="waste" transform="translate({tab.left} {tab.top})" fill="none" stroke="black">
-    <path d="M0 0L{tab.width()} {tab.height()}M{tab.width()} 0L0 {tab.height()}" stroke-width="3"/>
-    <circle cx="75" cy="115" r="52" fill="white" stroke="none"/>
+  <g class="waste" transform="translate({tab.left} {tab.top})">
+    <rect width={tab.width()} height={tab.height()} fill="#d4d4d4"/>
+    <path
+      d="M0 0L{tab.width()} {tab.height()}M{tab.width()} 0L0 {tab.height()}"
+      stroke="white"
+      stroke-width="12"
+    />
+    <circle cx="75" cy="115" r="52" fill="white"/>
     <icons.Icon name={icons.scissors} x="39" y="79" width="72" height="72"/>
   </g>
 }

@@ -1,0 +1,99 @@
+import test_tabs { BoundingBox, css }
+import ../helpers {
+  go_to, open_step, paste_people, print_waiting, remove_zone, spot_tile, tab_words,
+}
+
+with test_tabs
+
+const pixels_per_mm = 96.0 / 25.4
+
+test "the sheets have everyone once, with the forbidden and spare spots marked for cutting" {
+  tab = open_step("Print")
+  expect tab.count(css(".paper")) == 3 and tab.count(css(".uncut-pass")) == 10
+  expect tab.count(css(".tab")) == 41 and tab.count(css(".waste")) == 39
+  last = ".paper:last-child"
+  expect tab.texts(css("{last} .name text")) == ["Dolly Whitefeather", "Kofi Brennan"]
+  expect tab_words(tab, last) == "Main Gate Food Court Stage Main Gate Food Court Stage"
+  for left in [150, 300, 750, 900, 1050] {
+    expect tab.count(css("{last} .waste[transform='translate({left} 620)']")) == 2
+  }
+}
+
+test "a pass prints at its stated size" {
+  set_time_limit(120s)
+  (spots, width) = each((5, 75), (8, 120), (10, 150), (12, 180))
+  tab = open_step("Zones")
+  for number in [6, 7] { remove_zone(tab, number) }
+  tab.click("{spots} spots {width} × 85 mm")
+  go_to(tab, "Print")
+  tab.set_printing(true)
+  expect not tab.is_visible("Print and cut")
+
+  // On paper, the sheet is turned on its side.
+  for cut in tab.bounding_boxes(css(".cut")) {
+    expect (cut.height / pixels_per_mm - F64(width)).abs() < 0.05
+    expect (cut.width / pixels_per_mm - 85.0).abs() < 0.05
+  }
+}
+
+// The turned pass has its tabs on the left, and its hole on the right.
+fn is_on_face(words: BoundingBox, cut: BoundingBox) -> Bool {
+  words.x > cut.x + 23.0 * pixels_per_mm
+    and words.x + words.width < cut.x + cut.width - 10.5 * pixels_per_mm
+    and words.y > cut.y + 3.0 * pixels_per_mm
+    and words.y + words.height < cut.y + cut.height - 3.0 * pixels_per_mm
+}
+
+test "as a browser draws them, awkward names stay clear of the cuts" {
+  tab = open_step("Print")
+  print_waiting(tab)
+  awkward = [
+    "W".repeat(70),
+    "Ågjy",
+    "Ễ",
+    "ЖЩЮЖЩЮЖЩЮЖЩЮ",
+    "عبدالرحمن",
+    "山田太郎",
+    "🐄🐖🐓🐑🐐🐎",
+    "@".repeat(20),
+  ]
+  paste_people(tab, awkward.map(name => "{name}, Judge").join("\n"))
+  tab.click("Add 8 people")
+  go_to(tab, "Print")
+  tab.set_printing(true)
+  names = tab.bounding_boxes(css(".name"))
+  expect names.size == 8
+  for i, cut in tab.bounding_boxes(css(".cut")) { expect is_on_face(names[i], cut) }
+}
+
+test "after a print, only the passes that change are waiting" {
+  tab = open_step("Print")
+  print_waiting(tab)
+  expect tab.is_visible("Nobody is waiting for a pass.") and tab.is_disabled("Print 0 sheets")
+  go_to(tab, "Roles")
+  tab.click("Vendor in Stage")
+  paste_people(tab, "Ann Lee, Vet")
+  tab.click("Add 1 person")
+  go_to(tab, "Print")
+  expect tab.texts(css(".name text")) == ["Priya Raman", "Gus Delacroix", "Ann Lee"]
+  expect tab.is_visible("1 pass opens no gate at all. Check the roles in step 2.")
+}
+
+test "passes that were scrapped are waiting again, even after two tries" {
+  tab = open_step("Print")
+  for _ in 0..2 { tab.click("Print 3 sheets") }
+  tab.click("No, scrap them")
+  expect tab.count(css(".uncut-pass")) == 10
+}
+
+test "a print from the browser's menu can't be undone, and its spots are never reused" {
+  tab = open_step("Roles")
+  tab.click("Vendor in Stage")
+  go_to(tab, "Print")
+  tab.set_printing(true)
+  tab.set_printing(false)
+  expect tab.is_disabled("Undo")
+  remove_zone(tab, 3)
+  expect tab.texts(spot_tile(3)) == ["3 Retired Barns tabs may still be worn"]
+  expect tab.is_disabled(spot_tile(3))
+}
