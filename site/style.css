@@ -68,6 +68,15 @@ fieldset { min-width: 0; margin: 0; padding: 0; border: 0 }
 .notice { padding: 0.7rem 1rem; border: var(--line); border-radius: var(--radius); color: black; background: #fff1b3 }
 .notice.problem { border-color: var(--red); background: #ffe9e6; font-weight: 700 }
 
+.multi-select { border: var(--line); background: white }
+.multi-select input { border: 0; outline: 0; box-shadow: none }
+.multi-select:focus-within { outline: 4px solid #1446c0; outline-offset: 2px }
+.chip { height: auto; background: #fff1b3; font-weight: 700 }
+.chip-remove { display: inline-grid; place-content: center; min-width: var(--touch); min-height: var(--touch) }
+.floating-panel { border: var(--line) }
+[role="option"] { border: 0 }
+[role="option"][aria-selected="true"] { background: var(--sun) }
+
 dialog { width: min(38rem, 100vw - 1.5rem); max-width: none; border: var(--line); background: var(--cream) }
 dialog form { gap: 0.75rem }
 dialog form > * { margin-block: 0 }

@@ -1,4 +1,7 @@
 import icons { Icon }
+import text_search
+import widgets/combobox
+import ../drawings/gate_card { GateCard }
 import ../controls { Heading }
 import ../desk
 import ../drawings/sheet { CuttingSheet }
@@ -6,13 +9,18 @@ import ../rules/chores
 import ../rules/pass { Pass }
 import ../rules/sheets
 
+const most_suggestions = 30
+
 table Job  | label: Str        | when_empty: Str {
   waiting  | "New and changed" | "Nobody is waiting for a pass."
   everyone | "Everyone"        | "Add some people in step 3 first."
+  picked   | "Pick people"     | "Pick whose passes to print."
+  cards    | "Gate cards"      | "Name some zones in step 1 first."
 }
 
 pub view Printing() {
   var job = Job.waiting
+  var picked: List<combobox.Option> = []
 
   // These were new at the last print. They stay on the sheets until she says how that went, since
   // a tablet may still be printing from the page.
@@ -22,9 +30,15 @@ pub view Printing() {
     :waiting =>
       chores.needs_printing(desk.fair, due) or (@just_sent is some(sent) and sent.has(due))
     :everyone => true
+    :picked => @picked.any(option => option.value == "{due.wearer}")
+    :cards => false
   })
 
-  live sheet_count = @batch.size.ceil_div(sheets.capacity(desk.fair.format))
+  live sheet_count = if @job is :cards {
+    desk.fair.edge.gates().size
+  } else {
+    @batch.size.ceil_div(sheets.capacity(desk.fair.format))
+  }
 
   // A browser never says whether it printed, so the safe guess is that these are now being worn.
   fn note_printed() {
@@ -50,7 +64,12 @@ pub view Printing() {
   <section class="work">
     <header>
       <Heading title="Print and cut">
-        "Use A4 or Letter card, at 100%. Cut along the solid line, which takes off every crossed tab, and punch the hole."
+        "Use A4 or Letter card, at 100%. "
+        if @job is :cards {
+          "Hang one at each gate."
+        } else {
+          "Cut along the solid black line, and punch the hole."
+        }
       </Heading>
       <button
         class="primary"
@@ -70,6 +89,7 @@ pub view Printing() {
         </button>
       }
     </div>
+    if @job is :picked { <PeoplePicker picked={edit @picked}/> }
     if @just_sent is not none {
       <Outcome on.success={@just_sent = none} on.failure={take_back()}/>
     }
@@ -77,7 +97,13 @@ pub view Printing() {
     <TablessWarning batch={@batch}/>
   </section>
   if @sheet_count > 0 {
-    <div class="papers"><CuttingSheets batch={@batch} count={@sheet_count}/></div>
+    <div class="papers">
+      if @job is :cards {
+        <GateCards/>
+      } else {
+        <CuttingSheets batch={@batch} count={@sheet_count}/>
+      }
+    </div>
   }
 }
 
@@ -110,4 +136,31 @@ view CuttingSheets(batch: [Pass], count: Int) {
       caption="Sheet {index + 1} of {count}. Passes are {desk.fair.format.stated_size()}. Cut off every crossed tab."
     />
   }
+}
+
+view GateCards() {
+  for gate in desk.fair.edge.gates() {
+    <GateCard
+      gate={gate}
+      title={desk.fair.title}
+      format={desk.fair.format}
+      place={desk.fair.layout.symbols}
+    />
+  }
+}
+
+view PeoplePicker(edit picked: List<combobox.Option>) {
+  var search = ""
+  live matches = desk.passes
+    .map(due => combobox.Option { value: "{due.wearer}", label: "{due.name} ({due.role})" })
+    .filter(option => text_search.contains(option.label, @search))
+
+  <combobox.MultiSelect
+    aria-label="Whose passes"
+    placeholder="Type a name"
+    chosen={@picked}
+    options={@matches[..min(@matches.size, most_suggestions)]}
+    on.search={@search = value}
+    on.change={@picked = value}
+  />
 }

@@ -2,6 +2,7 @@ import test_tabs { BoundingBox, css }
 import ../helpers {
   go_to, open_step, paste_people, print_waiting, remove_zone, spot_tile, tab_words,
 }
+import ../rules/marks { Symbol }
 
 with test_tabs
 
@@ -96,4 +97,31 @@ test "a print from the browser's menu can't be undone, and its spots are never r
   remove_zone(tab, 3)
   expect tab.texts(spot_tile(3)) == ["3 Retired Barns tabs may still be worn"]
   expect tab.is_disabled(spot_tile(3))
+}
+
+test "each gate's card shows its tab where the passes have it" {
+  tab = open_step("Zones")
+  remove_zone(tab, 2)
+  go_to(tab, "Print")
+  tab.click("Gate cards")
+  expect tab.texts(css(".banner text"))
+    == ["Main Gate", "Barns", "Food Court", "Stage", "Cash Office", "Night Camp"]
+  stage = ".paper:nth-child(4)"
+  expect tab.texts(css("{stage} .position text")) == ["It’s in spot 5, counting from the left"]
+  expect tab.attribute(css("{stage} .tab path"), "d") == Symbol.bolt.path
+  expect tab.attribute(css("{stage} .stop"), "x") == "614"  // The fifth spot begins 60 mm along.
+
+  // Printing the cards doesn't count as printing any pass.
+  tab.click("Print 6 sheets")
+  tab.click("New and changed")
+  expect tab.count(css(".uncut-pass")) == 10
+}
+
+test "a torn pass can be printed again by itself" {
+  tab = open_step("Print")
+  print_waiting(tab)
+  tab.click("Pick people")
+  tab.type("Whose passes", "quinones")
+  tab.click("Tomás Quiñones (Exhibitor)")
+  expect tab.texts(css(".name text")) == ["Tomás Quiñones"] and tab.is_enabled("Print 1 sheet")
 }
