@@ -18,3 +18,5 @@
 .masthead p { margin: 0 }
 h1 { font-size: 2rem; font-weight: 800 }
 h1 :global(svg) { display: inline; width: 1.6rem; height: 1.6rem; margin-right: 0.4rem; color: var(--red); stroke-width: 2.6 }
+
+.count { min-width: 1.6rem; padding: 0.15rem 0.4rem; border-radius: 1rem; color: black; background: var(--sun) }

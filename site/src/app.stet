@@ -6,6 +6,7 @@ import ./steps/people { People }
 import ./steps/arrange { Arrange }
 import ./steps/paces { StepBack }
 import ./steps/printing { Printing }
+import ./steps/snips { Snips }
 import ./steps/zones { Zones }
 
 table Step | label: Str {
@@ -15,6 +16,7 @@ table Step | label: Str {
   arrange  | "Arrange"
   paces    | "Paces"
   printing | "Print"
+  snips    | "Snip"
 }
 
 var step = Step.zones
@@ -29,7 +31,13 @@ view Page() {
       selected={@step}
       on.select={@step = value}
     >
-      view label(item) { <b aria-hidden="true">"{Int(item) + 1}"</b> {item.label} }
+      view label(item) {
+        <b aria-hidden="true">"{Int(item) + 1}"</b>
+        {item.label}
+        if item is :snips and not desk.chore_list.is_empty() {
+          <span class="count">"{desk.chore_list.size}"</span>
+        }
+      }
     </tabs.Tabs>
     <main>
       <tabs.Panel id="steps">
@@ -40,6 +48,7 @@ view Page() {
           :arrange => <Arrange/>
           :paces => <StepBack/>
           :printing => <Printing/>
+          :snips => <Snips/>
         }
       </tabs.Panel>
     </main>

@@ -1,6 +1,7 @@
 // The fair that's being worked on. It's saved in the browser at every change.
 import storage
 import extra/undo
+import ./rules/chores
 import ./rules/fair { Fair }
 import ./rules/sample { sample_fair }
 
@@ -10,6 +11,7 @@ live saved = storage.slot("fair", sample_fair(), area: :unsent, on.outside_chang
 
 pub live fair: Fair = @saved.value
 pub live passes = @fair.passes()
+pub live chore_list = chores.list(@fair)
 pub live can_undo = @history.can_undo()
 pub live can_redo = @history.can_redo()
 

@@ -62,6 +62,7 @@ view Gauge(gate: Gate, format: Format) {
   tabs = List.filled_by(spot_count, spot => if spot == gate.spot { some(gate.mark) } else { none })
   blank = Pass { wearer: 0, name: "", role: "", format, tabs }
   wanted = cuts.tab_area(gate.spot)
+
   for spot in 0..format.spots {
     tab = cuts.tab_area(spot)
     <Block area={tab} fill="none" stroke="black" stroke-width="2" stroke-dasharray="3 9"/>

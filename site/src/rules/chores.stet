@@ -63,6 +63,7 @@ fn serves_as(paper: Pass, due: Pass) -> Bool {
 }
 
 pub fn Chore.finish(self, edit fair: Fair) {
+  if not fair.worn.has(@paper) { return }
   fair.note_gone(@paper)
   if @remedy is :snip(spots) { fair.note_printed(@paper.without(spots)) }
 }

@@ -1,0 +1,107 @@
+import icons { Icon }
+import json
+import ../controls { Heading }
+import ../desk
+import ../drawings/pass_art { PassPicture, Tab }
+import ../rules/chores { Chore }
+import ../rules/cuts
+import ../rules/edge { Spot }
+import ../rules/marks { Mark }
+
+// The chore that's being ticked off. Its card stays while the tabs fall, so a double tap can't land
+// on the next one.
+var finishing: Chore? = none
+
+action finish(chore: Chore) {
+  skip if running
+
+  @finishing = chore
+  await sleep(700ms)
+  desk.change(fair => chore.finish(edit fair))
+  @finishing = none
+}
+
+pub view Snips() {
+  <section class="work" tabindex="-1">
+    <Heading title="Go round with the scissors">
+      "When someone loses a zone after their pass is printed, it shows up here with the tab to snip."
+    </Heading>
+    if desk.chore_list.is_empty() { <NothingToSnip/> }
+    for chore in desk.chore_list key json.encode(chore.paper) { <ChoreCard chore={chore}/> }
+  </section>
+}
+
+view NothingToSnip() {
+  count = desk.fair.worn.size
+
+  <div class="all-clear">
+    <Icon name={icons.scissors}/>
+    <h3>"Nothing to snip"</h3>
+    <p>
+      if count == 0 {
+        "No passes are out yet."
+      } else {
+        "Of {count.with_noun("printed pass", "printed passes")}, none opens a gate that it shouldn’t."
+      }
+    </p>
+  </div>
+}
+
+fn instruction(chore: Chore) -> Text {
+  match chore.remedy {
+    :snip(spots) => "Snip off {spots.filter_map(spot => chore.paper.tabs[spot]?.name).join(", ")}."
+    :collect_unlisted => "Collect this pass. They’re no longer on the list."
+    :collect_replaced => "Collect this old pass as you hand over the new one."
+  }
+}
+
+view ChoreCard(chore: Chore) {
+  spots: List<Spot> = if chore.remedy is :snip(extra) { extra } else { [] }
+  verb = if spots.is_empty() { "Collected" } else { "Snipped" }
+
+  <article class="pass-card" class.finishing={@finishing == chore}>
+    <figure>
+      <PassPicture
+        class.loose={spots.is_empty()}
+        pass={chore.paper.without(spots)}
+        title={desk.fair.title}
+        layout={desk.fair.layout}
+      >
+        for spot in spots {
+          if chore.paper.tabs[spot] is some(mark) { <LooseTab spot={spot} mark={mark}/> }
+        }
+      </PassPicture>
+    </figure>
+    <div class="work">
+      <header>
+        <hgroup><h3>{chore.paper.name}</h3><p>{instruction(chore)}</p></hgroup>
+        <button
+          aria-label="{verb}: {chore.paper.name}"
+          disabled={finish.running}
+          on.click={finish(chore)}
+        >
+          <Icon name={icons.check}/>{verb}
+        </button>
+      </header>
+    </div>
+  </article>
+}
+
+view LooseTab(spot: Spot, mark: Mark) {
+  tab = cuts.tab_area(spot)
+
+  <g class="loose">
+    <g transform="translate(0 70)">
+      <Tab spot={spot} mark={mark} place={desk.fair.layout.symbols}/>
+    </g>
+    <circle
+      cx={tab.left + 75}
+      cy={tab.top + 15}
+      r="62"
+      fill="#ffd21f"
+      stroke="black"
+      stroke-width="6"
+    />
+    <Icon name={icons.scissors} x={tab.left + 35} y={tab.top - 25} width="80" height="80"/>
+  </g>
+}

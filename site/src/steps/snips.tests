@@ -1,0 +1,39 @@
+import test_tabs { css, wait }
+import ../helpers { go_to, open_step, print_waiting, tab_words }
+
+with test_tabs
+
+test "a withdrawn zone is listed until it's snipped, and a double tap ticks off one pass" {
+  tab = open_step("Snip")
+  expect tab.is_visible("No passes are out yet.")
+  print_waiting(tab)
+  go_to(tab, "Roles")
+  tab.click("Vendor in Cash Office")
+  expect tab.texts(css(".count")) == ["2"]
+  go_to(tab, "Snip")
+  expect tab.texts(css("article hgroup"))
+    == ["Priya Raman Snip off Cash Office.", "Gus Delacroix Snip off Cash Office."]
+  expect tab_words(tab, "article:first-of-type .loose") == "Cash Office"
+  tab.double_click("Snipped: Priya Raman")
+  wait(2s)
+  expect tab.texts(css("article h3")) == ["Gus Delacroix"]
+
+  // Scissors can't put a tab back, so only Priya needs a new pass.
+  go_to(tab, "Roles")
+  tab.click("Vendor in Cash Office")
+  go_to(tab, "Print")
+  expect tab.texts(css(".name text")) == ["Priya Raman"]
+}
+
+test "the pass of someone who has left is collected" {
+  tab = open_step("Print")
+  print_waiting(tab)
+  go_to(tab, "People")
+  tab.click("Edit Bo Yi")
+  tab.click("Remove")
+  tab.reload()
+  go_to(tab, "Snip")
+  tab.click("Collected: Bo Yi")
+  wait(1s)
+  expect tab.is_visible("Of 9 printed passes, none opens a gate that it shouldn’t.")
+}
