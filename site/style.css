@@ -120,6 +120,6 @@ svg.swatch { width: 2.2rem; height: 2.2rem; flex: none }
 
 @media print {
   :root { --background: white }
-  :is(.masthead, [role="tablist"], .work, .beside-preview) { display: none !important }
+  :is(.masthead, .notice, [role="tablist"], .work, .beside-preview) { display: none !important }
   .app:has(.papers) .print-advice { display: none }
 }

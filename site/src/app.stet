@@ -1,6 +1,8 @@
 import icons { Icon }
+import widgets/dialog
 import widgets/tabs
 import ./desk
+import ./keeping { FairButtons }
 import ./steps/roles { Roles }
 import ./steps/people { People }
 import ./steps/arrange { Arrange }
@@ -24,6 +26,7 @@ var step = Step.zones
 view Page() {
   <div class="app light">
     <Masthead/>
+    if desk.trouble is some(words) { <p class="notice problem" role="alert">{words}</p> }
     <tabs.Tabs
       id="steps"
       aria-label="Steps"
@@ -52,6 +55,7 @@ view Page() {
         }
       </tabs.Panel>
     </main>
+    <dialog.ConfirmDialog/>
     <p class="print-advice">"To print passes or gate cards, choose them in step 6."</p>
   </div>
 }
@@ -68,5 +72,6 @@ view Masthead() {
     <button disabled={not desk.can_redo} on.click={desk.redo_change()}>
       <Icon name={icons.redo_2}/>"Redo"
     </button>
+    <FairButtons/>
   </header>
 }

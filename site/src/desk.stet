@@ -7,13 +7,27 @@ import ./rules/sample { sample_fair }
 
 var history = undo.History<Fair>.new(max_steps: 100)
 
-live saved = storage.slot("fair", sample_fair(), area: :unsent, on.outside_change: @history.clear())
+live saved = storage.slot(
+  "fair",
+  sample_fair(),
+  area: :unsent,
+  shows_notice: false,
+  on.outside_change: @history.clear(),
+)
 
 pub live fair: Fair = @saved.value
 pub live passes = @fair.passes()
 pub live chore_list = chores.list(@fair)
 pub live can_undo = @history.can_undo()
 pub live can_redo = @history.can_redo()
+
+pub live trouble: Text? = if @saved.has_failed {
+  "Your changes couldn’t be saved in this browser. Tap Fair, and save a copy."
+} else if @saved.is_unreadable {
+  "The fair that was saved here couldn’t be read, so this is the sample. Tap Fair to open a copy."
+} else {
+  none
+}
 
 // A tab that was asleep may have missed what another one saved.
 fn newest() -> Fair {

@@ -135,6 +135,13 @@ pub fn Edge.note_printed(edit self, spot: Spot, mark: Mark) {
   if @slots[spot] is :spare { @slots[spot] = :retired(mark) }
 }
 
+pub fn Edge.forget_printing(edit self) {
+  @slots = @slots.map(slot => match slot {
+    :open(zone) => Slot.open(Zone { ..zone, is_printed: false })
+    :spare | :retired(_) => Slot.spare
+  })
+}
+
 fn set_member(edit ids: Set<Int>, id: Int, is_member: Bool) {
   if is_member { ids.add(id) } else { ids.swap_remove(id) }
 }

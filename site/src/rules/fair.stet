@@ -187,3 +187,21 @@ pub fn Fair.note_printed(edit self, paper: Pass) {
 
 // Its spots stay marked as printed, since there may be another copy.
 pub fn Fair.note_gone(edit self, paper: Pass) { @worn.retain(other => other != paper) }
+
+// Reserves the spots that another version of this fair has printed, as when an old copy is opened.
+pub fn Fair.reserve_spots_of(edit self, other: Fair) {
+  claim every spot in 0..spot_count {
+    if other.edge.slots[spot].is_printed() { @edge.slots[spot].is_printed() }
+  }
+
+  for spot in 0..spot_count {
+    slot = other.edge.slots[spot]
+    if slot.is_printed() and slot.mark() is some(mark) { @edge.note_printed(spot, mark) }
+  }
+}
+
+// This is for when every printed pass is out of use.
+pub fn Fair.forget_printing(edit self) {
+  @worn.clear()
+  @edge.forget_printing()
+}

@@ -3,6 +3,8 @@ import ./edge { Spot }
 import ./fair { Fair, Person }
 import ./marks { Mark }
 
+pub const sample_title = "Tansy County Fair"
+
 const zones = [
   Mark { name: "Main Gate", symbol: :star, ink: :red },
   Mark { name: "Show Ring", symbol: :horseshoe, ink: :yellow },
@@ -29,7 +31,7 @@ const crews = [
 
 pub fn sample_fair() -> Fair {
   var sample = Fair()
-  sample.title = "Tansy County Fair"
+  sample.title = sample_title
   for spot, mark in zones { sample.add_zone(spot, mark) }
   for crew in crews {
     role = sample.add_role(crew.role)

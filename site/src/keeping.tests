@@ -1,0 +1,75 @@
+import test_tabs { BrowserTab, css, open_tab, role }
+import ./helpers { go_to, name_zone, previewed, print_waiting, remove_zone, spot_tile }
+
+with test_tabs
+
+fn open_file(tab: BrowserTab, contents: [u8]) {
+  tab.click("Fair")
+  tab.add_file("copy.json", "application/json", contents)
+  tab.type(css("input[type=file]"), "copy.json")
+}
+
+test "an old copy can't free a spot that has been printed since" {
+  tab = open_tab("/")
+  for button in ["Fair", "Save a copy", "Close"] { tab.click(button) }
+  name_zone(tab, 8, "Pie Tent")
+  go_to(tab, "Roles")
+  tab.click("Judge in Pie Tent")
+  print_waiting(tab)
+  open_file(tab, tab.downloads()[0].body)
+  expect tab.has_text(css("dialog.confirm"), "Collect the 10 printed passes")
+  tab.click("Replace")
+  go_to(tab, "Zones")
+  expect tab.texts(spot_tile(8)) == ["8 Retired Pie Tent tabs may still be worn"]
+}
+
+test "a file that isn't a fair changes nothing" {
+  tab = open_tab("/")
+  open_file(tab, each("", "\{}", "Ann, Judge"))
+  expect tab.is_visible("That file isn’t a saved fair.")
+  tab.click("Close")
+  expect tab.is_disabled("Undo")
+}
+
+test "a new season frees the retired spots, and everyone needs a pass" {
+  tab = open_tab("/")
+  print_waiting(tab)
+  remove_zone(tab, 1)
+  for button in ["Fair", "Begin a new season", "Yes, forget them"] { tab.click(button) }
+  expect tab.is_enabled(spot_tile(1))
+  go_to(tab, "Print")
+  expect tab.count(css(".uncut-pass")) == 10
+}
+
+test "every step of an empty fair says what to do" {
+  tab = open_tab("/")
+  for button in ["Start my own", "Cancel", "Start my own", "Replace"] { tab.click(button) }
+  expect previewed(tab) == "Pass for Wearer’s Name, Role: no zones"
+  for (step, words) in [
+    ("Roles", "There are no roles yet."),
+    ("People", "Nobody is here yet."),
+    ("Arrange", "Example pass"),
+    ("Paces", "Example pass"),
+    ("Print", "Nobody is waiting"),
+    ("Snip", "No passes are out yet."),
+  ] {
+    go_to(tab, step)
+    expect tab.has_text(css("main"), words)
+  }
+}
+
+test "a browser with no room says so, and the work goes on" {
+  tab = open_tab("/")
+  tab.set_storage_full(true)
+  remove_zone(tab, 1)
+  remove_zone(tab, 2)
+  expect tab.has_text(role(:alert), "couldn’t be saved")
+  expect previewed(tab) == "Pass for Marisol Okafor, Judge: Barns, Stage, Night Camp"
+}
+
+test "a saved fair that's damaged isn't passed off as the sample" {
+  tab = open_tab("/")
+  tab.store(:unsent, "fair", "\{\"title\":")
+  tab.reload()
+  expect tab.has_text(role(:alert), "couldn’t be read")
+}
