@@ -4,6 +4,7 @@
   <meta charset="utf-8">
   <meta name="viewport" content="width=device-width, initial-scale=1">
   <title>Notched: gate passes that you can snip</title>
+  <link rel="icon" href="/icon.svg">
   %SCRIPTS%
   %STYLES%
 </head>

@@ -52,6 +52,7 @@ button[aria-pressed="true"] { color: black; background: var(--sun); box-shadow: 
 
 button small { font-weight: 400 }
 button.two-lines { flex-direction: column; gap: 0; padding: 0.4rem 0.5rem }
+button.danger { background: var(--red) }
 button.remove { margin-inline-end: auto; border-color: var(--red); color: var(--red) }
 
 fieldset { min-width: 0; margin: 0; padding: 0; border: 0 }
@@ -84,13 +85,19 @@ dialog form > * { margin-block: 0 }
 /* Steps */
 
 [role="tablist"] { display: flex; flex-wrap: wrap; gap: 0.4rem; margin-bottom: 1.2rem; overflow: visible; border: 0; box-shadow: none }
-[role="tab"] { flex: 1 1 auto; margin: 0; padding: 0 0.5rem; border-radius: var(--radius); color: var(--ink); box-shadow: none }
+[role="tab"] { position: relative; flex: 1 1 auto; margin: 0; padding: 0 0.5rem; border-radius: var(--radius); color: var(--ink); box-shadow: none }
 [role="tab"][aria-selected="true"] { color: white; background: var(--ink) }
 [role="tab"] b { font-family: var(--font-heading); color: var(--red) }
 [role="tab"][aria-selected="true"] b { color: var(--sun) }
 [role="tabpanel"] { padding: 0 }
 
+@media (width < 960px) {
+  [role="tablist"] { display: grid; grid-template-columns: repeat(auto-fit, minmax(4.5rem, 1fr)) }
+  [role="tab"] { flex-direction: column; gap: 0; padding: 0.25rem 0; font-size: 0.9rem }
+}
+
 .work { display: grid; grid-template-columns: minmax(0, 1fr); gap: 1.1rem }
+.work > * { margin-block: 0 }
 .work > header { display: flex; flex-wrap: wrap; align-items: center; gap: 0.6rem }
 .work > header > hgroup { flex: 1 1 10rem }
 .beside-preview { display: grid; grid-template-columns: minmax(0, 1fr); align-items: start; gap: 1.5rem }

@@ -14,9 +14,21 @@
 }
 
 .masthead { display: flex; flex-wrap: wrap; align-items: center; gap: 0.6rem; margin-bottom: 0.9rem }
-.masthead hgroup { display: flex; flex: 1 1 12rem; flex-flow: row wrap; align-items: baseline; gap: 0 1rem }
+.masthead hgroup { display: flex; flex: 1 1 auto; flex-flow: row wrap; align-items: baseline; gap: 0 1rem }
 .masthead p { margin: 0 }
 h1 { font-size: 2rem; font-weight: 800 }
 h1 :global(svg) { display: inline; width: 1.6rem; height: 1.6rem; margin-right: 0.4rem; color: var(--red); stroke-width: 2.6 }
 
-.count { min-width: 1.6rem; padding: 0.15rem 0.4rem; border-radius: 1rem; color: black; background: var(--sun) }
+@media (width < 1200px) {
+  .masthead p { display: none }
+}
+
+@media (width < 760px) {
+  .masthead { gap: 0.4rem }
+  .masthead hgroup { flex-basis: 100% }
+  .masthead > :global(button) { flex: auto; padding-inline: 0.3rem; font-size: 0.9rem }
+  .masthead > :global(button > svg) { display: none }
+}
+
+.notice { margin-bottom: 0.9rem }
+.count { position: absolute; top: -0.5rem; right: -0.4rem; min-width: 1.7rem; padding: 0.1rem 0.3rem; border: var(--line); border-radius: 1rem; color: black; background: var(--sun) }

@@ -1,5 +1,5 @@
 import test_tabs { css, open_tab }
-import ./helpers { previewed, tab_words }
+import ./helpers { go_to, name_zone, paste_people, previewed, tab_words }
 
 with test_tabs
 
@@ -10,4 +10,28 @@ test "the preview goes through everyone's pass, and wraps round" {
   tab.click("Previous pass")
   expect tab.is_visible("Pass 10 of 10")
   expect previewed(tab) == "Pass for Kofi Brennan, Performer: Main Gate, Food Court, Stage"
+}
+
+test "every step fits the screen with the longest names, and its buttons are big" {
+  set_time_limit(120s)
+  tab = open_tab("/")
+  tab.click("12 spots 180 × 85 mm")
+  name_zone(tab, 12, "W".repeat(28))
+  paste_people(tab, "{"W".repeat(70)}, {"M".repeat(32)}")
+  tab.click("Add 1 person")
+  for width in [390, 768, 1024] {
+    tab.resize(width, 900)
+    for step in Step.all {
+      go_to(tab, step.label)
+      expect not tab.overflows_horizontally(css("html"))
+      for button in tab.bounding_boxes(css("button")) {
+        expect button.width >= 56.0 and button.height >= 56.0
+      }
+    }
+  }
+}
+
+test "tapping at random breaks nothing" {
+  set_time_limit(120s)
+  open_tab("/").run_random_steps(120)
 }

@@ -23,7 +23,7 @@ pub table Symbol | label: Str  | path: Str {
 
 // `lettering` is the color of whatever is drawn on the ink.
 pub table Ink | label: Str | color: Literal | lettering: Literal {
-  red         | "Red"      | "#b3121b"      | "#ffffff"
+  red         | "Red"      | "#b01019"      | "#ffffff"
   yellow      | "Yellow"   | "#ffd21f"      | "#000000"
   blue        | "Blue"     | "#1446c0"      | "#ffffff"
   orange      | "Orange"   | "#ff8f26"      | "#000000"

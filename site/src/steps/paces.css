@@ -7,7 +7,7 @@
 .backdrop { width: 100%; height: 100% }
 
 /* The eyes stay at one height as the wearer walks away, until the pass would drop out of view. */
-.wearer { position: absolute; top: 62%; left: 50%; max-width: none; translate: -50% min(-34% - 9.5rem, -50%) }
+.wearer { position: absolute; top: 63%; left: 50%; max-width: none; translate: -50% min(-34% - 10.2rem, -50.8%) }
 
 @media (prefers-reduced-motion: no-preference) {
   .wearer { transition: width 0.6s ease-in-out }
