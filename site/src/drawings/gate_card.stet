@@ -70,7 +70,7 @@ view Gauge(gate: Gate, format: Format) {
   }
   <polygon points={points_text(cuts.outline(blank))} fill="white" stroke="black" stroke-width="6"/>
   <Words
-    text="In doubt? Lay the pass here, with the clipped corners together. Its tab must cover STOP."
+    text="In doubt? Lay the pass here, with the clipped corners together. A colored tab must cover STOP."
     area={Area { ..cuts.face(format), top: 70, bottom: 310 }}
   />
   <path d="M{wanted.left + tab_width / 2} 595l-60-90h36v-130h48v130h36Z"/>

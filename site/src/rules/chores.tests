@@ -1,5 +1,6 @@
 import ./fair { Person }
 import ./sample { sample_fair }
+import ./symbol_choice
 
 // These are ids in the sample.
 const judge = 0
@@ -63,7 +64,7 @@ test "once the chores are done, the paper opens exactly the right gates" (events
   var fair = printed_fair()
   for event in events {
     match event {
-      :add(spot) => fair.add_zone(spot, fair.edge.unused_mark())
+      :add(spot) => fair.add_zone(spot, symbol_choice.suggested_mark(fair, spot))
       :remove(spot) => fair.remove_zone(spot)
       :admit(spot, role, is_admitted) => fair.set_admitted(spot, role, is_admitted)
       :bar(spot, id, is_barred) => fair.set_barred(spot, id, is_barred)

@@ -1,7 +1,7 @@
 // The spots along a pass's bottom edge, and the zone that each belongs to. A zone is known by its
 // spot, so there's no way to say that one has moved.
 import json { Json }
-import ./marks { Ink, Mark, Symbol }
+import ./marks { Mark, Symbol }
 
 pub const spot_count = 12
 
@@ -73,16 +73,6 @@ pub fn Edge.gates(self) -> List<Gate> {
 // A retired symbol counts too, since a steward could take the old tab for the new one.
 pub fn Edge.uses_symbol(self, symbol: Symbol) -> Bool {
   @slots.any(slot => slot.mark()?.symbol == symbol)
-}
-
-// A symbol and a color to suggest for a new zone.
-pub fn Edge.unused_mark(self) -> Mark {
-  Mark {
-    name: "",
-    symbol: Symbol.all.first_where(symbol => not @uses_symbol(symbol))
-      else panic("there are more symbols than spots"),
-    ink: Ink.all.first_where(ink => @slots.all(slot => slot.mark()?.ink != ink)) else :black,
-  }
 }
 
 // Opens a zone that nobody may enter yet. Only a spare spot can take one.

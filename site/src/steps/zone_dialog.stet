@@ -4,10 +4,11 @@ import ../drawings/shapes { Swatch }
 import ../rules/edge { Spot }
 import ../rules/marks { Ink, Mark, Symbol }
 import ../rules/names
+import ../rules/symbol_choice
 
 // Changes the zone in a spot, or adds one if it's spare.
 pub view ZoneDialog(spot: Spot, on.close) {
-  var draft = desk.fair.edge.slots[spot].mark() else desk.fair.edge.unused_mark()
+  var draft = desk.fair.edge.slots[spot].mark() else symbol_choice.suggested_mark(desk.fair, spot)
 
   live zone = desk.fair.edge.zone(spot)
   live taken = desk.fair.edge.gates().filter(gate => gate.spot != spot).map(gate => gate.mark.name)
@@ -33,17 +34,15 @@ pub view ZoneDialog(spot: Spot, on.close) {
       </p>
     }
     <Choices label="Symbol" class="swatches">
-      for symbol in Symbol.all {
-        if symbol == @zone?.mark.symbol or not desk.fair.edge.uses_symbol(symbol) {
-          <button
-            type="button"
-            aria-label={symbol.label}
-            aria-pressed={symbol == @draft.symbol}
-            on.click={@draft.symbol = symbol}
-          >
-            <Swatch mark={Mark { ..@draft, symbol }}/>
-          </button>
-        }
+      for symbol in symbol_choice.offered(desk.fair, spot) {
+        <button
+          type="button"
+          aria-label={symbol.label}
+          aria-pressed={symbol == @draft.symbol}
+          on.click={@draft.symbol = symbol}
+        >
+          <Swatch mark={Mark { ..@draft, symbol }}/>
+        </button>
       }
     </Choices>
     <Choices label="Color" class="swatches">
