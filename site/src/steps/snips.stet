@@ -1,5 +1,6 @@
 import icons { Icon }
 import json
+import text_search
 import ../controls { Heading }
 import ../desk
 import ../drawings/pass_art { PassPicture, Tab }
@@ -7,6 +8,8 @@ import ../rules/chores { Chore }
 import ../rules/cuts
 import ../rules/edge { Spot }
 import ../rules/marks { Mark }
+
+const most_shown = 8
 
 // The chore that's being ticked off. Its card stays while the tabs fall, so a double tap can't land
 // on the next one.
@@ -22,12 +25,23 @@ action finish(chore: Chore) {
 }
 
 pub view Snips() {
+  var search = ""
+  live found = desk.chore_list.filter(chore => text_search.contains(chore.paper.name, @search))
+  live shown: List<Chore> = @found[..min(@found.size, most_shown)]
+
   <section class="work" tabindex="-1">
     <Heading title="Go round with the scissors">
       "When someone loses a zone after their pass is printed, it shows up here with the tab to snip."
     </Heading>
     if desk.chore_list.is_empty() { <NothingToSnip/> }
-    for chore in desk.chore_list key json.encode(chore.paper) { <ChoreCard chore={chore}/> }
+    if desk.chore_list.size > most_shown or not @search.is_empty() {
+      <label>
+        "Find a name"
+        <input type="search" value={edit @search}/>
+      </label>
+      <p role="status">"Showing {@shown.size} of {desk.chore_list.size}."</p>
+    }
+    for chore in @shown key json.encode(chore.paper) { <ChoreCard chore={chore}/> }
   </section>
 }
 

@@ -37,3 +37,14 @@ test "the pass of someone who has left is collected" {
   wait(1s)
   expect tab.is_visible("Of 9 printed passes, none opens a gate that it shouldn’t.")
 }
+
+test "in a long round, a pass is found by its wearer's name" {
+  tab = open_step("Print")
+  print_waiting(tab)
+  go_to(tab, "Roles")
+  for role in ["Judge", "Exhibitor", "Vendor", "Performer"] { tab.click("{role} in Main Gate") }
+  go_to(tab, "Snip")
+  expect tab.is_visible("Showing 8 of 9.")
+  tab.type("Find a name", "kofi")
+  expect tab.texts(css("article hgroup")) == ["Kofi Brennan Snip off Main Gate."]
+}
