@@ -70,7 +70,14 @@ pub fn Fair.pass_for(self, id: Int) -> Pass? {
   @pass_of(id, try @people.get(id))
 }
 
-pub fn Fair.passes(self) -> List<Pass> { @people.keys().filter_map(id => @pass_for(id)) }
+pub fn Fair.passes(self) -> List<Pass> {
+  claim every made in result { @pass_for(made.wearer) == made }
+  claim every id, _ in @people {
+    any made in result { made.wearer == id }
+  }
+
+  @people.keys().filter_map(id => @pass_for(id))
+}
 
 // The pass that a newcomer with this role would get.
 pub fn Fair.specimen(self, role: Int) -> Pass {
@@ -89,6 +96,10 @@ fn Fair.pass_of(self, id: Int, person: Person) -> Pass {
 
 pub fn Fair.add_zone(edit self, spot: Spot, mark: Mark) {
   claim only_changes(spot, old @edge, @edge)
+  claim if spot < @format.spots and old @edge.slots[spot] is :spare {
+    @edge.zone(spot)?.mark == mark
+  }
+
   claim every id, _ in @people {
     every other in 0..spot_count {
       is_allowed(self, id, other) == is_allowed(old self, id, other)
@@ -117,6 +128,14 @@ pub fn Fair.remove_zone(edit self, spot: Spot) {
 pub fn Fair.set_mark(edit self, spot: Spot, mark: Mark) { @edge.set_mark(spot, mark) }
 
 pub fn Fair.set_admitted(edit self, spot: Spot, role: Int, is_admitted: Bool) {
+  // Nobody else gains or loses a zone.
+  claim every id, person in @people {
+    every other in 0..spot_count {
+      (other == spot and person.role == role)
+        or is_allowed(self, id, other) == is_allowed(old self, id, other)
+    }
+  }
+
   if @roles.has(role) { @edge.set_admitted(spot, role, is_admitted) }
 }
 

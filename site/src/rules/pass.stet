@@ -9,11 +9,11 @@ pub const tab_width = 150
 pub const body_height = 620
 pub const pass_height = 850
 
-pub table Format | label: Str | spots: Int {
-  pocket         | "Pocket"   | 5
-  lanyard        | "Lanyard"  | 8
-  wide           | "Wide"     | 10
-  grand          | "Grand"    | 12
+pub table Format | spots: Int {
+  pocket         | 5
+  lanyard        | 8
+  wide           | 10
+  grand          | 12
 }
 
 pub fn Format.width(self) -> Int { @spots * tab_width }
