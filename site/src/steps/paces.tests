@@ -29,3 +29,10 @@ test "the hardest name is the one that's printed smallest" {
   expect tab.texts(css(".close-up .name text")) == ["Henrietta", "Featherstone-Vance"]
   expect tab.texts(css(".readings li"))[0] == "Name clear to 3 paces A squint"
 }
+
+test "the enlarged pass blurs by a minute of arc, and takes the chosen light" {
+  // At 3 m that's 0.87 mm, or 0.727% of the pass's width.
+  tab = open_step("Paces")
+  tab.click("Glare")
+  expect (tab.attribute(css(".lens.in-glare > svg"), "style") else "").contains("blur(0.727")
+}

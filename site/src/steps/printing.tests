@@ -125,3 +125,24 @@ test "a torn pass can be printed again by itself" {
   tab.click("Tomás Quiñones (Exhibitor)")
   expect tab.texts(css(".name text")) == ["Tomás Quiñones"] and tab.is_enabled("Print 1 sheet")
 }
+
+test "the printed cut goes round a judge's tabs, in spots 1 to 3, 5 and 7" {
+  tab = open_step("Print")
+  points = tab.attribute(css(".paper:first-child .uncut-pass:first-of-type .cut"), "points") else ""
+  expect points.words().list().filter_map(point => point.strip_suffix(",850")).join(" ")
+    == "0 150 150 300 300 450 600 750 900 1050"
+}
+
+test "on paper, the ruler is 127 mm, and the passes lie apart and within the sheet" {
+  tab = open_step("Print")
+  tab.set_printing(true)
+  sheet = tab.bounding_box(css(".paper:first-child"))
+  ruler = tab.bounding_box(css(".paper:first-child .ruler"))
+  expect (ruler.height / pixels_per_mm - 127.0).abs() < 0.05
+  cuts = tab.bounding_boxes(css(".paper:first-child .cut"))
+  for i, cut in cuts {
+    expect sheet.x < cut.x and cut.x + cut.width < sheet.x + sheet.width
+    expect sheet.y < cut.y and cut.y + cut.height < sheet.y + sheet.height
+    expect not cut.overlaps(ruler) and not cuts[..i].any(other => other.overlaps(cut))
+  }
+}
