@@ -48,7 +48,7 @@ draws what they return, is only tested.
   a print.
 
 **Passes print at their stated size, with no cut crossing a name.**
-- Proved: each pass has a place of its own size on the sheet, at least 3 mm from any other. For any
+- Proved: a sheet's places are the size of the pass, fit on it, and are 3 mm or more apart. For any
   name, role and layout, the box of each line is at least 3 mm from the cut and from the hole.
 - Tested, with Chromium's print styles: all four sizes measure right to 0.05 mm, and the letters of
   long, accented and non-Latin names stay clear of the cuts. Also tested: wrapping loses no letter.
@@ -70,8 +70,8 @@ been tried on a real printer or tablet, or in a browser other than Chromium.
   pass are recorded as one.
 - Someone needs a new pass when they gain a zone, or when their name, their role or the look of one
   of their zones changes. A new layout, size or fair's name leaves the old passes good.
-- A new season frees the retired spots. That and replacing the fair are the ways to forget passes
-  that are still out, and both ask first.
+- A new season frees the retired spots. That and replacing the fair can forget passes that are
+  still out, so both ask first.
 
 ## The code
 

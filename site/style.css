@@ -51,7 +51,7 @@ button:disabled { border-style: dashed; opacity: 0.6 }
 button[aria-pressed="true"] { color: black; background: var(--sun); box-shadow: inset 0 0 0 2px var(--ink) }
 
 button small { font-weight: 400 }
-button.two-lines { flex-direction: column; gap: 0; padding: 0.4rem 0.5rem }
+button.two-lines { flex-direction: column; gap: 0; padding: 0.4rem 0.1rem }
 button.danger { background: var(--red) }
 button.remove { margin-inline-end: auto; border-color: var(--red); color: var(--red) }
 

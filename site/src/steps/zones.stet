@@ -59,7 +59,7 @@ view SpotTile(spot: Spot, on.open) {
       :spare => {
         <Icon name={icons.plus}/>
         <span>
-          <strong>"Add a zone "</strong><small>"Cut off until it’s used"</small>
+          <strong>"Add a zone "</strong><small>"Spare, so cut off"</small>
         </span>
       }
       :retired(mark) => {

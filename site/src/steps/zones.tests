@@ -12,7 +12,7 @@ test "each spot says whose it is, and how many may enter" {
     "5 Stage 5 people",
     "6 Cash Office 3 people",
     "7 Night Camp 6 people",
-    "8 Add a zone Cut off until it’s used",
+    "8 Add a zone Spare, so cut off",
   ]
 }
 
