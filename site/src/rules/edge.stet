@@ -54,6 +54,28 @@ pub spec fn only_changes(spot: Int, before: Edge, after: Edge) -> Bool {
   }
 }
 
+// Whether a spot is as it was, apart from having been printed. A spare one may have been retired.
+spec fn is_same_zone(before: Slot, after: Slot) -> Bool {
+  :open(was) = before else return after is not :open(_)
+  after is :open(now) and identical(now, Zone { ..was, is_printed: now.is_printed })
+}
+
+pub spec fn keeps_zones(before: Edge, after: Edge) -> Bool {
+  every spot in 0..spot_count { is_same_zone(before.slots[spot], after.slots[spot]) }
+}
+
+pub spec fn is_withdrawn(edge: Edge, id: Int, spot: Spot) -> Bool {
+  edge.slots[spot] is :open(zone) and zone.barred.has(id)
+}
+
+pub spec fn keeps_withdrawals(before: Edge, after: Edge) -> Bool {
+  every id: Int {
+    every spot in 0..spot_count {
+      is_withdrawn(after, id, spot) == is_withdrawn(before, id, spot)
+    }
+  }
+}
+
 pub fn Edge.zone(self, spot: Spot) -> read Zone? {
   if @slots[spot] is :open(zone) { zone } else { none }
 }
@@ -98,6 +120,11 @@ pub fn Edge.remove(edit self, spot: Spot) {
 
 pub fn Edge.set_mark(edit self, spot: Spot, mark: Mark) {
   claim only_changes(spot, old self, self)
+  claim if old @slots[spot] is :open(was) {
+    identical(@slots[spot], Slot.open(Zone { ..was, mark }))
+  } else {
+    identical(self, old self)
+  }
 
   if edit @slots[spot] is :open(zone) { zone.mark = mark }
 }
@@ -119,7 +146,7 @@ pub fn Edge.set_barred(edit self, spot: Spot, person: Int, is_barred: Bool) {
 // Notes that a tab with this mark is on paper.
 pub fn Edge.note_printed(edit self, spot: Spot, mark: Mark) {
   claim only_changes(spot, old self, self)
-  claim @slots[spot].is_printed()
+  claim @slots[spot].is_printed() and is_same_zone(old @slots[spot], @slots[spot])
 
   if edit @slots[spot] is :open(zone) { zone.is_printed = true }
   if @slots[spot] is :spare { @slots[spot] = :retired(mark) }

@@ -1,6 +1,6 @@
 // Everything about one fair, and who may go where in it.
 import json { Json }
-import ./edge { Edge, Spot, only_changes, spot_count }
+import ./edge { Edge, Spot, is_withdrawn, keeps_withdrawals, keeps_zones, only_changes, spot_count }
 import ./layout { Layout }
 import ./marks { Mark }
 import ./pass { Format, Pass }
@@ -26,6 +26,15 @@ pub type Fair {
   claim every paper in @worn { has_spots_reserved(paper, @edge) }
   claim every id, _ in @roles { id < @next_id }
   claim every id, person in @people { id < @next_id and @roles.has(person.role) }
+  // These hold for every change to a fair, including one that's added later.
+  claim every method { @next_id >= old @next_id }
+  claim every method except [set_barred, remove_zone] { keeps_withdrawals(old @edge, @edge) }
+  claim every method except [add_zone, remove_zone, set_mark, set_admitted, set_barred] {
+    keeps_zones(old @edge, @edge)
+  }
+  claim every method except [add_person, set_person, remove_person, merge_role] {
+    identical(@people, old @people)
+  }
 
 pub Fair is Json
 
@@ -45,6 +54,12 @@ pub spec fn is_allowed(fair: Fair, id: Int, spot: Spot) -> Bool {
     and fair.edge.slots[spot] is :open(zone)
     and zone.roles.has(person.role)
     and not zone.barred.has(id)
+}
+
+pub spec fn keeps_access(before: Fair, after: Fair) -> Bool {
+  every id: Int {
+    every spot in 0..spot_count { is_allowed(after, id, spot) == is_allowed(before, id, spot) }
+  }
 }
 
 pub fn Fair.pass_for(self, id: Int) -> Pass? {
@@ -125,9 +140,20 @@ pub fn Fair.remove_zone(edit self, spot: Spot) {
   @edge.remove(spot)
 }
 
-pub fn Fair.set_mark(edit self, spot: Spot, mark: Mark) { @edge.set_mark(spot, mark) }
+pub fn Fair.set_mark(edit self, spot: Spot, mark: Mark) {
+  claim only_changes(spot, old @edge, @edge) and keeps_access(old self, self)
+  claim if old @edge.slots[spot] is :open(_) { @edge.zone(spot)?.mark == mark }
+
+  @edge.set_mark(spot, mark)
+}
 
 pub fn Fair.set_admitted(edit self, spot: Spot, role: Int, is_admitted: Bool) {
+  claim every id, person in @people {
+    if person.role == role and old @edge.slots[spot] is :open(_) {
+      is_allowed(self, id, spot) == (is_admitted and not is_withdrawn(old @edge, id, spot))
+    }
+  }
+
   // Nobody else gains or loses a zone.
   claim every id, person in @people {
     every other in 0..spot_count {
@@ -141,6 +167,20 @@ pub fn Fair.set_admitted(edit self, spot: Spot, role: Int, is_admitted: Bool) {
 
 pub fn Fair.set_barred(edit self, spot: Spot, id: Int, is_barred: Bool) {
   claim if is_barred { not is_allowed(self, id, spot) }
+  claim if @people.get(id) is some(person) and old @edge.slots[spot] is :open(zone) {
+    is_withdrawn(@edge, id, spot) == is_barred
+      and is_allowed(self, id, spot) == (zone.roles.has(person.role) and not is_barred)
+  }
+
+  // It affects no other person, and no other zone.
+  claim every anyone: Int {
+    every other in 0..spot_count {
+      if anyone != id or other != spot {
+        is_allowed(self, anyone, other) == is_allowed(old self, anyone, other)
+          and is_withdrawn(@edge, anyone, other) == is_withdrawn(old @edge, anyone, other)
+      }
+    }
+  }
 
   if @people.has(id) { @edge.set_barred(spot, id, is_barred) }
 }
@@ -175,24 +215,52 @@ pub fn Fair.remove_role(edit self, role: Int) {
 
 // Gives a role's people another role, and then removes it.
 pub fn Fair.merge_role(edit self, role: Int, heir: Int) {
-  for id, person in copy @people {
+  claim every id, was in old @people {
+    is_moved = was.role == role and (old @roles).has(heir)
+    @people.get(id) == if is_moved { Person { ..was, role: heir } } else { was }
+  }
+
+  listed = copy @people
+  for id, person in listed {
+    invariant identical(@roles, old @roles)
+    invariant every other, was in old @people {
+      has_moved = was.role == role and @roles.has(heir) and not _rest.has(other)
+      @people.get(other) == if has_moved { Person { ..was, role: heir } } else { was }
+    }
+
     if person.role == role { @set_person(id, Person { ..person, role: heir }) }
   }
 
   @remove_role(role)
 }
 
+spec fn only_changes_person(id: Int, before: Fair, after: Fair) -> Bool {
+  every other: Int {
+    other == id or after.people.get(other) == before.people.get(other)
+  }
+}
+
 pub fn Fair.add_person(edit self, person: Person) {
+  claim only_changes_person(old @next_id, old self, self)
+  claim if @roles.has(person.role) { @people.get(old @next_id) == person }
+
   if not @roles.has(person.role) { return }
   @people[@next_id] = person
   @next_id += 1
 }
 
 pub fn Fair.set_person(edit self, id: Int, person: Person) {
+  claim only_changes_person(id, old self, self) and @people.has(id) == (old @people).has(id)
+  claim if @people.has(id) and @roles.has(person.role) { @people.get(id) == person }
+
   if @people.has(id) and @roles.has(person.role) { @people[id] = person }
 }
 
-pub fn Fair.remove_person(edit self, id: Int) { @people.retain((other, _) => other != id) }
+pub fn Fair.remove_person(edit self, id: Int) {
+  claim only_changes_person(id, old self, self) and not @people.has(id)
+
+  @people.retain((other, _) => other != id)
+}
 
 pub fn Fair.note_printed(edit self, paper: Pass) {
   claim @worn.has(paper)

@@ -1,5 +1,5 @@
 import test_tabs { BrowserTab, css, in_row }
-import ../helpers { open_step, paste_people }
+import ../helpers { go_to, name_zone, open_step, paste_people, print_waiting }
 
 with test_tabs
 
@@ -46,6 +46,41 @@ test "a zone that's withdrawn from one person stays so when their role changes" 
   tab.click("Save")
   expect zones_of(tab, "Gus Delacroix")
     == "Main Gate, Show Ring, Barns, Food Court, Stage, Night Camp"
+}
+
+fn toggle_zone(tab: BrowserTab, name: Str, zone: Str) {
+  for button in ["Edit {name}", zone, "Save"] { tab.click(button) }
+}
+
+fn set_role(tab: BrowserTab, name: Str, role: Str) {
+  tab.click("Edit {name}")
+  tab.type(css("dialog select"), role)
+  tab.click("Save")
+}
+
+test "a withdrawal outlasts a zone's new name, a print and a new season" {
+  tab = open_step("People")
+  toggle_zone(tab, "Gus Delacroix", "Cash Office")
+  name_zone(tab, 6, "Vault")
+  go_to(tab, "Roles")
+  for _ in 0..2 { tab.click("Vendor in Vault") }
+  print_waiting(tab)
+  for button in ["Fair", "Begin a new season", "Yes, forget them"] { tab.click(button) }
+  tab.reload()
+  go_to(tab, "People")
+  expect zones_of(tab, "Gus Delacroix") == "Main Gate, Food Court"
+  expect zones_of(tab, "Priya Raman") == "Main Gate, Food Court, Vault"
+}
+
+test "a withdrawal outlasts a spell in a role without that zone, until it's tapped again" {
+  tab = open_step("People")
+  toggle_zone(tab, "Gus Delacroix", "Cash Office")
+  set_role(tab, "Gus Delacroix", "Performer")
+  expect zones_of(tab, "Gus Delacroix") == "Main Gate, Food Court, Stage"
+  set_role(tab, "Gus Delacroix", "Vendor")
+  expect zones_of(tab, "Gus Delacroix") == "Main Gate, Food Court"
+  toggle_zone(tab, "Gus Delacroix", "Cash Office")
+  expect zones_of(tab, "Gus Delacroix") == "Main Gate, Food Court, Cash Office"
 }
 
 test "someone can be found, removed and brought back" {
