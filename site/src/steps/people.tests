@@ -77,10 +77,23 @@ test "a withdrawal outlasts a spell in a role without that zone, until it's tapp
   toggle_zone(tab, "Gus Delacroix", "Cash Office")
   set_role(tab, "Gus Delacroix", "Performer")
   expect zones_of(tab, "Gus Delacroix") == "Main Gate, Food Court, Stage"
-  set_role(tab, "Gus Delacroix", "Vendor")
+  tab.click("Edit Gus Delacroix")
+  tab.type(css("dialog select"), "Vendor")
+  expect tab.texts(css("dialog [aria-pressed=false]")) == ["Cash Office"]
+  tab.click("Save")
   expect zones_of(tab, "Gus Delacroix") == "Main Gate, Food Court"
   toggle_zone(tab, "Gus Delacroix", "Cash Office")
   expect zones_of(tab, "Gus Delacroix") == "Main Gate, Food Court, Cash Office"
+}
+
+test "saving a name keeps the role and the withdrawal that another tab has given them" {
+  (first, second) = (open_step("People"), open_step("People"))
+  first.click("Edit June Abernathy")
+  first.type("Name", "June Moss")
+  toggle_zone(second, "June Abernathy", "Cash Office")
+  set_role(second, "June Abernathy", "Vendor")
+  first.click("Save")
+  expect zones_of(first, "June Moss") == "Main Gate, Food Court"
 }
 
 test "someone can be found, removed and brought back" {

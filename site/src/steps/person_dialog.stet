@@ -10,13 +10,22 @@ pub view PersonDialog(id: Int, person: Person, on.close) {
   // This has an item for each spot.
   var barred = desk.fair.edge.slots.map(slot => slot is :open(zone) and zone.barred.has(id))
 
+  // Only what she changes is saved, so that it can't give back what another window has taken away.
+  var original = person
+  var was_barred = @barred
+
   live specimen = desk.fair.specimen(@draft.role)
   live gates: List<Gate> = desk.fair.edge.gates().filter(gate => @specimen.keeps(gate.spot))
 
   fn save() {
     desk.change(fair => {
-      fair.set_person(id, Person { ..@draft, name: names.tidy(@draft.name) })
-      for spot, is_barred in @barred { fair.set_barred(spot, id, is_barred) }
+      saved = fair.people.get(id) else return
+      name = if @draft.name == @original.name { saved.name } else { names.tidy(@draft.name) }
+      role = if @draft.role == @original.role { saved.role } else { @draft.role }
+      fair.set_person(id, Person { name, role })
+      for spot, is_barred in @barred {
+        if is_barred != @was_barred[spot] { fair.set_barred(spot, id, is_barred) }
+      }
     })
   }
 

@@ -9,20 +9,26 @@ import ../rules/symbol_choice
 // Changes the zone in a spot, or adds one if it's spare.
 pub view ZoneDialog(spot: Spot, on.close) {
   var draft = desk.fair.edge.slots[spot].mark() else symbol_choice.suggested_mark(desk.fair, spot)
+  var is_new = desk.fair.edge.zone(spot) is none
 
   live zone = desk.fair.edge.zone(spot)
   live taken = desk.fair.edge.gates().filter(gate => gate.spot != spot).map(gate => gate.mark.name)
+  live is_stale = if @is_new { desk.fair.edge.slots[spot] is not :spare } else { @zone is none }
+  live problem: Text? = if @is_stale {
+    "Another window has changed this spot. Tap Cancel to see it."
+  } else {
+    names.problem(@draft.name, :zone, taken: @taken)
+  }
 
   fn save() {
     mark = Mark { ..@draft, name: names.tidy(@draft.name) }
-    is_new = @zone is none
-    desk.change(fair => if is_new { fair.add_zone(spot, mark) } else { fair.set_mark(spot, mark) })
+    desk.change(fair => if @is_new { fair.add_zone(spot, mark) } else { fair.set_mark(spot, mark) })
   }
 
   <NameDialog
     title="Zone in spot {spot + 1}"
     name={edit @draft.name}
-    problem={names.problem(@draft.name, :zone, taken: @taken)}
+    problem={@problem}
     can_remove={@zone is not none}
     on.save={save()}
     on.remove={desk.change(fair => fair.remove_zone(spot))}

@@ -1,5 +1,5 @@
 import test_tabs { css, open_tab, role }
-import ../helpers { name_zone, previewed, remove_zone, spot_tile, tab_words }
+import ../helpers { go_to, name_zone, previewed, remove_zone, spot_tile, tab_words }
 
 with test_tabs
 
@@ -61,4 +61,18 @@ test "two tabs keep each other's changes, and neither undoes the other's" {
   expect second.texts(spot_tile(8)) == ["8 Pie Tent 0 people"] and second.is_disabled("Undo")
   expect second.texts(css(".preview .title text")) == ["Elm Show"]
   expect tab_words(first, ".preview") == "Show Ring Barns Stage Night Camp"
+}
+
+test "a new zone can't take over one that another tab has put in its spot" {
+  (first, second) = (open_tab("/"), open_tab("/"))
+  first.click(spot_tile(8))
+  first.type("Name", "Vault")
+  name_zone(second, 8, "Pie Tent")
+  go_to(second, "Roles")
+  second.click("Judge in Pie Tent")
+  first.click("Save")
+  go_to(second, "Zones")
+  expect second.texts(spot_tile(8)) == ["8 Pie Tent 2 people"]
+  expect first.texts(role(:alert))
+    == ["Another window has changed this spot. Tap Cancel to see it."]
 }
