@@ -1,6 +1,6 @@
 // What has to be done to bring the passes on paper into line with the fair as it is now.
 import ./edge { Spot, spot_count }
-import ./fair { Fair, is_allowed }
+import ./fair { Fair, is_allowed, keeps_access }
 import ./pass { Pass }
 
 pub type Remedy = snip(List<Spot>) | collect_unlisted | collect_replaced
@@ -13,6 +13,12 @@ pub spec fn wrongly_opens(fair: Fair, paper: Pass, spot: Spot) -> Bool {
     and not is_allowed(fair, paper.wearer, spot)
 }
 
+spec fn opens_enough(fair: Fair, paper: Pass) -> Bool {
+  every spot in 0..spot_count {
+    if is_allowed(fair, paper.wearer, spot) { paper.keeps(spot) }
+  }
+}
+
 pub fn list(fair: Fair) -> List<Chore> {
   // No pass that opens too much is missed.
   claim every paper in fair.worn {
@@ -21,6 +27,10 @@ pub fn list(fair: Fair) -> List<Chore> {
         any chore in result { chore.paper == paper }
       }
     }
+  }
+
+  claim every chore in result {
+    fair.worn.has(chore.paper) and remedy_for(fair, chore.paper) == chore.remedy
   }
 
   fair.worn.filter_map(paper => Chore { paper, remedy: try remedy_for(fair, paper) })
@@ -36,6 +46,14 @@ fn remedy_for(fair: Fair, paper: Pass) -> Remedy? {
     every spot in 0..spot_count { spots.has(spot) == wrongly_opens(fair, paper, spot) }
   }
 
+  // A pass is only collected if its wearer has left, or has another that opens all of their gates.
+  claim (result is some(:collect_unlisted)) == not fair.people.has(paper.wearer)
+  claim if result is some(:collect_replaced) {
+    any other in fair.worn {
+      other != paper and other.wearer == paper.wearer and opens_enough(fair, other)
+    }
+  }
+
   due = fair.pass_for(paper.wearer) else return :collect_unlisted
   if not serves_as(paper, due) and not needs_printing(fair, due) { return :collect_replaced }
   var extra = List<Spot>()
@@ -49,6 +67,14 @@ fn remedy_for(fair: Fair, paper: Pass) -> Remedy? {
 }
 
 pub fn needs_printing(fair: Fair, due: Pass) -> Bool {
+  // She's spared a print just when they have a pass with the right words and every tab that's due.
+  claim result != any paper in fair.worn {
+    (paper.wearer, paper.name, paper.role) == (due.wearer, due.name, due.role)
+      and every spot in 0..spot_count {
+        due.tabs[spot] is none or paper.tabs[spot] == due.tabs[spot]
+      }
+  }
+
   not fair.worn.any(paper => serves_as(paper, due))
 }
 
@@ -63,6 +89,25 @@ fn serves_as(paper: Pass, due: Pass) -> Bool {
 }
 
 pub fn Chore.finish(self, edit fair: Fair) {
+  // Its pass leaves the record, and comes back without those tabs if it was snipped. No other pass
+  // comes or goes.
+  spec was_worn = (old fair.worn).has(@paper)
+  claim every other: Pass {
+    is_remnant = was_worn and @remedy is :snip(spots) and other == @paper.without(spots)
+    fair.worn.has(other) == (is_remnant or (other != @paper and (old fair.worn).has(other)))
+  }
+
+  claim keeps_access(old fair, fair)
+
+  // Once a chore from the list is done, whatever still opens a wrong gate is another chore's pass.
+  claim if remedy_for(old fair, @paper) == @remedy {
+    every other in fair.worn {
+      every spot in 0..spot_count {
+        if wrongly_opens(fair, other, spot) { other != @paper and (old fair.worn).has(other) }
+      }
+    }
+  }
+
   if not fair.worn.has(@paper) { return }
   fair.note_gone(@paper)
   if @remedy is :snip(spots) { fair.note_printed(@paper.without(spots)) }

@@ -50,6 +50,18 @@ test "a removed zone's tabs open nothing, so they can stay" {
   expect remedies(fair).is_empty() and waiting(fair) == 0
 }
 
+test "someone with two passes has each of them dealt with in turn" {
+  var fair = printed_fair()
+  fair.set_admitted(3, judge, true)
+  print_waiting(edit fair)
+  fair.remove_person(marisol)
+  chore = list(fair)[0]
+  chore.finish(edit fair)
+  expect fair.worn.size == 11
+  expect list(fair).filter(it => it.paper.wearer == marisol).map(it => it.paper.zones_text())
+    == ["Main Gate, Show Ring, Barns, Food Court, Stage, Night Camp"]
+}
+
 type Id = Int where 0 <= it < 15
 
 type Event =

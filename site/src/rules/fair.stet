@@ -35,6 +35,14 @@ pub type Fair {
   claim every method except [add_person, set_person, remove_person, merge_role] {
     identical(@people, old @people)
   }
+  claim every method except [note_printed, note_gone, forget_printing] {
+    identical(@worn, old @worn)
+  }
+  claim every method except [forget_printing] {
+    every spot in 0..spot_count {
+      if old @edge.slots[spot].is_printed() { @edge.slots[spot].is_printed() }
+    }
+  }
 
 pub Fair is Json
 
@@ -263,7 +271,9 @@ pub fn Fair.remove_person(edit self, id: Int) {
 }
 
 pub fn Fair.note_printed(edit self, paper: Pass) {
-  claim @worn.has(paper)
+  claim every other: Pass {
+    @worn.has(other) == (other == paper or (old @worn).has(other))
+  }
 
   for spot in 0..spot_count {
     if paper.tabs[spot] is some(mark) { @edge.note_printed(spot, mark) }
@@ -273,7 +283,13 @@ pub fn Fair.note_printed(edit self, paper: Pass) {
 }
 
 // Its spots stay marked as printed, since there may be another copy.
-pub fn Fair.note_gone(edit self, paper: Pass) { @worn.retain(other => other != paper) }
+pub fn Fair.note_gone(edit self, paper: Pass) {
+  claim every other: Pass {
+    @worn.has(other) == (other != paper and (old @worn).has(other))
+  }
+
+  @worn.retain(other => other != paper)
+}
 
 // Reserves the spots that another version of this fair has printed, as when an old copy is opened.
 pub fn Fair.reserve_spots_of(edit self, other: Fair) {
@@ -289,6 +305,8 @@ pub fn Fair.reserve_spots_of(edit self, other: Fair) {
 
 // This is for when every printed pass is out of use.
 pub fn Fair.forget_printing(edit self) {
+  claim @worn.is_empty() and every slot in @edge.slots { not slot.is_printed() }
+
   @worn.clear()
   @edge.forget_printing()
 }

@@ -35,6 +35,8 @@ pub fn Pass.zones_text(self) -> Text {
 }
 
 pub fn Pass.without(self, spots: [edge.Spot]) -> Pass {
+  claim result == Pass { ..self, tabs: result.tabs }
+
   // Snipping takes off those tabs, and never adds or moves one.
   claim every spot in 0..spot_count {
     result.tabs[spot] == if spots.has(spot) { none } else { @tabs[spot] }
