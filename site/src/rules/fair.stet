@@ -35,7 +35,7 @@ pub type Fair {
   claim every method except [add_person, set_person, remove_person, merge_role] {
     identical(@people, old @people)
   }
-  claim every method except [note_printed, note_gone, forget_printing] {
+  claim every method except [note_printed, note_batch, note_gone, forget_printing] {
     identical(@worn, old @worn)
   }
   claim every method except [forget_printing] {
@@ -280,6 +280,17 @@ pub fn Fair.note_printed(edit self, paper: Pass) {
   }
 
   if not @worn.has(paper) { @worn.push(paper) }
+}
+
+// Returns the passes that weren't on paper already. Only those may be forgotten if the print is
+// scrapped, since a copy of each of the others is still being worn.
+pub fn Fair.note_batch(edit self, batch: [Pass]) -> List<Pass> {
+  claim every paper: Pass { @worn.has(paper) == (batch.has(paper) or (old @worn).has(paper)) }
+  claim every paper: Pass { result.has(paper) == (batch.has(paper) and not (old @worn).has(paper)) }
+
+  fresh = batch.filter(paper => not @worn.has(paper))
+  for paper in fresh { @note_printed(paper) }
+  fresh
 }
 
 // Its spots stay marked as printed, since there may be another copy.

@@ -23,7 +23,8 @@ pub view Printing() {
   var picked: List<combobox.Option> = []
 
   // These were new at the last print. They stay on the sheets until she says how that went, since
-  // a tablet may still be printing from the page.
+  // a tablet may still be printing from the page. If she chooses other passes instead, they stay
+  // worn.
   var just_sent: List<Pass>? = none
 
   live batch = desk.passes.filter(due => match @job {
@@ -43,9 +44,10 @@ pub view Printing() {
   // A browser never says whether it printed, so the safe guess is that these are now being worn.
   fn note_printed() {
     if @batch.is_empty() { return }
-    fresh = @batch.filter(due => not desk.fair.worn.has(due))
+    on_sheets = @batch
+    var fresh = List<Pass>()
+    desk.change_for_good(fair => fresh = fair.note_batch(on_sheets))
     @just_sent = (@just_sent else []) + fresh
-    desk.change_for_good(fair => for paper in fresh { fair.note_printed(paper) })
   }
 
   fn take_back() {
@@ -89,7 +91,9 @@ pub view Printing() {
         </button>
       }
     </div>
-    if @job is :picked { <PeoplePicker picked={edit @picked}/> }
+    if @job is :picked {
+      <PeoplePicker picked={@picked} on.change={(@picked, @just_sent) = (value, none)}/>
+    }
     if @just_sent is not none {
       <Outcome on.success={@just_sent = none} on.failure={take_back()}/>
     }
@@ -149,7 +153,7 @@ view GateCards() {
   }
 }
 
-view PeoplePicker(edit picked: List<combobox.Option>) {
+view PeoplePicker(picked: [combobox.Option], on.change: List<combobox.Option>) {
   var search = ""
   live matches = desk.passes
     .map(due => combobox.Option { value: "{due.wearer}", label: "{due.name} ({due.role})" })
@@ -158,9 +162,9 @@ view PeoplePicker(edit picked: List<combobox.Option>) {
   <combobox.MultiSelect
     aria-label="Whose passes"
     placeholder="Type a name"
-    chosen={@picked}
+    chosen={picked}
     options={@matches[..min(@matches.size, most_suggestions)]}
     on.search={@search = value}
-    on.change={@picked = value}
+    on.change={on.change(value)}
   />
 }

@@ -1,8 +1,10 @@
-import test_tabs { BoundingBox, css }
+import json
+import test_tabs { BoundingBox, BrowserTab, css }
 import ../helpers {
   go_to, open_step, paste_people, print_waiting, remove_zone, spot_tile, tab_words,
 }
 import ../rules/marks { Symbol }
+import ../rules/sample { sample_fair }
 
 with test_tabs
 
@@ -85,6 +87,60 @@ test "passes that were scrapped are waiting again, even after two tries" {
   for _ in 0..2 { tab.click("Print 3 sheets") }
   tab.click("No, scrap them")
   expect tab.count(css(".uncut-pass")) == 10
+}
+
+fn pick(tab: BrowserTab, name: Str, role: Str) {
+  tab.type("Whose passes", name)
+  tab.click("{name} ({role})")
+}
+
+// Closes Cash Office to the two vendors, and gives the names on the passes that come up to be
+// snipped.
+fn vendors_to_snip(tab: BrowserTab) -> List<Text> {
+  go_to(tab, "Roles")
+  tab.click("Vendor in Cash Office")
+  go_to(tab, "Snip")
+  tab.texts(css("article h3"))
+}
+
+test "scrapping a reprint doesn't forget the passes that are being worn" {
+  tab = open_step("Print")
+  print_waiting(tab)
+  paste_people(tab, "Ann Lee, Vendor")
+  tab.click("Add 1 person")
+  go_to(tab, "Print")
+  for button in ["Everyone", "Print 3 sheets", "No, scrap them"] { tab.click(button) }
+  expect vendors_to_snip(tab) == ["Priya Raman", "Gus Delacroix"]
+}
+
+test "scrapping a print doesn't forget an earlier one of somebody else" {
+  tab = open_step("Print")
+  tab.click("Pick people")
+  pick(tab, "Priya Raman", "Vendor")
+  tab.click("Print 1 sheet")
+  tab.click(css(".chip-remove"))
+  pick(tab, "Gus Delacroix", "Vendor")
+  for button in ["Print 1 sheet", "No, scrap them"] { tab.click(button) }
+  expect vendors_to_snip(tab) == ["Priya Raman"]
+}
+
+test "passes count as worn if she never says how they printed" {
+  tab = open_step("Print")
+  for button in ["Print 3 sheets", "Everyone", "Print 3 sheets", "No, scrap them"] {
+    tab.click(button)
+  }
+
+  tab.reload()
+  expect vendors_to_snip(tab) == ["Priya Raman", "Gus Delacroix"]
+}
+
+test "a tab that slept through a print can't scrap it" {
+  tab = open_step("Print")
+  var elsewhere = sample_fair()
+  for paper in elsewhere.passes() { elsewhere.note_printed(paper) }
+  tab.store(:unsent, "fair", json.encode(elsewhere), is_heard: false)
+  for button in ["Print 3 sheets", "No, scrap them"] { tab.click(button) }
+  expect vendors_to_snip(tab) == ["Priya Raman", "Gus Delacroix"]
 }
 
 test "a print from the browser's menu can't be undone, and its spots are never reused" {
