@@ -3,6 +3,7 @@ import widgets/dialog
 import widgets/tabs
 import ./desk
 import ./keeping { FairButtons }
+import ./rules/fair { Fair }
 import ./steps/roles { Roles }
 import ./steps/people { People }
 import ./steps/arrange { Arrange }
@@ -20,6 +21,9 @@ table Step | label: Str {
   printing | "Print"
   snips    | "Snip"
 }
+
+// No handler begins a new season until she has said yes.
+claim before Fair.forget_printing() { dialog.confirm returned true }
 
 var step = Step.zones
 

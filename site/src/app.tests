@@ -1,5 +1,5 @@
 import test_tabs { css, open_tab }
-import ./helpers { go_to, name_zone, paste_people, previewed, tab_words }
+import ./helpers { go_to, name_zone, paste_people, previewed, print_waiting, tab_words }
 
 with test_tabs
 
@@ -28,6 +28,21 @@ test "every step fits the screen with the longest names, and its buttons are big
         expect button.width >= 56.0 and button.height >= 56.0
       }
     }
+  }
+}
+
+test "the browser's menu prints no pass from another step, where it wouldn't be recorded" {
+  set_time_limit(120s)
+  tab = open_tab("/")
+  print_waiting(tab)
+  go_to(tab, "Roles")
+  tab.click("Vendor in Cash Office")
+  for step in ["Zones", "Roles", "Arrange", "Paces", "Snip"] {
+    go_to(tab, step)
+    expect tab.screen().contains("GATE PASS")
+    tab.set_printing(true)
+    expect tab.screen() == "at /\nTo print passes or gate cards, choose them in step 6."
+    tab.set_printing(false)
   }
 }
 

@@ -41,6 +41,39 @@ test "a new season frees the retired spots, and everyone needs a pass" {
   expect tab.count(css(".uncut-pass")) == 10
 }
 
+test "nothing forgets the worn passes if she cancels" {
+  tab = open_tab("/")
+  for button in ["Fair", "Save a copy", "Close"] { tab.click(button) }
+  print_waiting(tab)
+  open_file(tab, tab.downloads()[0].body)
+  tab.click("Cancel")
+  for button in ["Start an empty fair", "Load the sample", "Begin a new season"] {
+    tab.click(button)
+    tab.click("Cancel")
+  }
+
+  tab.click("Close")
+  go_to(tab, "Snip")
+  expect tab.is_visible("Of 10 printed passes, none opens a gate that it shouldn’t.")
+}
+
+test "a copy takes the worn passes, the withdrawals and the retired spots to another device" {
+  tab = open_tab("/")
+  print_waiting(tab)
+  remove_zone(tab, 3)
+  go_to(tab, "People")
+  for button in ["Edit Gus Delacroix", "Cash Office", "Save", "Fair", "Save a copy"] {
+    tab.click(button)
+  }
+
+  phone = open_tab("/", browser: "phone")
+  open_file(phone, tab.downloads()[0].body)
+  phone.click("Replace")
+  expect phone.texts(spot_tile(3)) == ["3 Retired Barns tabs may still be worn"]
+  go_to(phone, "Snip")
+  expect phone.texts(css("article hgroup")) == ["Gus Delacroix Snip off Cash Office."]
+}
+
 test "every step of an empty fair says what to do" {
   tab = open_tab("/")
   for button in ["Start my own", "Cancel", "Start my own", "Replace"] { tab.click(button) }

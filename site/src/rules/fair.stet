@@ -285,8 +285,13 @@ pub fn Fair.note_printed(edit self, paper: Pass) {
 // Returns the passes that weren't on paper already. Only those may be forgotten if the print is
 // scrapped, since a copy of each of the others is still being worn.
 pub fn Fair.note_batch(edit self, batch: [Pass]) -> List<Pass> {
-  claim every paper: Pass { @worn.has(paper) == (batch.has(paper) or (old @worn).has(paper)) }
-  claim every paper: Pass { result.has(paper) == (batch.has(paper) and not (old @worn).has(paper)) }
+  claim every paper: Pass {
+    @worn.has(paper) == (batch.has(paper) or (old @worn).has(paper))
+  }
+
+  claim every paper: Pass {
+    result.has(paper) == (batch.has(paper) and not (old @worn).has(paper))
+  }
 
   fresh = batch.filter(paper => not @worn.has(paper))
   for paper in fresh { @note_printed(paper) }

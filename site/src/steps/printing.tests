@@ -134,13 +134,33 @@ test "passes count as worn if she never says how they printed" {
   expect vendors_to_snip(tab) == ["Priya Raman", "Gus Delacroix"]
 }
 
-test "a tab that slept through a print can't scrap it" {
-  tab = open_step("Print")
+fn sleep_through_a_print(tab: BrowserTab) {
   var elsewhere = sample_fair()
   for paper in elsewhere.passes() { elsewhere.note_printed(paper) }
   tab.store(:unsent, "fair", json.encode(elsewhere), is_heard: false)
+}
+
+test "a tab that slept through a print can't undo its way back past it" {
+  tab = open_step("Roles")
+  tab.click("Vendor in Stage")
+  sleep_through_a_print(tab)
+  tab.click("Undo")
+  expect vendors_to_snip(tab) == ["Priya Raman", "Gus Delacroix"]
+}
+
+test "a tab that slept through a print can't scrap it" {
+  tab = open_step("Print")
+  sleep_through_a_print(tab)
   for button in ["Print 3 sheets", "No, scrap them"] { tab.click(button) }
   expect vendors_to_snip(tab) == ["Priya Raman", "Gus Delacroix"]
+}
+
+test "Redo can't bring back a fair from before a print" {
+  tab = open_step("Roles")
+  for button in ["Vendor in Stage", "Undo"] { tab.click(button) }
+  expect tab.is_enabled("Redo")
+  print_waiting(tab)
+  expect tab.is_disabled("Redo")
 }
 
 test "a print from the browser's menu can't be undone, and its spots are never reused" {
