@@ -7,21 +7,54 @@ import ./layout { Align }
 // `size` is the font's. The area is a fifth taller than that, to hold accents and descenders.
 pub data Line { text: Text, size: Int, area: Area }
 
-pub fn Line.baseline(self) -> Int { @area.top + @size * 95 / 100 }
+pub fn Line.baseline(self) -> Int {
+  // Capitals and descenders stay inside the area.
+  claim if is_true_to_size(self) and @size >= 0 {
+    @area.top <= result - @size * 3 / 4 and result + @size * 22 / 100 <= @area.bottom
+  }
+
+  @area.top + @size * 95 / 100
+}
 
 pub fn Line.capital_height(self) -> Int { @size * 7 / 10 }
+
+// Whether a line's letters are of the size that its area is made for. Drawing them there neither
+// squeezes nor stretches them.
+pub spec fn is_true_to_size(line: Line) -> Bool {
+  line.area.bottom - line.area.top == line.size * 6 / 5
+    and line.area.right - line.area.left == measure(line.text) * line.size / 1000
+}
+
+// The characters of a text, apart from its spaces.
+pub spec fn letters(text: [u8]) -> [Int] { utf8_chars(text).filter(is_letter) }
+
+spec fn is_letter(code: Int) -> Bool { not (code == ' ' or '\t' <= code <= '\r') }
+
+// The largest size at which the text would fit without wrapping.
+pub spec fn one_line_size(text: Str, width: Int, height: Int) -> Int {
+  min(height * 5 / 6, width * 1000 / max(measure(text), 1))
+}
 
 // Sets the text as large as it will go, on up to three lines.
 pub fn fit(text: Str, area: Area, align: Align) -> List<Line> {
   require area.left <= area.right and area.top <= area.bottom
+  claim 1 <= result.size <= 3
+  claim result.map(line => line.text).flat_map(row => letters(row)) == letters(text)
   claim every line in result { is_inside(line.area, area) }
+  claim every line in result { is_true_to_size(line) }
+  claim every line in result {
+    line.size >= one_line_size(text, area.right - area.left, area.bottom - area.top)
+  }
 
-  rows = wrappings(text).max_by(choice => merit(choice, area)) else panic("one line is a wrapping")
+  claim every i in 1..result.size { result[i].area.top == result[i - 1].area.bottom }
+
+  rows = best_wrapping(text, area)
   size = font_size(rows, area)
   height = size * 6 / 5
   var lines = List<Line>(), top = area.top + (area.height() - rows.size * height) / 2
   for i, row in rows {
     invariant area.top <= top and top + (rows.size - i) * height <= area.bottom
+    invariant lines.map(line => line.text) == rows[..i]
 
     width = min(measure(row) * size / 1000, area.width())
     left = area.left + indent(align, area.width() - width)
@@ -37,6 +70,15 @@ pub fn fit(text: Str, area: Area, align: Align) -> List<Line> {
   lines
 }
 
+fn best_wrapping(text: Str, area: Area) -> List<Text> {
+  require area.left <= area.right and area.top <= area.bottom
+  claim is_wrapping(result, text)
+  claim font_size(result, area)
+    >= one_line_size(text, area.right - area.left, area.bottom - area.top)
+
+  wrappings(text).max_by(choice => merit(choice, area)) else panic("one line is a wrapping")
+}
+
 fn indent(align: Align, spare: Int) -> Int {
   match align {
     :left => 0
@@ -48,6 +90,7 @@ fn indent(align: Align, spare: Int) -> Int {
 fn font_size(rows: [Text], area: Area) -> Int {
   require area.left <= area.right and area.top <= area.bottom
   claim result >= 0 and rows.size * (result * 6 / 5) <= area.bottom - area.top
+  claim every row in rows { measure(row) * result <= (area.right - area.left) * 1000 }
 
   widest = rows.map(row => measure(row)).max() else 0
   min(area.height() / max(rows.size, 1) * 5 / 6, area.width() * 1000 / max(widest, 1))
@@ -56,27 +99,58 @@ fn font_size(rows: [Text], area: Area) -> Int {
 // Another line has to make the letters about a tenth larger to be worth it.
 fn merit(rows: [Text], area: Area) -> Int { font_size(rows, area) * (11 - rows.size) }
 
+spec fn is_wrapping(rows: [Text], text: Str) -> Bool {
+  1 <= rows.size <= 3 and rows.flat_map(row => letters(row)) == letters(text)
+}
+
 // Every way to put the text on one, two or three lines, breaking after a space or a hyphen.
 fn wrappings(text: Str) -> List<List<Text>> {
+  claim result.size > 0 and result[0] == [text]
+  claim every rows in result { is_wrapping(rows, text) }
+
   breaks = unicode.char_indices(text).list().filter_map(((at, c)) => {
     if c is ' ' | '-' and 0 < at < text.size - 1 { some(at + 1) } else { none }
   })
 
   var found: List<List<Text>> = [[text]]
   for i, first in breaks {
+    invariant every rows in found { is_wrapping(rows, text) }
+
     found.push([text[..first].trim(), text[first..].trim()])
+    proof break_keeps_letters(text, first)
     for second in breaks[i + 1..] {
+      invariant every rows in found { is_wrapping(rows, text) }
+
       found.push([text[..first].trim(), text[first..second].trim(), text[second..].trim()])
+      proof break_keeps_letters(text[first..], second - first)
     }
   }
 
   found
 }
 
+proof fn break_keeps_letters(text: [u8], at: Int) {
+  require 0 <= at <= text.size and is_utf8(text[..at]) and is_utf8(text[at..])
+  claim letters(text) == letters(text[..at].trim()) + letters(text[at..])
+  claim letters(text[at..].trim()) == letters(text[at..])
+
+  utf8_chars_trimmed(text[..at], is_letter)
+  utf8_chars_trimmed(text[at..], is_letter)
+  prove text == text[..at] + text[at..]
+  prove utf8_chars(text[..at] + text[at..]) == utf8_chars(text[..at]) + utf8_chars(text[at..])
+}
+
 // The text's width in bold Helvetica or Arial, in thousandths of the font's size.
 fn measure(text: Str) -> Size {
+  claim result <= 1000 * text.char_count()
+
   var width: Size = 0
-  for c in text.chars { width += advance(c) }
+  for c in text.chars {
+    invariant width + 1000 * _rest.char_count() <= 1000 * text.char_count()
+
+    width += advance(c)
+  }
+
   width
 }
 

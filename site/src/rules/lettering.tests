@@ -20,3 +20,12 @@ test "no letter of a name is lost" (first: Text, middle: Text, last: Text) {
   name = "{first} {middle}-{last}"
   expect rows(name).join("").words().list().join("") == name.words().list().join("")
 }
+
+// The claims share `measure` with the code. These are the sums of Helvetica Bold's own widths.
+test measure {
+  "ABCDEFGHIJKLMNOPQRSTUVWXYZ" => 17889
+  "abcdefghijklmnopqrstuvwxyz" => 14003
+  "0123456789 -."              => 6449
+  "e\u{301}"                   => 556
+  "山田"                       => 2000
+}
