@@ -23,6 +23,7 @@ pub fn Line.capital_height(self) -> Int { @size * 7 / 10 }
 pub spec fn is_true_to_size(line: Line) -> Bool {
   line.area.bottom - line.area.top == line.size * 6 / 5
     and line.area.right - line.area.left == measure(line.text) * line.size / 1000
+    and line.area.right - line.area.left >= line.size / 4
 }
 
 // The characters of a text, apart from its spaces.
@@ -140,9 +141,10 @@ proof fn break_keeps_letters(text: [u8], at: Int) {
   prove utf8_chars(text[..at] + text[at..]) == utf8_chars(text[..at]) + utf8_chars(text[at..])
 }
 
-// The text's width in bold Helvetica or Arial, in thousandths of the font's size.
+// The text's width in bold Helvetica or Arial, in thousandths of the font's size. It's never zero,
+// even for bare accents, since a browser would ignore that width and let them run on.
 fn measure(text: Str) -> Size {
-  claim result <= 1000 * text.char_count()
+  claim 278 <= result <= 1000 * max(text.char_count(), 1)
 
   var width: Size = 0
   for c in text.chars {
@@ -151,7 +153,7 @@ fn measure(text: Str) -> Size {
     width += advance(c)
   }
 
-  width
+  max(width, advance(' '))
 }
 
 fn advance(c: Char) -> Size {

@@ -31,7 +31,11 @@ pub fn lines(pass: Pass, layout: Layout, part: Part) -> List<Line> {
 pub proof fn words_never_vanish(pass: Pass, layout: Layout, part: Part) {
   require pass.name.char_count() <= Kind.person.most_letters
   require pass.role.char_count() <= Kind.role.most_letters
-  claim every line in lines(pass, layout, part) { line.size >= 9 }
+  claim every line in lines(pass, layout, part) {
+    line.size >= 9 and line.area.right > line.area.left
+  }
+
+  prove every line in lines(pass, layout, part) { line.size >= 9 }
 }
 
 // Neither the scissors nor the punch comes within 3 mm of a name or a role.

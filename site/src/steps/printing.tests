@@ -59,13 +59,14 @@ test "as a browser draws them, awkward names stay clear of the cuts" {
     "山田太郎",
     "🐄🐖🐓🐑🐐🐎",
     "@".repeat(20),
+    "\u{941}".repeat(40),  // These are vowel signs, which have no width of their own.
   ]
   paste_people(tab, awkward.map(name => "{name}, Judge").join("\n"))
-  tab.click("Add 8 people")
+  tab.click("Add 9 people")
   go_to(tab, "Print")
   tab.set_printing(true)
   names = tab.bounding_boxes(css(".name"))
-  expect names.size == 8
+  expect names.size == 9
   for i, cut in tab.bounding_boxes(css(".cut")) { expect is_on_face(names[i], cut) }
 }
 
