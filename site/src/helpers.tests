@@ -1,4 +1,16 @@
-import test_tabs { BrowserTab, css, open_tab }
+import json
+import test_tabs { BoundingBox, BrowserTab, css, open_tab }
+import ./rules/fair { Fair }
+
+pub const pixels_per_mm = 96.0 / 25.4
+
+pub fn is_within(inner: BoundingBox, outer: BoundingBox, margin_mm: F64 = 0.0) -> Bool {
+  margin = margin_mm * pixels_per_mm
+  inner.x >= outer.x + margin
+    and inner.y >= outer.y + margin
+    and inner.x + inner.width <= outer.x + outer.width - margin
+    and inner.y + inner.height <= outer.y + outer.height - margin
+}
 
 // What a screen reader says of the pass in the preview.
 pub fn previewed(tab: BrowserTab) -> Text { tab.name_of(css(".preview .pass-picture")) }
@@ -12,6 +24,13 @@ pub fn go_to(tab: BrowserTab, step: Str) { tab.click(css("[role=tab]", showing: 
 
 pub fn open_step(step: Str) -> BrowserTab {
   tab = open_tab("/")
+  go_to(tab, step)
+  tab
+}
+
+pub fn open_fair(fair: Fair, step: Str) -> BrowserTab {
+  tab = open_tab("/")
+  tab.store(:unsent, "fair", json.encode(fair))
   go_to(tab, step)
   tab
 }

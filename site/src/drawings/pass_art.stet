@@ -5,7 +5,7 @@ import ../rules/edge { Spot }
 import ../rules/layout { Layout, SymbolPlace }
 import ../rules/lettering { Line }
 import ../rules/marks { Mark }
-import ../rules/pass { Format, Pass, pass_height, tab_width }
+import ../rules/pass { Format, Pass, pass_height }
 import ../rules/wording { ribbon_end }
 import ./shapes { Block, Lines, Shape, Words, points_text }
 
@@ -60,13 +60,7 @@ view Awning(title: Str, format: Format) {
   scallops = "q-37.5 56-75 0".repeat(format.spots * 2)
 
   <path d="M0 {corner}L{corner} 0H{format.width()}V125{scallops}Z" fill="#14213d"/>
-  <Words
-    class="title"
-    text={title}
-    area={Area { left: 60, top: 28, right: hole.left - 30, bottom: 118 }}
-    align={:left}
-    fill="white"
-  />
+  <Lines class="title" lines={wording.title_lines(title, format)} fill="white"/>
   <Words
     text="GATE PASS"
     area={Area { left: hole.right + 30, top: 48, right: format.width() - 50, bottom: 100 }}
@@ -90,28 +84,13 @@ view Ribbon(lines: [Line], band: Area) {
 // The dotted line is where to snip if the zone is withdrawn later.
 pub view Tab(spot: Spot, mark: Mark, place: SymbolPlace) {
   tab = cuts.tab_area(spot)
-  label_top = tab.top + place.label_top
+  symbol = wording.symbol_area(spot, place)
 
   <g class="tab" fill={mark.ink.lettering}>
     <Block area={tab.inset(6, 7)} fill={mark.ink.color}/>
     <Block area={tab} fill="none" stroke="black" stroke-width="2" stroke-dasharray="3 7"/>
-    <Shape
-      symbol={mark.symbol}
-      left={tab.left + (tab_width - place.size) / 2}
-      top={tab.top + place.top}
-      size={place.size}
-    />
-    if place is not :alone {
-      <Words
-        text={mark.name}
-        area={Area {
-          left: tab.left + 14,
-          top: label_top,
-          right: tab.right - 14,
-          bottom: label_top + 80,
-        }}
-      />
-    }
+    <Shape symbol={mark.symbol} left={symbol.left} top={symbol.top} size={symbol.width()}/>
+    <Lines lines={wording.zone_lines(mark.name, spot, place)}/>
   </g>
 }
 

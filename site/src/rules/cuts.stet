@@ -17,13 +17,18 @@ pub spec fn is_inside(inner: Area, outer: Area) -> Bool {
     and outer.top <= inner.top <= inner.bottom <= outer.bottom
 }
 
-// Whether the rectangle between two points is at least 3 mm from an area, which allows for a shaky
-// hand. A straight cut between the points is inside that rectangle.
+// Whether the rectangle between two points keeps a margin from an area. A straight cut between the
+// points is inside that rectangle.
+pub spec fn keeps_margin(from: Point, to: Point, area: Area, margin: Int) -> Bool {
+  max(from.x, to.x) <= area.left - margin
+    or min(from.x, to.x) >= area.right + margin
+    or max(from.y, to.y) <= area.top - margin
+    or min(from.y, to.y) >= area.bottom + margin
+}
+
+// 3 mm allows for a shaky hand.
 pub spec fn stays_clear(from: Point, to: Point, area: Area) -> Bool {
-  max(from.x, to.x) <= area.left - 30
-    or min(from.x, to.x) >= area.right + 30
-    or max(from.y, to.y) <= area.top - 30
-    or min(from.y, to.y) >= area.bottom + 30
+  keeps_margin(from, to, area, 30)
 }
 
 // One corner is clipped, so a pass that's back to front doesn't match a gate's card.
@@ -69,6 +74,10 @@ pub fn outline(pass: Pass) -> List<Point> {
     result[2 * spot + 1] == Point { x: 150 * spot, y }
       and result[2 * spot + 2] == Point { x: 150 * spot + 150, y }
   }
+
+  // The rest of it is the two sides, the top and the clipped corner.
+  claim result[2 * pass.format.spots + 1..]
+    == [Point { x: 150 * pass.format.spots, y: 0 }, Point { x: 60, y: 0 }, Point { x: 0, y: 60 }]
 
   claim every i in 1..result.size { stays_clear(result[i - 1], result[i], face(pass.format)) }
 

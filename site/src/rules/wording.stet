@@ -1,9 +1,10 @@
-// The wearer's name and role, as they're set on a pass.
-import ./cuts { Point, hole, outline, stays_clear }
-import ./layout { Layout, Part }
+// The names of the wearer, the role, the zones and the fair, as they're set on a pass.
+import ./cuts { Area, Point, hole, keeps_margin, outline, stays_clear }
+import ./edge { Spot }
+import ./layout { Layout, Part, SymbolPlace }
 import ./lettering { Line, is_true_to_size, letters, one_line_size }
 import ./names { Kind }
-import ./pass { Pass }
+import ./pass { Format, Pass }
 
 // How far the role's ribbon reaches past each end of its words.
 pub const ribbon_end = 70
@@ -52,5 +53,61 @@ pub proof fn no_cut_crosses_words(pass: Pass, layout: Layout, part: Part) {
       Point { x: punch.right, y: punch.bottom },
       line.area,
     )
+  }
+}
+
+pub fn title_lines(title: Str, format: Format) -> List<Line> {
+  lettering.fit(
+    title,
+    Area { left: 60, top: 28, right: hole(format).left - 30, bottom: 118 },
+    :left,
+  )
+}
+
+pub proof fn no_cut_crosses_title(pass: Pass, title: Str) {
+  spec cut = outline(pass)
+  claim every line in title_lines(title, pass.format) {
+    line.area.right <= hole(pass.format).left - 30
+      and every i in 1..cut.size { keeps_margin(cut[i - 1], cut[i], line.area, 0) }
+  }
+}
+
+// Whether something is 1 mm or more inside a spot's tab, so that a snip takes all of it off.
+spec fn is_on_tab(area: Area, spot: Spot) -> Bool {
+  150 * spot + 10 <= area.left <= area.right <= 150 * spot + 140
+    and 630 <= area.top <= area.bottom <= 840
+}
+
+pub fn symbol_area(spot: Spot, place: SymbolPlace) -> Area {
+  claim is_on_tab(result, spot) and result.width() == place.size and result.height() == place.size
+
+  tab = cuts.tab_area(spot)
+  left = tab.left + (tab.width() - place.size) / 2
+  top = tab.top + place.top
+  Area { left, top, right: left + place.size, bottom: top + place.size }
+}
+
+pub fn zone_lines(name: Str, spot: Spot, place: SymbolPlace) -> List<Line> {
+  claim if place is not :alone {
+    result.map(line => line.text).flat_map(row => letters(row)) == letters(name)
+  }
+
+  claim every line in result { is_on_tab(line.area, spot) and is_true_to_size(line) }
+  spec symbol = symbol_area(spot, place)
+  claim every line in result {
+    line.area.bottom <= symbol.top or line.area.top >= symbol.bottom
+  }
+
+  if place is :alone { return [] }
+  tab = cuts.tab_area(spot)
+  top = tab.top + place.label_top
+  lettering.fit(name, Area { ..tab.inset(14, 0), top, bottom: top + 80 }, :center)
+}
+
+// This is for a pass with any tabs, so it also covers snipping off a neighbor later.
+pub proof fn no_cut_crosses_zone_name(pass: Pass, name: Str, spot: Spot, place: SymbolPlace) {
+  spec cut = outline(pass)
+  claim every line in zone_lines(name, spot, place) {
+    every i in 1..cut.size { keeps_margin(cut[i - 1], cut[i], line.area, 10) }
   }
 }

@@ -1,14 +1,12 @@
 import json
 import test_tabs { BoundingBox, BrowserTab, css }
 import ../helpers {
-  go_to, open_step, paste_people, print_waiting, remove_zone, spot_tile, tab_words,
+  go_to, open_step, paste_people, pixels_per_mm, print_waiting, remove_zone, spot_tile, tab_words,
 }
 import ../rules/marks { Symbol }
 import ../rules/sample { sample_fair }
 
 with test_tabs
-
-const pixels_per_mm = 96.0 / 25.4
 
 test "the sheets have everyone once, with the forbidden and spare spots marked for cutting" {
   tab = open_step("Print")
