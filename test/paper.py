@@ -1,0 +1,173 @@
+#!/usr/bin/env python3
+"""Prints the built site to A4 and Letter PDFs in Chromium, and measures what's on each page.
+
+A page test has the print styles, but no paper. So it can't see a sheet that's shrunk to fit, cut
+off at a margin or split over two pages.
+"""
+import base64
+import contextlib
+import functools
+import http.server
+import json
+import os
+import re
+import shutil
+import signal
+import subprocess
+import sys
+import tempfile
+import threading
+import time
+import zlib
+
+PAPERS = {"A4": (210, 297), "Letter": (215.9, 279.4)}
+
+# Each size's spots, its width in millimeters, and how many of the ten passes are on each page.
+FORMATS = [(5, 75, [6, 4]), (8, 120, [4, 4, 2]), (10, 150, [2] * 5), (12, 180, [2] * 5)]
+
+# Printers can't reach the paper's very edge.
+LEAST_MARGIN = 12
+
+
+class Browser:
+    """Drives one tab by the DevTools protocol."""
+
+    def __init__(self, process):
+        self.process, self.last_id, self.session = process, 0, {}
+        target = self.call("Target.createTarget", url="about:blank")
+        self.session = self.call("Target.attachToTarget", flatten=True, **target)
+
+    def call(self, method, **params):
+        self.last_id += 1
+        request = {"id": self.last_id, "method": method, "params": params, **self.session}
+        self.process.stdin.write(json.dumps(request).encode() + b"\0")
+        self.process.stdin.flush()
+        while True:
+            reply = json.loads(b"".join(iter(self.read_byte, b"\0")))
+            if reply.get("id") == self.last_id:
+                assert "result" in reply, reply
+                return reply["result"]
+
+    def read_byte(self):
+        return self.process.stdout.read(1) or sys.exit("Chromium stopped.")
+
+    def click(self, words):
+        """Waits for a button whose text has these words, and clicks it."""
+        script = f"""(async () => {{
+          const button = [...document.querySelectorAll("button:enabled")]
+            .find(it => it.textContent.includes({json.dumps(words)}));
+          button?.click();
+          await new Promise(requestAnimationFrame);
+          return !!button;
+        }})()"""
+        while not self.call("Runtime.evaluate", expression=script, awaitPromise=True)["result"]["value"]:
+            time.sleep(0.05)
+
+    def print_to_pdf(self, width, height):
+        reply = self.call("Page.printToPDF", paperWidth=width / 25.4, paperHeight=height / 25.4)
+        return base64.b64decode(reply["data"])
+
+
+class QuietHandler(http.server.SimpleHTTPRequestHandler):
+    def log_message(self, *_):
+        pass
+
+
+@contextlib.contextmanager
+def open_site():
+    names = [os.getenv("CHROME"), os.getenv("CHROME_PATH"), "chromium", "chromium-browser", "google-chrome"]
+    chromium = next((name for name in names if name and shutil.which(name)), None)
+    assert chromium, "This needs Chromium, on PATH or in CHROME_PATH."
+    handler = functools.partial(QuietHandler, directory=os.environ["SITE"])
+    server = http.server.ThreadingHTTPServer(("127.0.0.1", 0), handler)
+    threading.Thread(target=server.serve_forever, daemon=True).start()
+    with tempfile.TemporaryDirectory(ignore_cleanup_errors=True) as profile:
+        # Chromium takes its commands on descriptor 3, and replies on 4.
+        process = subprocess.Popen(
+            ["sh", "-c", 'exec "$@" 3<&0 4>&1 </dev/null >/dev/null 2>&1', "sh", chromium, "--headless",
+             "--no-sandbox", "--disable-background-networking", "--remote-debugging-pipe",
+             f"--user-data-dir={profile}"],
+            stdin=subprocess.PIPE, stdout=subprocess.PIPE)
+        try:
+            browser = Browser(process)
+            browser.call("Page.navigate", url=f"http://127.0.0.1:{server.server_port}/")
+            yield browser
+        finally:
+            # Chromium quits when its commands end.
+            process.stdin.close()
+            with contextlib.suppress(subprocess.TimeoutExpired):
+                process.wait(10)
+            process.kill()
+
+
+def pages_of(pdf):
+    """Gives each page's drawing commands."""
+    for number in re.findall(rb"/Contents (\d+) 0 R", pdf):
+        start = re.search(rb"\n" + number + rb" 0 obj\n.*?stream\n", pdf, re.S).end()
+        yield zlib.decompressobj().decompress(pdf[start:]).decode("latin-1")
+
+
+def bounds(points, transforms):
+    """Gives the left, bottom, right and top of some points on the paper, in millimeters."""
+    for a, b, c, d, e, f in reversed(transforms):
+        points = [(a * x + c * y + e, b * x + d * y + f) for x, y in points]
+    xs, ys = zip(*points)
+    return [edge * 25.4 / 72 for edge in (min(xs), min(ys), max(xs), max(ys))]
+
+
+def outlines(page):
+    """Gives the bounds of what shows of each pass's outline, which is any large stroked polygon."""
+    transforms, clips, saved, points = [], [], [], []
+    for line in page.splitlines():
+        *operands, command = line.split(" ")
+        if command == "q":
+            saved.append((transforms, clips))
+        elif command == "Q":
+            transforms, clips = saved.pop()
+        elif command == "cm":
+            transforms = transforms + [list(map(float, operands))]
+        elif command in ("m", "l"):
+            points.append(tuple(map(float, operands)))
+        elif command == "re":
+            x, y, width, height = map(float, operands)
+            points += [(x, y), (x + width, y + height)]
+        elif command in ("W", "W*"):
+            clips = clips + [bounds(points, transforms)]
+        elif command == "S" and len(points) > 5:
+            lefts, bottoms, rights, tops = zip(bounds(points, transforms), *clips)
+            if min(rights) - max(lefts) > 30:
+                yield max(lefts), max(bottoms), min(rights), min(tops)
+        if command in ("S", "f", "f*", "n"):
+            points = []
+
+
+def check(browser, what, pass_width, counts):
+    for paper, (width, height) in PAPERS.items():
+        where = f"{what} for {pass_width} mm passes, on {paper}"
+        pages = [list(outlines(page)) for page in pages_of(browser.print_to_pdf(width, height))]
+        found = [len(boxes) for boxes in pages]
+        assert found == counts, f"{where}: the pages have {found} outlines, not {counts}"
+        for left, bottom, right, top in sum(pages, []):
+            # The sheet lies on its side.
+            size = (top - bottom, right - left)
+            assert abs(size[0] - pass_width) < 0.05 and abs(size[1] - 85) < 0.05, f"{where}: one is {size}"
+            margin = min(left, bottom, width - right, height - top)
+            assert margin >= LEAST_MARGIN, f"{where}: one is {margin} mm from the edge"
+
+
+def main():
+    signal.signal(signal.SIGALRM, lambda *_: sys.exit("This took too long."))
+    signal.alarm(240)
+    with open_site() as browser:
+        # The narrowest pass only has room for five zones.
+        for button in ["Cash Office", "Remove", "Night Camp", "Remove"]:
+            browser.click(button)
+        for spots, width, counts in FORMATS:
+            for button in ["Zones", f"{spots} spots", "Print", "Everyone"]:
+                browser.click(button)
+            check(browser, "Cutting sheets", width, counts)
+            browser.click("Gate cards")
+            check(browser, "Gate cards", width, [1] * 5)
+
+
+main()
