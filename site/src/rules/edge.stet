@@ -84,6 +84,10 @@ pub data Gate { key spot: Spot, mark: Mark }
 
 // The zones that are open, from left to right.
 pub fn Edge.gates(self) -> List<Gate> {
+  claim every gate: Gate {
+    result.has(gate) == (@slots[gate.spot] is :open(zone) and zone.mark == gate.mark)
+  }
+
   var gates = List<Gate>()
   for spot, slot in @slots {
     if slot is :open(zone) { gates.push(Gate { spot, mark: zone.mark }) }

@@ -28,6 +28,9 @@ pub type Fair {
   claim every id, person in @people { id < @next_id and @roles.has(person.role) }
   // These hold for every change to a fair, including one that's added later.
   claim every method { @next_id >= old @next_id }
+  claim every method {
+    if has_ids_below(old @edge, old @next_id) { has_ids_below(@edge, @next_id) }
+  }
   claim every method except [set_barred, remove_zone] { keeps_withdrawals(old @edge, @edge) }
   claim every method except [add_zone, remove_zone, set_mark, set_admitted, set_barred] {
     keeps_zones(old @edge, @edge)
@@ -54,7 +57,22 @@ fn has_spots_reserved(paper: Pass, edge: Edge) -> Bool {
   true
 }
 
-pub fn Fair.new() -> Fair { Fair { layout: Layout(), edge: Edge() } }
+// No zone names an id that has yet to be given out. Only a file that was edited by hand could.
+spec fn has_ids_below(edge: Edge, limit: Int) -> Bool {
+  every spot in 0..spot_count {
+    if edge.slots[spot] is :open(zone) {
+      every id: Int {
+        if zone.roles.has(id) or zone.barred.has(id) { id < limit }
+      }
+    }
+  }
+}
+
+pub fn Fair.new() -> Fair {
+  claim has_ids_below(result.edge, result.next_id)
+
+  Fair { layout: Layout(), edge: Edge() }
+}
 
 // This is the rule that passes are held to.
 pub spec fn is_allowed(fair: Fair, id: Int, spot: Spot) -> Bool {
@@ -75,6 +93,8 @@ pub fn Fair.pass_for(self, id: Int) -> Pass? {
   claim if result is some(made) {
     made.wearer == id and made.format == @format and @people.get(id)?.name == made.name
   }
+
+  claim if @people.get(id) is some(person) { result?.role == @roles.get(person.role) }
 
   // A pass keeps a tab exactly when its wearer is allowed in that zone.
   claim if result is some(made) {
@@ -199,11 +219,23 @@ pub fn Fair.fits(self, format: Format) -> Bool {
 
 pub fn Fair.set_format(edit self, format: Format) {
   claim identical(@edge, old @edge)
+  claim if every spot in format.spots..spot_count { @edge.slots[spot] is not :open(_) } {
+    @format == format
+  }
 
   if @fits(format) { @format = format }
 }
 
 pub fn Fair.add_role(edit self, name: Str) -> ignorable Int {
+  claim not (old @roles).has(result) and @roles.get(result) == name
+
+  // A new role may go nowhere.
+  claim if has_ids_below(old @edge, old @next_id) {
+    every slot in @edge.slots {
+      if slot is :open(zone) { not zone.roles.has(result) }
+    }
+  }
+
   @roles[@next_id] = name
   @next_id += 1
   @next_id - 1
@@ -251,6 +283,9 @@ spec fn only_changes_person(id: Int, before: Fair, after: Fair) -> Bool {
 pub fn Fair.add_person(edit self, person: Person) {
   claim only_changes_person(old @next_id, old self, self)
   claim if @roles.has(person.role) { @people.get(old @next_id) == person }
+  claim if has_ids_below(old @edge, old @next_id) {
+    every spot in 0..spot_count { not is_withdrawn(@edge, old @next_id, spot) }
+  }
 
   if not @roles.has(person.role) { return }
   @people[@next_id] = person
