@@ -138,7 +138,6 @@ proof fn break_keeps_letters(text: [u8], at: Int) {
   utf8_chars_trimmed(text[..at], is_letter)
   utf8_chars_trimmed(text[at..], is_letter)
   prove text == text[..at] + text[at..]
-  prove utf8_chars(text[..at] + text[at..]) == utf8_chars(text[..at]) + utf8_chars(text[at..])
 }
 
 // The text's width in bold Helvetica or Arial, in thousandths of the font's size. It's never zero,
