@@ -9,6 +9,7 @@ experimental.
 
     stet run --watch    # serves it, and needs Node 22.15 or later
     stet test           # some of the tests need Chromium
+    stet test --scripts # also measures PDFs, and needs Python 3.10 or later
     stet prove
     stet release        # writes the site to site/dist
 
@@ -30,44 +31,70 @@ Your work is kept in the browser. **Fair** saves it to a file, opens one, or beg
 
 ## The rules that it keeps
 
-The proofs are about the plain functions in site/src/rules. That the page calls them rightly, and
-draws what they return, is only tested.
+All but one of the proofs are about the plain functions in site/src/rules. That the page calls them
+rightly, and draws what they return, is only tested.
 
 **A pass keeps a tab exactly when its wearer is allowed in that zone.**
 - Proved: everyone has a pass, which has a zone's tab just when their role may enter and it hasn't
   been withdrawn from them. The cut line goes round those tabs and across the root of every other
-  spot, including the spare ones. Changing where a role may go affects nobody outside it.
-- Tested: the sheets draw that line, and mark the other spots with scissors and no symbol.
+  spot, including the spare ones.
+- Proved: changing where a role may go affects nobody outside it, and changing a person affects
+  nobody else. Renaming a zone, resizing, printing, snipping and a new season change nobody's access.
+- Proved: a withdrawal outlasts every change to a fair, apart from giving that zone back or removing
+  it. A new role may go nowhere, unless the fair came from a file that was edited by hand.
+- Tested: the sheets draw the cut line, and mark the other spots with scissors and no symbol. Saving
+  a person keeps their withdrawals, even one that's outside their role or from another window.
 
 **Adding or removing a zone never shifts the other tabs.**
 - Proved: each leaves every other spot, and who may enter it, as it was. A spot is the same distance
   from the left edge on every size of pass.
 - Proved: a new zone never takes a spot where a pass that's recorded as printed has a tab. So
-  removing a printed zone retires its spot.
-- Tested: printing makes that record, even from the browser's own menu, and Undo can't go back past
-  a print.
+  removing a printed zone retires its spot, and the only change that frees it is a new season.
+- Proved of the page itself: nothing begins a new season until a question has been answered yes.
+- Tested: printing makes that record, even from the browser's own menu, and the other steps print no
+  pass. Undo and Redo can't get past a print. Replacing the fair asks first.
 
 **Passes print at their stated size, with no cut crossing a name.**
-- Proved: a sheet's places are the size of the pass, fit on it, and are 3 mm or more apart. For any
-  name, role and layout, the box of each line is at least 3 mm from the cut and from the hole.
-- Tested, with Chromium's print styles: all four sizes measure right to 0.05 mm, and the letters of
-  long, accented and non-Latin names stay clear of the cuts. Also tested: wrapping loses no letter.
+- Proved: a sheet's places are the size of the pass, fit on it, and are 3 mm or more apart.
+- Proved: for any name, role and layout, the box of each line is at least 3 mm from the cut and from
+  the hole. The boxes of a zone's name and symbol are 1 mm or more inside its tab, and no cut enters
+  those of the fair's name.
+- Proved: the lines have every letter of the wearer's name, the role and any zone's name that's
+  shown, in order, at the size that their boxes are made for. A name or a role is no smaller than
+  would fit on one line. At worst, for 70 wide letters on the narrowest pass, that's a 0.9 mm font.
+- Those proofs stop at the boxes, and go by a table of letter widths, which is only tested.
+- Tested, with Chromium's print styles: long, accented and non-Latin names stay clear of the cuts.
+  That measures the font's box, so it wouldn't see a tall pile of accents on one letter.
+- Tested, on Chromium's A4 and Letter PDFs: each sheet takes one page, and all four sizes measure
+  right to 0.05 mm, are whole, and are 12 mm or more from the paper's edge.
 
 **Snipping only takes access away.**
 - Proved: every recorded pass that opens a gate that's closed to its wearer is on the list to snip
-  or collect. A snip names all of the wrong tabs and no others, and adds none.
+  or collect. A snip names all of the wrong tabs and no others, and adds none. A pass is only listed
+  to collect if its wearer has left, or has another that opens all of their gates.
+- Proved: recording, scrapping, snipping or collecting a pass leaves every other recorded pass alone,
+  and the only other change that touches the record is a new season.
 - Tested: once the printing and the list are done, the recorded passes open exactly the right gates.
+  **No, scrap them** forgets only the passes that weren't being worn already.
 
-Reading pasted lists, saving, dragging and the gate cards are only tested. The reading distances
-come from a sign painter's rule of thumb, and the view's scale depends on the screen. Nothing has
-been tried on a real printer or tablet, or in a browser other than Chromium.
+A "change" above is one of `Fair`'s methods. Undo, opening a copy and starting afresh replace the
+whole fair, and are only tested. A saved fair is checked as it's read, and is refused if a zone is
+off the pass, a worn tab's spot is free, someone has no role, or the name overlaps the role.
+
+The gate cards are only tested: on every size, a pass laid on a card covers STOP with that gate's tab
+and no other. So are reading pasted lists, saving, dragging, the size of the buttons and the contrast
+of the tabs. Nothing checks the contrast of the page itself. The reading distances come from a sign
+painter's rule of thumb, and the view's scale depends on the screen. Nothing has been tried on a real
+printer or tablet, or in a browser other than Chromium.
 
 ## Where the brief was silent
 
 - A new zone admits nobody, and a new role may go nowhere.
 - A browser never says whether it printed. So passes count as worn once the print dialog opens,
-  unless you answer **No, scrap them**. Their spots stay reserved either way. Identical copies of a
-  pass are recorded as one.
+  unless you answer **No, scrap them** before choosing something else to print. Their spots stay
+  reserved either way. Identical copies of a pass are recorded as one.
+- With two windows open, saving a person saves only what was changed in that dialog. A zone's dialog
+  won't save if the other window has filled or emptied its spot.
 - Someone needs a new pass when they gain a zone, or when their name, their role or the look of one
   of their zones changes. A new layout, size or fair's name leaves the old passes good.
 - A new season frees the retired spots. That and replacing the fair can forget passes that are
