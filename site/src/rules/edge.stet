@@ -76,6 +76,14 @@ pub spec fn keeps_withdrawals(before: Edge, after: Edge) -> Bool {
   }
 }
 
+spec fn admits(edge: Edge, role: Int, spot: Spot) -> Bool {
+  edge.slots[spot] is :open(zone) and zone.roles.has(role)
+}
+
+pub spec fn keeps_role(role: Int, before: Edge, after: Edge) -> Bool {
+  every spot in 0..spot_count { admits(after, role, spot) == admits(before, role, spot) }
+}
+
 pub fn Edge.zone(self, spot: Spot) -> read Zone? {
   if @slots[spot] is :open(zone) { zone } else { none }
 }

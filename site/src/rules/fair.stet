@@ -1,6 +1,8 @@
 // Everything about one fair, and who may go where in it.
 import json { Json }
-import ./edge { Edge, Spot, is_withdrawn, keeps_withdrawals, keeps_zones, only_changes, spot_count }
+import ./edge {
+  Edge, Spot, is_withdrawn, keeps_role, keeps_withdrawals, keeps_zones, only_changes, spot_count,
+}
 import ./layout { Layout }
 import ./marks { Mark }
 import ./pass { Format, Pass }
@@ -32,6 +34,9 @@ pub type Fair {
     if has_ids_below(old @edge, old @next_id) { has_ids_below(@edge, @next_id) }
   }
   claim every method except [set_barred, remove_zone] { keeps_withdrawals(old @edge, @edge) }
+  claim every method except [set_admitted, remove_zone] {
+    every role: Int { keeps_role(role, old @edge, @edge) }
+  }
   claim every method except [add_zone, remove_zone, set_mark, set_admitted, set_barred] {
     keeps_zones(old @edge, @edge)
   }
@@ -182,7 +187,8 @@ pub fn Fair.set_admitted(edit self, spot: Spot, role: Int, is_admitted: Bool) {
     }
   }
 
-  // Nobody else gains or loses a zone.
+  // Nobody else gains or loses a zone, and nor does a role that has no people yet.
+  claim every other: Int { other == role or keeps_role(other, old @edge, @edge) }
   claim every id, person in @people {
     every other in 0..spot_count {
       (other == spot and person.role == role)

@@ -76,3 +76,12 @@ test "a new zone can't take over one that another tab has put in its spot" {
   expect first.texts(role(:alert))
     == ["Another window has changed this spot. Tap Cancel to see it."]
 }
+
+test "a zone that another tab has removed isn't brought back by saving it" {
+  (first, second) = (open_tab("/"), open_tab("/"))
+  first.click(spot_tile(3))
+  remove_zone(second, 3)
+  first.click("Save")
+  expect first.has_text(role(:alert), "Another window has changed this spot.")
+  expect second.texts(spot_tile(3)) == ["3 Add a zone Spare, so cut off"]
+}
