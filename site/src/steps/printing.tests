@@ -133,6 +133,27 @@ test "passes count as worn if she never says how they printed" {
   expect vendors_to_snip(tab) == ["Priya Raman", "Gus Delacroix"]
 }
 
+test "scrapping a print doesn't forget another tab's print of the same passes" {
+  (first, second) = (open_step("Print"), open_step("Print"))
+  first.click("Print 3 sheets")
+  for button in ["Everyone", "Print 3 sheets", "Yes, all good"] { second.click(button) }
+  first.click("No, scrap them")
+  expect vendors_to_snip(first) == ["Priya Raman", "Gus Delacroix"]
+}
+
+test "a pass that was printed again has both of its copies snipped" {
+  tab = open_step("Print")
+  print_waiting(tab)
+  tab.click("Pick people")
+  pick(tab, "Gus Delacroix", "Vendor")
+  for button in ["Print 1 sheet", "Yes, all good"] { tab.click(button) }
+  expect vendors_to_snip(tab) == ["Priya Raman", "Gus Delacroix"]
+  expect tab.texts(css("article hgroup")) == [
+    "Priya Raman Snip off Cash Office.",
+    "Gus Delacroix Snip off Cash Office. 2 copies were printed, so find them all.",
+  ]
+}
+
 fn sleep_through_a_print(tab: BrowserTab) {
   var elsewhere = sample_fair()
   for paper in elsewhere.passes() { elsewhere.note_printed(paper) }
