@@ -99,6 +99,9 @@ pub fn Chore.finish(self, edit fair: Fair) {
 
   claim keeps_access(old fair, fair)
 
+  // Scissors never make a pass vanish, even if it ends up just like another.
+  claim if @remedy is :snip(_) { fair.worn.size == old fair.worn.size }
+
   // Once a chore from the list is done, whatever still opens a wrong gate is another chore's pass.
   claim if remedy_for(old fair, @paper) == @remedy {
     every other in fair.worn {

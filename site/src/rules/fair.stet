@@ -312,6 +312,7 @@ pub fn Fair.remove_person(edit self, id: Int) {
 }
 
 pub fn Fair.note_printed(edit self, paper: Pass) {
+  claim @worn == old @worn + [paper]
   claim every other: Pass {
     @worn.has(other) == (other == paper or (old @worn).has(other))
   }
@@ -326,6 +327,7 @@ pub fn Fair.note_printed(edit self, paper: Pass) {
 // Returns the passes that weren't on paper already. Only those may be forgotten if the print is
 // scrapped, since a copy of each of the others is still being worn.
 pub fn Fair.note_batch(edit self, batch: [Pass]) -> List<Pass> {
+  claim @worn == old @worn + batch
   claim every paper: Pass {
     @worn.has(paper) == (batch.has(paper) or (old @worn).has(paper))
   }
