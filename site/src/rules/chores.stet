@@ -4,6 +4,8 @@ import ./fair { Fair, is_allowed, keeps_access }
 import ./pass { Pass }
 
 pub type Remedy = snip(List<Spot>) | collect_unlisted | collect_replaced
+
+// One chore covers every copy of its pass.
 pub data Chore { paper: Pass, remedy: Remedy }
 
 // Whether a pass would get its wearer through a gate that's closed to them.
@@ -33,7 +35,12 @@ pub fn list(fair: Fair) -> List<Chore> {
     fair.worn.has(chore.paper) and remedy_for(fair, chore.paper) == chore.remedy
   }
 
-  fair.worn.filter_map(paper => Chore { paper, remedy: try remedy_for(fair, paper) })
+  var found = List<Chore>()
+  for paper in fair.worn {
+    if remedy_for(fair, paper) is some(remedy) { found.push_unique(Chore { paper, remedy }) }
+  }
+
+  found
 }
 
 fn remedy_for(fair: Fair, paper: Pass) -> Remedy? {
@@ -111,7 +118,5 @@ pub fn Chore.finish(self, edit fair: Fair) {
     }
   }
 
-  if not fair.worn.has(@paper) { return }
-  fair.note_gone(@paper)
-  if @remedy is :snip(spots) { fair.note_printed(@paper.without(spots)) }
+  if @remedy is :snip(spots) { fair.note_snipped(@paper, spots) } else { fair.note_gone(@paper) }
 }

@@ -62,6 +62,16 @@ test "someone with two passes has each of them dealt with in turn" {
     == ["Main Gate, Show Ring, Barns, Food Court, Stage, Night Camp"]
 }
 
+test "a pass that's snipped down to another's tabs is still a second pass" {
+  var fair = printed_fair()
+  fair.set_admitted(3, judge, true)
+  print_waiting(edit fair)
+  fair.set_admitted(3, judge, false)
+  for chore in list(fair) { chore.finish(edit fair) }
+  fair.remove_person(marisol)
+  expect list(fair).map(chore => fair.copies(chore.paper)) == [2]
+}
+
 type Id = Int where 0 <= it < 15
 
 type Event =

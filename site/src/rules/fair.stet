@@ -17,7 +17,7 @@ pub type Fair {
   pub readonly edge: Edge,
   pub readonly roles: Map<Int, Text> = Map(),
   pub readonly people: Map<Int, Person> = Map(),
-  pub readonly worn: List<Pass> = [],  // The passes that are on paper, as they are now.
+  pub readonly worn: List<Pass> = [],  // Each copy of a pass that's on paper, as it is now.
   next_id: Int = 0,
 }
   // Every zone's tab fits on the pass.
@@ -43,9 +43,14 @@ pub type Fair {
   claim every method except [add_person, set_person, remove_person, merge_role] {
     identical(@people, old @people)
   }
-  claim every method except [note_printed, note_batch, note_gone, forget_printing] {
-    identical(@worn, old @worn)
-  }
+  claim every method except [
+    note_printed,
+    note_batch,
+    note_scrapped,
+    note_snipped,
+    note_gone,
+    forget_printing,
+  ] { identical(@worn, old @worn) }
   claim every method except [forget_printing] {
     every spot in 0..spot_count {
       if old @edge.slots[spot].is_printed() { @edge.slots[spot].is_printed() }
@@ -311,41 +316,44 @@ pub fn Fair.remove_person(edit self, id: Int) {
   @people.retain((other, _) => other != id)
 }
 
+pub fn Fair.copies(self, paper: Pass) -> Int { @worn.count(other => other == paper) }
+
 pub fn Fair.note_printed(edit self, paper: Pass) {
   claim @worn == old @worn + [paper]
-  claim every other: Pass {
-    @worn.has(other) == (other == paper or (old @worn).has(other))
-  }
 
   for spot in 0..spot_count {
     if paper.tabs[spot] is some(mark) { @edge.note_printed(spot, mark) }
   }
 
-  if not @worn.has(paper) { @worn.push(paper) }
+  @worn.push(paper)
 }
 
-// Returns the passes that weren't on paper already. Only those may be forgotten if the print is
-// scrapped, since a copy of each of the others is still being worn.
-pub fn Fair.note_batch(edit self, batch: [Pass]) -> List<Pass> {
+pub fn Fair.note_batch(edit self, batch: [Pass]) {
   claim @worn == old @worn + batch
-  claim every paper: Pass {
-    @worn.has(paper) == (batch.has(paper) or (old @worn).has(paper))
-  }
 
-  claim every paper: Pass {
-    result.has(paper) == (batch.has(paper) and not (old @worn).has(paper))
-  }
-
-  fresh = batch.filter(paper => not @worn.has(paper))
-  for paper in fresh { @note_printed(paper) }
-  fresh
+  for paper in batch { @note_printed(paper) }
 }
 
-// Its spots stay marked as printed, since there may be another copy.
+// Forgets one copy, since any others are still being worn.
+pub fn Fair.note_scrapped(edit self, paper: Pass) {
+  claim @copies(paper) == max(old @copies(paper) - 1, 0)
+  claim every other: Pass { other == paper or @copies(other) == old @copies(other) }
+
+  if @worn.find(paper) is some(at) { @worn.remove(at) }
+}
+
+// Takes those tabs off every copy.
+pub fn Fair.note_snipped(edit self, paper: Pass, spots: [Spot]) {
+  @worn = @worn.map(other => if other == paper { paper.without(spots) } else { other })
+}
+
+// Forgets every copy. Its spots stay marked as printed, in case one was missed.
 pub fn Fair.note_gone(edit self, paper: Pass) {
   claim every other: Pass {
     @worn.has(other) == (other != paper and (old @worn).has(other))
   }
+
+  claim every other: Pass { other == paper or @copies(other) == old @copies(other) }
 
   @worn.retain(other => other != paper)
 }

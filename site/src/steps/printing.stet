@@ -22,8 +22,8 @@ pub view Printing() {
   var job = Job.waiting
   var picked: List<combobox.Option> = []
 
-  // These were new at the last print. They stay on the sheets until she says how that went, since
-  // a tablet may still be printing from the page. If she chooses other passes instead, they stay
+  // These were in the last print. They stay on the sheets until she says how that went, since a
+  // tablet may still be printing from the page. If she chooses other passes instead, they stay
   // worn.
   var just_sent: List<Pass>? = none
 
@@ -42,17 +42,21 @@ pub view Printing() {
   }
 
   // A browser never says whether it printed, so the safe guess is that these are now being worn.
+  // Until she has answered, printing a pass again is another try at the same copy.
   fn note_printed() {
     if @batch.is_empty() { return }
-    on_sheets = @batch
-    var fresh = List<Pass>()
-    desk.change_for_good(fair => fresh = fair.note_batch(on_sheets))
-    @just_sent = (@just_sent else []) + fresh
+    (on_sheets, tried) = (@batch, @just_sent else [])
+    desk.change_for_good(fair => {
+      fresh = on_sheets.filter(paper => not (tried.has(paper) and fair.worn.has(paper)))
+      fair.note_batch(fresh)
+    })
+
+    @just_sent = on_sheets
   }
 
   fn take_back() {
     sent = @just_sent.take() else return
-    desk.change_for_good(fair => for paper in sent { fair.note_gone(paper) })
+    desk.change_for_good(fair => for paper in sent { fair.note_scrapped(paper) })
   }
 
   // The browser's own Print command counts too.

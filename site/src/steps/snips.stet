@@ -62,10 +62,17 @@ view NothingToSnip() {
 }
 
 fn instruction(chore: Chore) -> Text {
-  match chore.remedy {
+  what_to_do: Text = match chore.remedy {
     :snip(spots) => "Snip off {spots.filter_map(spot => chore.paper.tabs[spot]?.name).join(", ")}."
     :collect_unlisted => "Collect this pass. They’re no longer on the list."
     :collect_replaced => "Collect this old pass as you hand over the new one."
+  }
+
+  copies = desk.fair.copies(chore.paper)
+  if copies > 1 {
+    "{what_to_do} {copies} copies were printed, so find them all."
+  } else {
+    what_to_do
   }
 }
 
