@@ -57,6 +57,32 @@ test "nothing forgets the worn passes if she cancels" {
   expect tab.is_visible("Of 10 printed passes, none opens a gate that it shouldn’t.")
 }
 
+test "a yes doesn't cover the passes that another tab printed while she was being asked" {
+  (first, second) = (open_tab("/"), open_tab("/"))
+  for button in ["Fair", "Save a copy", "Close"] { first.click(button) }
+  open_file(first, first.downloads()[0].body)
+  name_zone(second, 8, "Pie Tent")
+  go_to(second, "Roles")
+  second.click("Judge in Pie Tent")
+  print_waiting(second)
+  first.click("Replace")
+  expect first.has_text(css("dialog.confirm"), "Collect the 10 printed passes")
+  first.click("Replace")
+  expect first.texts(spot_tile(8)) == ["8 Retired Pie Tent tabs may still be worn"]
+}
+
+test "a print that failed here can't scrap the passes in a copy from another device" {
+  (tablet, laptop) = (open_tab("/"), open_tab("/", browser: "laptop"))
+  go_to(tablet, "Print")
+  tablet.click("Print 3 sheets")
+  expect tablet.is_visible("No, scrap them")
+  print_waiting(laptop)
+  for button in ["Fair", "Save a copy"] { laptop.click(button) }
+  open_file(tablet, laptop.downloads()[0].body)
+  tablet.click("Replace")
+  expect not tablet.is_visible("No, scrap them")
+}
+
 test "a copy takes the worn passes, the withdrawals and the retired spots to another device" {
   tab = open_tab("/")
   print_waiting(tab)
