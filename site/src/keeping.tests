@@ -71,6 +71,39 @@ test "a yes doesn't cover the passes that another tab printed while she was bein
   expect first.texts(spot_tile(8)) == ["8 Retired Pie Tent tabs may still be worn"]
 }
 
+type Wipe = copy_opened | emptied | sample_loaded | new_season
+
+fn ask_to(tab: BrowserTab, wipe: Wipe) {
+  button = match wipe {
+    :copy_opened => return open_file(tab, json.encode(Fair()))
+    :emptied => "Start an empty fair"
+    :sample_loaded => "Load the sample"
+    :new_season => "Begin a new season"
+  }
+
+  tab.click("Fair")
+  tab.click(button)
+}
+
+test "a yes only ever wipes the fair that she was asked about" {
+  (wipe, is_heard) = (each(Wipe.all), each(true, false))
+  var elsewhere = sample_fair()
+  if each(true, false) {
+    elsewhere.note_batch(elsewhere.passes())
+  } else {
+    elsewhere.remove_zone(0)
+  }
+
+  tab = open_tab("/")
+  ask_to(tab, wipe)
+  tab.store(:unsent, "fair", json.encode(elsewhere), is_heard: is_heard)
+  tab.click(css("dialog.confirm .danger"))
+  expect tab.stored(:unsent, "fair") == json.encode(elsewhere)
+  expect tab.has_text(css("dialog.confirm"), "Another window has just changed this fair.")
+  tab.click(css("dialog.confirm .danger"))
+  expect tab.count(css("dialog")) == 0
+}
+
 test "a print that failed here can't scrap the passes in a copy from another device" {
   (tablet, laptop) = (open_tab("/"), open_tab("/", browser: "laptop"))
   go_to(tablet, "Print")
