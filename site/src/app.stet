@@ -54,7 +54,7 @@ view Page() {
           :people => <People/>
           :arrange => <Arrange/>
           :paces => <StepBack/>
-          :printing => <Printing/>
+          :printing => <Printing key={desk.fresh_starts}/>
           :snips => <Snips/>
         }
       </tabs.Panel>

@@ -7,6 +7,9 @@ import ./rules/sample { sample_fair }
 
 var history = undo.History<Fair>.new(max_steps: 100)
 
+// This is the key of a view whose vars only make sense until `start_over`.
+pub var fresh_starts = 0
+
 live saved = storage.slot(
   "fair",
   sample_fair(),
@@ -30,7 +33,7 @@ pub live trouble: Text? = if @saved.has_failed {
 }
 
 // A tab that was asleep may have missed what another one saved.
-fn newest() -> Fair {
+pub fn newest() -> Fair {
   @saved.read_again()
   @fair
 }
@@ -48,6 +51,12 @@ pub fn change(make_change: fn(edit Fair)) {
 pub fn change_for_good(make_change: fn(edit Fair)) {
   change(make_change)
   @history.clear()
+}
+
+// Makes a change that replaces the record of what's been printed.
+pub fn start_over(make_change: fn(edit Fair)) {
+  change(make_change)
+  @fresh_starts += 1
 }
 
 pub fn undo_change() {

@@ -26,9 +26,7 @@ view FairDialog() {
 
     opened = json.try_decode<Fair>(await Files.read_text(file) else "")
     @has_bad_file = opened is none
-    var next = opened else return
-    next.reserve_spots_of(desk.fair)
-    replace_with(next, "Open this copy?")
+    if opened is some(next) { replace_with(next, "Open this copy?", reserves_spots: true) }
   }
 
   <dialog.Dialog aria-label="This fair" on.close={@is_open = false}>
@@ -58,36 +56,51 @@ view FairDialog() {
   </dialog.Dialog>
 }
 
-action replace_with(next: Fair, question: Text) {
+action replace_with(next: Fair, question: Text, reserves_spots: Bool = false) {
   skip if running
 
-  forgotten = desk.fair.worn.count(paper => not next.worn.has(paper))
-  var detail = "It replaces the zones, roles and people that are here."
-  if forgotten > 0 {
-    detail += " Collect the {forgotten.with_noun("printed pass", "printed passes")} that it doesn’t know of, which could open the wrong gates."
-  }
+  if not await agrees(question, "Replace", fair => replacement_warning(fair, next)) { return }
+  desk.start_over(fair => {
+    replaced = replace(edit fair, next)
+    if reserves_spots { fair.reserve_spots_of(replaced) }
+  })
 
-  if not await dialog.confirm(question, detail: detail, accept: "Replace", is_destructive: true) {
-    return
-  }
-
-  desk.change(fair => fair = next)
   @is_open = false
+}
+
+fn replacement_warning(fair: Fair, next: Fair) -> Text {
+  forgotten = fair.worn.count(paper => not next.worn.has(paper))
+  var warning = "It replaces the zones, roles and people that are here."
+  if forgotten > 0 {
+    warning += " Collect the {forgotten.with_noun("printed pass", "printed passes")} that it doesn’t know of, which could open the wrong gates."
+  }
+
+  warning
 }
 
 action begin_season() {
   skip if running
 
-  detail = "This forgets what was printed, and frees the retired spots. A pass that’s still being worn could then open the wrong gate."
-  if not await dialog.confirm(
-    "Is every printed pass out of use?",
-    detail: detail,
-    accept: "Yes, forget them",
-    is_destructive: true,
-  ) {
+  warning = "This forgets what was printed, and frees the retired spots. A pass that’s still being worn could then open the wrong gate."
+  if not await agrees("Is every printed pass out of use?", "Yes, forget them", _ => warning) {
     return
   }
 
-  desk.change(fair => fair.forget_printing())
+  desk.start_over(fair => fair.forget_printing())
   @is_open = false
+}
+
+// A yes only counts for the fair that she was asked about, so this asks again if that has changed.
+fn agrees(question: Str, accept: Str, warning: fn(Fair) -> Text) -> Bool {
+  var preface = ""
+  loop {
+    seen = desk.newest()
+    detail = preface + warning(seen)
+    if not await dialog.confirm(question, detail: detail, accept: accept, is_destructive: true) {
+      return false
+    }
+
+    if desk.newest() == seen { return true }
+    preface = "Another window has just changed this fair. "
+  }
 }
