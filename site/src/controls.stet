@@ -74,6 +74,12 @@ pub view ZoneToggle(mark: Mark, is_allowed: Bool, ...button) {
   </button>
 }
 
+// Says why a role that was chosen from `RoleOptions` can no longer be given to anyone.
+pub fn role_problem(chosen: Int?) -> Text? {
+  if desk.fair.roles.has(try chosen) { return none }
+  "Another window has removed that role. Tap Cancel to see it."
+}
+
 pub view RoleOptions(except: Int? = none) {
   for role, name in desk.fair.roles key role {
     if role != except { <option value="{role}">{name}</option> }

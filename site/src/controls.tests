@@ -8,12 +8,16 @@ with test_tabs
 
 const pie_tent = Mark { name: "Pie Tent", symbol: :tree, ink: :mint }
 
-type Meddling = add | remove | replace | rename
+type Meddling = add | remove | replace | rename | narrow
 
 fn meddle(edit fair: Fair, spot: Int, meddling: Meddling) {
   if meddling is :remove | :replace { fair.remove_zone(spot) }
   if meddling is :add | :replace { fair.add_zone(spot, pie_tent) }
   if meddling is :rename { fair.set_mark(spot, pie_tent) }
+  if meddling is :narrow {
+    for last in [5, 6] { fair.remove_zone(last) }
+    fair.set_format(:pocket)
+  }
 }
 
 test "a zone's dialog can save or remove just while its spot has the zone that it opened with" {

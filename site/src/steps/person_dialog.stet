@@ -1,4 +1,4 @@
-import ../controls { Choices, NameDialog, RoleOptions, ZoneToggle }
+import ../controls { Choices, NameDialog, RoleOptions, ZoneToggle, role_problem }
 import ../desk
 import ../rules/edge { Gate }
 import ../rules/fair { Person }
@@ -32,7 +32,7 @@ pub view PersonDialog(id: Int, person: Person, on.close) {
   <NameDialog
     title="Edit person"
     name={edit @draft.name}
-    problem={names.problem(@draft.name, :person)}
+    problem={role_problem(@draft.role) else names.problem(@draft.name, :person)}
     can_remove={true}
     on.save={save()}
     on.remove={desk.change(fair => fair.remove_person(id))}

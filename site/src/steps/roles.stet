@@ -1,5 +1,5 @@
 import icons { Icon }
-import ../controls { Heading, NameDialog, RoleOptions, ZoneToggle }
+import ../controls { Heading, NameDialog, RoleOptions, ZoneToggle, role_problem }
 import ../desk
 import ../drawings/pass_art { PassPicture }
 import ../rules/names
@@ -80,7 +80,7 @@ view RoleDialog(role: Int?, on.close) {
   <NameDialog
     title={if role is none { "New role" } else { "Edit role" }}
     name={edit @name}
-    problem={names.problem(@name, :role, taken: @taken)}
+    problem={role_problem(@heir) else names.problem(@name, :role, taken: @taken)}
     can_remove={role is not none and not @is_in_use}
     on.save={save()}
     on.remove={if role is some(id) { desk.change(fair => fair.remove_role(id)) }}

@@ -9,27 +9,37 @@ import ../rules/symbol_choice
 // Changes the zone in a spot, or adds one if it's spare.
 pub view ZoneDialog(spot: Spot, on.close) {
   var draft = desk.fair.edge.slots[spot].mark() else symbol_choice.suggested_mark(desk.fair, spot)
-  var is_new = desk.fair.edge.zone(spot) is none
+  var original: Mark? = desk.fair.edge.zone(spot)?.mark
 
   live zone = desk.fair.edge.zone(spot)
   live taken = desk.fair.edge.gates().filter(gate => gate.spot != spot).map(gate => gate.mark.name)
-  live is_stale = if @is_new { desk.fair.edge.slots[spot] is not :spare } else { @zone is none }
+  live symbols = symbol_choice.offered(desk.fair, spot)
+  live is_stale = @zone?.mark != @original
+    or desk.fair.edge.slots[spot] is :retired(_)
+    or spot >= desk.fair.format.spots
+
   live problem: Text? = if @is_stale {
     "Another window has changed this spot. Tap Cancel to see it."
+  } else if not @symbols.has(@draft.symbol) {
+    "Another window has taken that symbol. Choose another."
   } else {
     names.problem(@draft.name, :zone, taken: @taken)
   }
 
   fn save() {
     mark = Mark { ..@draft, name: names.tidy(@draft.name) }
-    desk.change(fair => if @is_new { fair.add_zone(spot, mark) } else { fair.set_mark(spot, mark) })
+    desk.change(fair => if @original is none {
+      fair.add_zone(spot, mark)
+    } else {
+      fair.set_mark(spot, mark)
+    })
   }
 
   <NameDialog
     title="Zone in spot {spot + 1}"
     name={edit @draft.name}
     problem={@problem}
-    can_remove={@zone is not none}
+    can_remove={@zone is not none and not @is_stale}
     on.save={save()}
     on.remove={desk.change(fair => fair.remove_zone(spot))}
     on.close={on.close()}
@@ -40,7 +50,7 @@ pub view ZoneDialog(spot: Spot, on.close) {
       </p>
     }
     <Choices label="Symbol" class="swatches">
-      for symbol in symbol_choice.offered(desk.fair, spot) {
+      for symbol in @symbols {
         <button
           type="button"
           aria-label={symbol.label}
