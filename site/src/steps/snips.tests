@@ -48,3 +48,14 @@ test "in a long round, a pass is found by its wearer's name" {
   tab.type("Find a name", "kofi")
   expect tab.texts(css("article hgroup")) == ["Kofi Brennan Snip off Main Gate."]
 }
+
+test "a quick Undo takes back the tick, and not the withdrawal" {
+  tab = open_step("Print")
+  print_waiting(tab)
+  go_to(tab, "Roles")
+  tab.click("Vendor in Cash Office")
+  go_to(tab, "Snip")
+  for button in ["Snipped: Priya Raman", "Undo"] { tab.click(button) }
+  wait(1s)
+  expect tab.texts(css("article h3")) == ["Priya Raman", "Gus Delacroix"]
+}

@@ -108,3 +108,10 @@ test "two tabs can't give their new zones the same symbol" {
   for button in ["Tree", "Save"] { first.click(button) }
   expect first.texts(spot_tile(8)) == ["8 Vault 0 people"]
 }
+
+test "the fair's name is kept though she never leaves its field" {
+  tab = open_tab("/")
+  tab.type("Name of the fair", "Elm Show")
+  tab.reload()
+  expect tab.value("Name of the fair") == "Elm Show"
+}
