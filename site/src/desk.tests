@@ -1,0 +1,46 @@
+import json
+import test_tabs { BrowserTab, wait }
+import ./helpers { open_fair }
+
+with test_tabs
+
+fn saved_fair(tab: BrowserTab) -> Fair? { json.try_decode<Fair>(try tab.stored(:unsent, "fair")) }
+
+test "whatever she does is saved at once, and is one step to undo" {
+  (step, control) = each(
+    ("Zones", "Name of the fair"),
+    ("Zones", "10 spots 150 × 85 mm"),
+    ("Roles", "Judge in Barns"),
+    ("Arrange", "Up"),
+    ("Arrange", "Taller"),
+    ("Arrange", "Left"),
+    ("Arrange", "Alone"),
+    ("Arrange", "Swap lines"),
+    ("Snip", "Snipped: Marisol Okafor"),
+    ("Snip", "Collected: Walt Lindqvist"),
+  )
+
+  var before = sample_fair()
+  printed = before.passes()
+  before.note_batch(printed)
+  before.set_barred(0, printed[0].wearer, true)
+  before.remove_person(printed[1].wearer)
+
+  tab = open_fair(before, step)
+  if control == "Name of the fair" {
+    for so_far in ["Elm", "Elm ", "Elm Show"] {
+      tab.type(control, so_far)
+      expect tab.value(control) == so_far
+    }
+  } else {
+    tab.click(control)
+  }
+
+  after = saved_fair(tab)
+  expect after != before
+  tab.click("Undo")
+  wait(1s)
+  expect saved_fair(tab) == before and tab.is_disabled("Undo")
+  tab.click("Redo")
+  expect saved_fair(tab) == after
+}
