@@ -6,6 +6,7 @@ import ./rules/fair { Fair }
 import ./rules/sample { sample_fair }
 
 var history = undo.History<Fair>.new(max_steps: 100)
+var last_retitled: Fair? = none
 
 // This is the key of a view whose vars only make sense until `start_over`.
 pub var fresh_starts = 0
@@ -45,6 +46,17 @@ pub fn change(make_change: fn(edit Fair)) {
   if next == @fair { return }
   @history.record(@fair)
   @saved.set(next)
+}
+
+// Saves the fair's name as it's typed. A run of keystrokes is one step to undo.
+pub fn set_title(title: Str) {
+  var next = newest()
+  if next.title == title { return }
+  is_same_run = @last_retitled == next and @can_undo and not @can_redo
+  if not is_same_run { @history.record(next) }
+  next.title = title
+  @saved.set(next)
+  @last_retitled = next
 }
 
 // Undo can't go back past a print, or it would free a spot whose tab is being worn.

@@ -11,35 +11,38 @@ import ../rules/marks { Mark }
 
 const most_shown = 8
 
-// The chore that's being ticked off. Its card stays while the tabs fall, so a double tap can't land
-// on the next one.
-var finishing: Chore? = none
+data Finishing { chore: Chore, list: List<Chore> }
+
+// The list stays as it was while a ticked chore's tabs fall, so a double tap can't land on the
+// next.
+var finishing: Finishing? = none
+live listed: List<Chore> = @finishing?.list else desk.chore_list
 
 action finish(chore: Chore) {
   skip if running
 
-  @finishing = chore
-  await sleep(700ms)
+  @finishing = Finishing { chore, list: desk.chore_list }
   desk.change(fair => chore.finish(edit fair))
+  await sleep(700ms)
   @finishing = none
 }
 
 pub view Snips() {
   var search = ""
-  live found = desk.chore_list.filter(chore => text_search.contains(chore.paper.name, @search))
+  live found = @listed.filter(chore => text_search.contains(chore.paper.name, @search))
   live shown: List<Chore> = @found[..min(@found.size, most_shown)]
 
   <section class="work" tabindex="-1">
     <Heading title="Go round with the scissors">
       "When someone loses a zone after their pass is printed, it shows up here with the tab to snip."
     </Heading>
-    if desk.chore_list.is_empty() { <NothingToSnip/> }
-    if desk.chore_list.size > most_shown or not @search.is_empty() {
+    if @listed.is_empty() { <NothingToSnip/> }
+    if @listed.size > most_shown or not @search.is_empty() {
       <label>
         "Find a name"
         <input type="search" value={edit @search}/>
       </label>
-      <p role="status">"Showing {@shown.size} of {desk.chore_list.size}."</p>
+      <p role="status">"Showing {@shown.size} of {@listed.size}."</p>
     }
     for chore in @shown key json.encode(chore.paper) { <ChoreCard chore={chore}/> }
   </section>
@@ -80,7 +83,7 @@ view ChoreCard(chore: Chore) {
   spots: List<Spot> = if chore.remedy is :snip(extra) { extra } else { [] }
   verb = if spots.is_empty() { "Collected" } else { "Snipped" }
 
-  <article class="pass-card" class.finishing={@finishing == chore}>
+  <article class="pass-card" class.finishing={@finishing?.chore == chore}>
     <figure>
       <PassPicture
         class.loose={spots.is_empty()}

@@ -27,7 +27,8 @@ pub view Zones() {
         <input
           maxlength={names.Kind.fair.most_letters}
           value={desk.fair.title}
-          on.change={desk.change(fair => fair.title = names.tidy(value))}
+          on.input={desk.set_title(value)}
+          on.change={desk.set_title(names.tidy(value))}
         />
       </label>
     </section>
