@@ -11,6 +11,17 @@ test "lists come from spreadsheets, CSV files and mail" {
   expect entries(`Al "Red" Cole ; Vet`) == [`Al "Red" Cole/Vet`]
 }
 
+test "a quoted cell can hold a line break or a semicolon, and can follow a space" {
+  expect entries("\"Ada\nFinch\"\tJudge\nBo\t\"Fair\nBoard\"")
+    == ["Ada Finch/Judge", "Bo/Fair Board"]
+  expect entries(`"Smith; Jones",Vendor`) == ["Smith; Jones/Vendor"]
+  expect entries(`Al, "Fair Board"`) == ["Al/Fair Board"]
+}
+
+test "a word processor's soft line break ends a line" {
+  expect entries("Ada, Vendor\u{2028}Bo, Fair Board") == ["Ada/Vendor", "Bo/Fair Board"]
+}
+
 test "a line that can't be used is kept, with the reason" {
   roster = read("Ann Lee\nIgor\tJudge\t\n, Vet\n{"x".repeat(71)}, Vet", Fair(), none)
   expect roster.entries.is_empty()
