@@ -22,6 +22,49 @@ test "a word processor's soft line break ends a line" {
   expect entries("Ada, Vendor\u{2028}Bo, Fair Board") == ["Ada/Vendor", "Bo/Fair Board"]
 }
 
+table Piece  | typed: Str {
+  word       | "Lee"
+  space      | " "
+  comma      | ","
+  semicolon  | ";"
+  tab        | "\t"
+  quote      | "\""
+  line_break | "\n"
+}
+
+table Source     | separator: Str | ending: Str {
+  spreadsheet    | "\t"           | "\r\n"
+  csv_file       | ","            | "\n"
+  european_csv   | ";"            | "\r"
+  notes          | ", "           | "\u{2028}"
+  word_processor | " ; "          | "\u{b}"
+}
+
+fn cell(pieces: [Piece]) -> Text {
+  "A" + pieces[..min(pieces.size, 8)].map(piece => piece.typed).join("")
+}
+
+fn quoted(text: Str) -> Text { `"` + text.replace(`"`, `""`) + `"` }
+
+test "whatever wrote the list, its people read back" (
+  source: Source,
+  rows: List<(List<Piece>, List<Piece>)>,
+) {
+  var pasted = "", expected = List<Text>()
+  for (name, role) in rows {
+    pasted += quoted(cell(name)) + source.separator + quoted(cell(role)) + source.ending
+    expected.push("{names.tidy(cell(name))}/{names.tidy(cell(role))}")
+  }
+
+  expect entries(pasted) == expected
+}
+
+test "a stray quote or a ditto mark swallows nobody" {
+  expect entries("\"Al, Vet\nBo, Vet\n\"Cy, Vet") == [`"Al/Vet`, "Bo/Vet", `"Cy/Vet`]
+  expect entries("Al, Vet\nBo, \"\nCy, \"") == ["Al/Vet", `Bo/"`, `Cy/"`]
+  expect entries("Al 6\"\tVet\nBo 7\"\tVet") == [`Al 6"/Vet`, `Bo 7"/Vet`]
+}
+
 test "a line that can't be used is kept, with the reason" {
   roster = read("Ann Lee\nIgor\tJudge\t\n, Vet\n{"x".repeat(71)}, Vet", Fair(), none)
   expect roster.entries.is_empty()
