@@ -12,7 +12,7 @@ pub data Roster { entries: List<Entry> = [], rejects: List<Reject> = [] }
 pub fn read(pasted: Str, fair: Fair, shared_role: Str?) -> Roster {
   var roster = Roster {}
   var seen = Set.of(fair.passes().map(pass => identity(pass.name, pass.role)))
-  for line in pasted.lines() {
+  for line in lines_of(pasted) {
     var cells = cells_of(line)
     if cells.all(cell => cell.is_empty()) { continue }
     role: Text = if shared_role is some(shared) { shared } else { cells.pop() else "" }
@@ -34,15 +34,53 @@ fn identity(name: Str, role: Str) -> (Text, Text) {
   (unicode.name_key(name), unicode.name_key(role))
 }
 
-fn cells_of(line: Str) -> List<Text> {
-  separator: csv.Separator = if line.has('\t') { '\t' } else if line.has(';') { ';' } else { ',' }
-
-  // A quote that isn't CSV's, such as one round a nickname, is part of the name.
-  rows = csv.rows(line, separator) catch _ {
-    return line.split(separator).list().map(cell => names.tidy(cell))
+// Splits a list at its line breaks, apart from those inside a quoted cell.
+fn lines_of(pasted: Str) -> List<Text> {
+  text = pasted.replace("\r\n", "\n")
+  pieces = unicode.split_where(text, c => c is '\n'..='\r' | '\u{85}' | '\u{2028}' | '\u{2029}')
+  var lines = List<Text>(), at = 0
+  while at < pieces.size {
+    end = at + row_height(pieces[at..])
+    lines.push(pieces[at..end].join("\n"))
+    at = end
   }
 
-  rows.flat_map(row => row.map(cell => names.tidy(cell)))
+  lines
+}
+
+// How many of these pieces the first row takes up.
+fn row_height(pieces: [Str]) -> Int {
+  is_ditto = quote_count(pieces[0]) == 1 and pieces[0].trim().ends_with(`"`)
+  if is_ditto or quote_count(pieces[0]) % 2 == 0 { return 1 }
+  height = 2 + (pieces[1..].find_where(piece => quote_count(piece) % 2 == 1) else return 1)
+  if csv_cells(pieces[..height].join("\n")) is none { 1 } else { height }
+}
+
+fn quote_count(text: Str) -> Int { text.bytes.count(byte => byte == '"') }
+
+fn separator(line: Str) -> csv.Separator {
+  has_stray_quote = quote_count(line) % 2 == 1
+  var unquoted = ""
+  for i, part in line.split('"').list() {
+    if i % 2 == 0 or has_stray_quote { unquoted += part }
+  }
+
+  if unquoted.has('\t') { '\t' } else if unquoted.has(';') { ';' } else { ',' }
+}
+
+fn csv_cells(line: Str) -> List<Text>? {
+  between = separator(line)
+  repaired =
+    csv.repair(line, between, csv.Leniency { quotes: :allow_bare, trim_around_quotes: true })
+  rows = csv.rows(repaired, between) catch _ { return none }
+  if rows.size == 1 { rows[0] } else { none }
+}
+
+fn cells_of(line: Str) -> List<Text> {
+  if csv_cells(line) is some(cells) { return cells.map(cell => names.tidy(cell)) }
+
+  // A quote that isn't CSV's, such as one round a nickname, is part of the name.
+  line.split(separator(line)).list().map(cell => names.tidy(cell))
 }
 
 fn problem(name_cells: [Text], name: Str, role: Str) -> Text? {
