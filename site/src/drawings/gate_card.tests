@@ -60,3 +60,13 @@ test "each card shows its own zone's symbol, color and name" {
     expect tab.texts(css("{card} .tab text")) == ["Z{spot + 1}"]
   }
 }
+
+// Trimming 15 mm off a pass's left side, and clipping the corner again, moves every tab one spot.
+test "each gauge asks for its own gate's symbol, so a neighbor's tab over STOP won't do" {
+  tab = open_fair(full_fair(:grand), "Print")
+  tab.click("Gate cards")
+  for spot in 0..12 {
+    words = tab.texts(css(".paper:nth-child({spot + 1}) .gauge text")).join(" ")
+    expect words.contains("The {Symbol.all[spot].name} tab must cover STOP.")
+  }
+}
