@@ -58,6 +58,7 @@ view Banner(gate: Gate) {
 
 // The outline of a pass at its true size. The gate's spot says STOP, which only a pass that has the
 // tab can cover. A picture of the tab would show through a gap, and make every pass look right.
+// The words name the symbol, since trimming a pass's side would bring another tab to that spot.
 view Gauge(gate: Gate, format: Format) {
   tabs = List.filled_by(spot_count, spot => if spot == gate.spot { some(gate.mark) } else { none })
   blank = Pass { wearer: 0, name: "", role: "", format, tabs }
@@ -70,7 +71,7 @@ view Gauge(gate: Gate, format: Format) {
   }
   <polygon points={points_text(cuts.outline(blank))} fill="white" stroke="black" stroke-width="6"/>
   <Words
-    text="In doubt? Lay the pass here, with the clipped corners together. A colored tab must cover STOP."
+    text="In doubt? Lay the pass here, with the clipped corners together. The {gate.mark.symbol.name} tab must cover STOP."
     area={Area { ..cuts.face(format), top: 70, bottom: 310 }}
   />
   <path d="M{wanted.left + tab_width / 2} 595l-60-90h36v-130h48v130h36Z"/>
