@@ -4,21 +4,10 @@
 A page test has the print styles, but no paper. So it can't see a sheet that's shrunk to fit, cut
 off at a margin or split over two pages.
 """
-import base64
-import contextlib
-import functools
-import http.server
-import json
-import os
 import re
-import shutil
-import signal
-import subprocess
-import sys
-import tempfile
-import threading
-import time
 import zlib
+
+from chromium import open_site
 
 PAPERS = {"A4": (210, 297), "Letter": (215.9, 279.4)}
 
@@ -27,77 +16,6 @@ FORMATS = [(5, 75, [6, 4]), (8, 120, [4, 4, 2]), (10, 150, [2] * 5), (12, 180, [
 
 # Printers can't reach the paper's very edge.
 LEAST_MARGIN = 12
-
-
-class Browser:
-    """Drives one tab by the DevTools protocol."""
-
-    def __init__(self, process):
-        self.process, self.last_id, self.session = process, 0, {}
-        target = self.call("Target.createTarget", url="about:blank")
-        self.session = self.call("Target.attachToTarget", flatten=True, **target)
-
-    def call(self, method, **params):
-        self.last_id += 1
-        request = {"id": self.last_id, "method": method, "params": params, **self.session}
-        self.process.stdin.write(json.dumps(request).encode() + b"\0")
-        self.process.stdin.flush()
-        while True:
-            reply = json.loads(b"".join(iter(self.read_byte, b"\0")))
-            if reply.get("id") == self.last_id:
-                assert "result" in reply, reply
-                return reply["result"]
-
-    def read_byte(self):
-        return self.process.stdout.read(1) or sys.exit("Chromium stopped.")
-
-    def click(self, words):
-        """Waits for a button whose text has these words, and clicks it."""
-        script = f"""(async () => {{
-          const button = [...document.querySelectorAll("button:enabled")]
-            .find(it => it.textContent.includes({json.dumps(words)}));
-          button?.click();
-          await new Promise(requestAnimationFrame);
-          return !!button;
-        }})()"""
-        while not self.call("Runtime.evaluate", expression=script, awaitPromise=True)["result"]["value"]:
-            time.sleep(0.05)
-
-    def print_to_pdf(self, width, height):
-        reply = self.call("Page.printToPDF", paperWidth=width / 25.4, paperHeight=height / 25.4)
-        return base64.b64decode(reply["data"])
-
-
-class QuietHandler(http.server.SimpleHTTPRequestHandler):
-    def log_message(self, *_):
-        pass
-
-
-@contextlib.contextmanager
-def open_site():
-    names = [os.getenv("CHROME"), os.getenv("CHROME_PATH"), "chromium", "chromium-browser", "google-chrome"]
-    chromium = next((name for name in names if name and shutil.which(name)), None)
-    assert chromium, "This needs Chromium, on PATH or in CHROME_PATH."
-    handler = functools.partial(QuietHandler, directory=os.environ["SITE"])
-    server = http.server.ThreadingHTTPServer(("127.0.0.1", 0), handler)
-    threading.Thread(target=server.serve_forever, daemon=True).start()
-    with tempfile.TemporaryDirectory(ignore_cleanup_errors=True) as profile:
-        # Chromium takes its commands on descriptor 3, and replies on 4.
-        process = subprocess.Popen(
-            ["sh", "-c", 'exec "$@" 3<&0 4>&1 </dev/null >/dev/null 2>&1', "sh", chromium, "--headless",
-             "--no-sandbox", "--disable-background-networking", "--remote-debugging-pipe",
-             f"--user-data-dir={profile}"],
-            stdin=subprocess.PIPE, stdout=subprocess.PIPE)
-        try:
-            browser = Browser(process)
-            browser.call("Page.navigate", url=f"http://127.0.0.1:{server.server_port}/")
-            yield browser
-        finally:
-            # Chromium quits when its commands end.
-            process.stdin.close()
-            with contextlib.suppress(subprocess.TimeoutExpired):
-                process.wait(10)
-            process.kill()
 
 
 def pages_of(pdf):
@@ -156,8 +74,6 @@ def check(browser, what, pass_width, counts):
 
 
 def main():
-    signal.signal(signal.SIGALRM, lambda *_: sys.exit("This took too long."))
-    signal.alarm(240)
     with open_site() as browser:
         # The narrowest pass only has room for five zones.
         for button in ["Cash Office", "Remove", "Night Camp", "Remove"]:
