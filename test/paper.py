@@ -73,7 +73,24 @@ def check(browser, what, pass_width, counts):
             assert margin >= LEAST_MARGIN, f"{where}: one is {margin} mm from the edge"
 
 
+def check_that_only_sheets_print(browser):
+    def pages():
+        return list(pages_of(browser.print_to_pdf(*PAPERS["A4"])))
+
+    browser.click("Print")
+    plain = pages()
+    browser.evaluate("""document.querySelector("[role=tabpanel]").focus({focusVisible: true})""")
+    spoilers = [] if pages() == plain else ["the focus"]
+    for button in ["Fair", "Begin a new season", "Cancel", "Close"]:
+        browser.click(button)
+        if pages() != plain:
+            spoilers.append(button)
+    assert not spoilers, f"These changed what's on the paper: {spoilers}"
+
+
 def main():
+    with open_site() as browser:
+        check_that_only_sheets_print(browser)
     with open_site() as browser:
         # The narrowest pass only has room for five zones.
         for button in ["Cash Office", "Remove", "Night Camp", "Remove"]:
