@@ -127,6 +127,7 @@ svg.swatch { width: 2.2rem; height: 2.2rem; flex: none }
 
 @media print {
   :root { --background: white }
-  :is(.masthead, .notice, [role="tablist"], .work, .beside-preview) { display: none !important }
+  :is(.masthead, .notice, [role="tablist"], .work, .beside-preview, dialog) { display: none !important }
+  :focus-visible { outline: 0; box-shadow: none }
   .app:has(.papers) .print-advice { display: none }
 }

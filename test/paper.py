@@ -75,7 +75,9 @@ def check(browser, what, pass_width, counts):
 
 def check_that_only_sheets_print(browser):
     def pages():
-        return list(pages_of(browser.print_to_pdf(*PAPERS["A4"])))
+        # BDC and EMC are tags for screen readers. They draw nothing, and a modal dialog drops them.
+        pdf = browser.print_to_pdf(*PAPERS["A4"])
+        return [re.sub(r"(?m)^(.*BDC|EMC)\n", "", page) for page in pages_of(pdf)]
 
     browser.click("Print")
     plain = pages()
