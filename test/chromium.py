@@ -53,6 +53,20 @@ class Browser:
         while not self.evaluate(script):
             time.sleep(0.05)
 
+    def press(self, selector):
+        self.act_on(selector, "element.click()")
+
+    def type(self, selector, text):
+        self.act_on(selector, f"""element.value = {json.dumps(text)};
+          element.dispatchEvent(new Event("input", {{bubbles: true}}))""")
+
+    def act_on(self, selector, script):
+        self.evaluate(f"""(async () => {{
+          const element = document.querySelector({json.dumps(selector)});
+          {script};
+          await new Promise(requestAnimationFrame);
+        }})()""")
+
     def print_to_pdf(self, width, height):
         reply = self.call("Page.printToPDF", paperWidth=width / 25.4, paperHeight=height / 25.4)
         return base64.b64decode(reply["data"])
