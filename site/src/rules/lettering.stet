@@ -3,6 +3,7 @@
 import unicode
 import ./cuts { Area, is_inside }
 import ./layout { Align }
+import ./names
 
 // `size` is the font's. The area is a fifth taller than that, to hold accents and descenders.
 pub data Line { text: Text, size: Int, area: Area }
@@ -34,6 +35,17 @@ spec fn is_letter(code: Int) -> Bool { not (code == ' ' or '\t' <= code <= '\r')
 // The largest size at which the text would fit without wrapping.
 pub spec fn one_line_size(text: Str, width: Int, height: Int) -> Int {
   min(height * 5 / 6, width * 1000 / max(measure(text), 1))
+}
+
+// How far ink may stick out above or below a line's area, in tenths of the font's size. The common
+// Latin letters stay inside, but some others are taller or deeper, and accents pile up.
+pub fn overhang(text: Str) -> Int {
+  3 * names.tallest_pile(text) + if text.chars.any(c => c > 'ſ') { 2 } else { 0 }
+}
+
+// Whether a line of this text stays between two heights, along with what sticks out of it.
+pub spec fn is_ink_between(line: Line, text: Str, above: Int, below: Int) -> Bool {
+  overhang(text) * line.size <= 10 * min(line.area.top - above, below - line.area.bottom)
 }
 
 // Sets the text as large as it will go, on up to three lines.

@@ -14,6 +14,17 @@ pub fn tidy(typed: Str) -> Text { unicode.words(typed).join(" ") }
 
 pub fn are_alike(a: Str, b: Str) -> Bool { unicode.name_key(a) == unicode.name_key(b) }
 
+// The most accents that are on any one letter.
+pub fn tallest_pile(name: Str) -> Size {
+  var tallest: Size = 0, pile: Size = 0
+  for c in name.chars {
+    pile = if unicode.char_width(c) == 0 { pile + 1 } else { 0 }
+    tallest = max(tallest, pile)
+  }
+
+  tallest
+}
+
 // Says why a name can't be used, or gives none if it can.
 pub fn problem(typed: Str, kind: Kind, taken: [Text] = []) -> Text? {
   name = tidy(typed)

@@ -2,7 +2,7 @@
 import ./cuts { Area, Point, hole, keeps_margin, outline, stays_clear }
 import ./edge { Spot }
 import ./layout { Layout, Part, SymbolPlace }
-import ./lettering { Line, is_true_to_size, letters, one_line_size }
+import ./lettering { Line, is_ink_between, is_true_to_size, letters, one_line_size }
 import ./names { Kind }
 import ./pass { Format, Pass }
 
@@ -15,6 +15,9 @@ pub fn lines(pass: Pass, layout: Layout, part: Part) -> List<Line> {
   claim result.map(line => line.text).flat_map(row => letters(row)) == letters(words)
   claim every line in result { cuts.is_inside(line.area, layout.area(part, pass.format)) }
   claim every line in result { is_true_to_size(line) }
+
+  // Even the accents are below the hole, and above the cut.
+  claim every line in result { is_ink_between(line, words, 105, 620) }
 
   // Nothing shrinks the words but their band's height, 5 mm at each side, and a ribbon's margins.
   spec is_on_ribbon = part is :role and layout.has_ribbon
@@ -57,6 +60,8 @@ pub proof fn no_cut_crosses_words(pass: Pass, layout: Layout, part: Part) {
 }
 
 pub fn title_lines(title: Str, format: Format) -> List<Line> {
+  claim every line in result { is_ink_between(line, title, 0, 620) }
+
   lettering.fit(
     title,
     Area { left: 60, top: 28, right: hole(format).left - 30, bottom: 118 },
@@ -93,6 +98,7 @@ pub fn zone_lines(name: Str, spot: Spot, place: SymbolPlace) -> List<Line> {
   }
 
   claim every line in result { is_on_tab(line.area, spot) and is_true_to_size(line) }
+  claim every line in result { is_ink_between(line, name, 620, 850) }
   spec symbol = symbol_area(spot, place)
   claim every line in result {
     line.area.bottom <= symbol.top or line.area.top >= symbol.bottom
