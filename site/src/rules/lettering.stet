@@ -48,6 +48,29 @@ pub spec fn is_ink_between(line: Line, text: Str, above: Int, below: Int) -> Boo
   overhang(text) * line.size <= 10 * min(line.area.top - above, below - line.area.bottom)
 }
 
+// Makes an area shorter, if the text would otherwise stick out of it by more than `slack`.
+pub fn leave_headroom(text: Str, area: Area, slack: Int) -> Area {
+  require area.top <= area.bottom and slack >= 0
+  claim result.left == area.left and result.right == area.right
+  claim area.top <= result.top <= result.bottom <= area.bottom
+  claim every size: Int {
+    if size * 6 / 5 <= result.bottom - result.top {
+      overhang(text) * size
+        <= 10 * (slack + min(result.top - area.top, area.bottom - result.bottom))
+    }
+  }
+
+  claim result.bottom - result.top
+    >= min(area.bottom - area.top, safe_size(text, area.bottom - area.top + 2 * slack) * 6 / 5 - 1)
+
+  height = safe_size(text, area.height() + 2 * slack) * 6 / 5
+  trim = max(area.height() - height + 1, 0) / 2
+  Area { ..area, top: area.top + trim, bottom: max(area.bottom - trim, area.top + trim) }
+}
+
+// The largest size at which a line and its overhangs fit in this much room.
+pub fn safe_size(text: Str, room: Int) -> Int { room * 5 / (6 + overhang(text)) }
+
 // Sets the text as large as it will go, on up to three lines.
 pub fn fit(text: Str, area: Area, align: Align) -> List<Line> {
   require area.left <= area.right and area.top <= area.bottom

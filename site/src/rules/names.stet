@@ -1,13 +1,15 @@
 // The names that people type: of the fair, its zones, its roles and its people.
 import unicode
 
-// Longer names would still fit, but would print too small to read.
+// Longer names, or taller piles of accents, would still fit, but would print too small to read.
 pub table Kind | most_letters: Int {
   fair         | 48
   zone         | 28
   role         | 32
   person       | 70
 }
+
+pub const most_accents = 8
 
 // Puts a name on one line, with single spaces.
 pub fn tidy(typed: Str) -> Text { unicode.words(typed).join(" ") }
@@ -33,6 +35,7 @@ pub fn problem(typed: Str, kind: Kind, taken: [Text] = []) -> Text? {
     return "Keep a {kind.name}’s name to {kind.most_letters} letters."
   }
 
+  if tallest_pile(name) > most_accents { return "Keep to {most_accents} accents on one letter." }
   twin = try taken.first_where(other => are_alike(other, name))
   "There’s already a {kind.name} called {twin}."
 }
@@ -45,3 +48,5 @@ expect problem("show  RING", :zone, taken: ["Show Ring"])
 
 expect problem("é".repeat(28), :zone) is none
 expect problem("é".repeat(29), :zone) == "Keep a zone’s name to 28 letters."
+expect problem("a" + "\u{323}".repeat(8) + "e\u{301}", :zone) is none
+expect problem("a" + "\u{323}".repeat(9), :zone) == "Keep to 8 accents on one letter."

@@ -4,7 +4,7 @@ import ./edge { Spot }
 import ./layout { Layout, Part, SymbolPlace }
 import ./lettering { Line, is_ink_between, is_true_to_size, letters, one_line_size }
 import ./names { Kind }
-import ./pass { Format, Pass }
+import ./pass { Format, Pass, body_height }
 
 // How far the role's ribbon reaches past each end of its words.
 pub const ribbon_end = 70
@@ -19,22 +19,38 @@ pub fn lines(pass: Pass, layout: Layout, part: Part) -> List<Line> {
   // Even the accents are below the hole, and above the cut.
   claim every line in result { is_ink_between(line, words, 105, 620) }
 
-  // Nothing shrinks the words but their band's height, 5 mm at each side, and a ribbon's margins.
+  // Nothing shrinks the words but their band's height, 5 mm at each side, a ribbon's margins, and
+  // accents that would stick out by nearly 3 mm.
   spec is_on_ribbon = part is :role and layout.has_ribbon
   spec width = 150 * pass.format.spots - if is_on_ribbon { 240 } else { 100 }
   spec height = layout.band(part).height - if is_on_ribbon { 16 } else { 0 }
-  claim every line in result { line.size >= one_line_size(words, width, height) }
+  claim every line in result {
+    line.size
+      >= min(one_line_size(words, width, height), lettering.safe_size(words, height + 56) - 2)
+  }
 
   var area = layout.area(part, pass.format)
   if part is :role and layout.has_ribbon { area = area.inset(ribbon_end, 8) }
 
-  lettering.fit(if part is :name { pass.name } else { pass.role }, area, layout.band(part).align)
+  text = if part is :name { pass.name } else { pass.role }
+  lettering.fit(
+    text,
+    between_cuts(text, area, hole(pass.format).bottom, body_height),
+    layout.band(part).align,
+  )
+}
+
+// The part of an area where a text's accents can't touch the line of the cut above or below.
+fn between_cuts(text: Str, area: Area, above: Int, below: Int) -> Area {
+  half_a_line = 2
+  lettering.leave_headroom(text, area, min(area.top - above, below - area.bottom) - half_a_line)
 }
 
 // The longest name and role that can be typed still have letters, of a size of 0.9 mm or more.
 pub proof fn words_never_vanish(pass: Pass, layout: Layout, part: Part) {
   require pass.name.char_count() <= Kind.person.most_letters
   require pass.role.char_count() <= Kind.role.most_letters
+  require max(names.tallest_pile(pass.name), names.tallest_pile(pass.role)) <= names.most_accents
   claim every line in lines(pass, layout, part) {
     line.size >= 9 and line.area.right > line.area.left
   }
@@ -62,11 +78,8 @@ pub proof fn no_cut_crosses_words(pass: Pass, layout: Layout, part: Part) {
 pub fn title_lines(title: Str, format: Format) -> List<Line> {
   claim every line in result { is_ink_between(line, title, 0, 620) }
 
-  lettering.fit(
-    title,
-    Area { left: 60, top: 28, right: hole(format).left - 30, bottom: 118 },
-    :left,
-  )
+  area = Area { left: 60, top: 28, right: hole(format).left - 30, bottom: 118 }
+  lettering.fit(title, between_cuts(title, area, 0, body_height), :left)
 }
 
 pub proof fn no_cut_crosses_title(pass: Pass, title: Str) {
@@ -107,7 +120,8 @@ pub fn zone_lines(name: Str, spot: Spot, place: SymbolPlace) -> List<Line> {
   if place is :alone { return [] }
   tab = cuts.tab_area(spot)
   top = tab.top + place.label_top
-  lettering.fit(name, Area { ..tab.inset(14, 0), top, bottom: top + 80 }, :center)
+  area = Area { ..tab.inset(14, 0), top, bottom: top + 80 }
+  lettering.fit(name, between_cuts(name, area, tab.top, tab.bottom), :center)
 }
 
 // This is for a pass with any tabs, so it also covers snipping off a neighbor later.

@@ -1,8 +1,10 @@
 import json
 import test_tabs { BoundingBox, BrowserTab, css }
 import ../helpers {
-  go_to, open_step, paste_people, pixels_per_mm, print_waiting, remove_zone, spot_tile, tab_words,
+  go_to, open_fair, open_step, paste_people, pixels_per_mm, print_waiting, remove_zone, spot_tile,
+  tab_words,
 }
+import ../rules/fair { Person }
 import ../rules/marks { Symbol }
 import ../rules/sample { sample_fair }
 
@@ -46,8 +48,11 @@ fn is_on_face(words: BoundingBox, cut: BoundingBox) -> Bool {
 }
 
 test "as a browser draws them, awkward names stay clear of the cuts" {
-  tab = open_step("Print")
-  print_waiting(tab)
+  // These are vowel signs, which have no width of their own. Only a saved fair can have so many.
+  var fair = sample_fair()
+  fair.note_batch(fair.passes())
+  fair.add_person(Person { name: "\u{941}".repeat(40), role: 0 })
+  tab = open_fair(fair, "Print")
   awkward = [
     "W".repeat(70),
     "Ågjy",
@@ -57,10 +62,9 @@ test "as a browser draws them, awkward names stay clear of the cuts" {
     "山田太郎",
     "🐄🐖🐓🐑🐐🐎",
     "@".repeat(20),
-    "\u{941}".repeat(40),  // These are vowel signs, which have no width of their own.
   ]
   paste_people(tab, awkward.map(name => "{name}, Judge").join("\n"))
-  tab.click("Add 9 people")
+  tab.click("Add 8 people")
   go_to(tab, "Print")
   tab.set_printing(true)
   names = tab.bounding_boxes(css(".name"))

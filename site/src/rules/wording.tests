@@ -1,0 +1,11 @@
+fn name_size(name: Str, layout: Layout) -> Int {
+  pass = Pass { wearer: 0, name, role: "", format: :grand, tabs: List.filled(12, none) }
+  lines(pass, layout, :name)[0].size
+}
+
+test "an accent only shrinks a name that's near a cut" {
+  var layout = Layout()
+  expect ["g", "é", "g\u{323}"].map(name => name_size(name, layout)) == [208, 208, 188]
+  layout.swap()
+  expect ["g", "é", "g\u{323}"].map(name => name_size(name, layout)) == [208, 208, 156]
+}
