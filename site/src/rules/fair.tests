@@ -45,3 +45,8 @@ test "a fair reads back as it was saved, unless it breaks a rule" {
   expect json.try_decode<Fair>(saved) == sample_fair()
   expect json.try_decode<Fair>(saved.replace("lanyard", "pocket")) is none
 }
+
+test "a file can't let in a role that has yet to be added" {
+  saved = json.encode(sample_fair())
+  expect json.try_decode<Fair>(saved.replace(`"roles":[3,9]`, `"roles":[3,9,15]`)) is none
+}
