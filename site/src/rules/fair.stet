@@ -241,10 +241,8 @@ pub fn Fair.add_role(edit self, name: Str) -> ignorable Int {
   claim not (old @roles).has(result) and @roles.get(result) == name
 
   // A new role may go nowhere.
-  claim if has_ids_below(old @edge, old @next_id) {
-    every slot in @edge.slots {
-      if slot is :open(zone) { not zone.roles.has(result) }
-    }
+  claim every slot in @edge.slots {
+    if slot is :open(zone) { not zone.roles.has(result) }
   }
 
   @roles[@next_id] = name
@@ -294,9 +292,7 @@ spec fn only_changes_person(id: Int, before: Fair, after: Fair) -> Bool {
 pub fn Fair.add_person(edit self, person: Person) {
   claim only_changes_person(old @next_id, old self, self)
   claim if @roles.has(person.role) { @people.get(old @next_id) == person }
-  claim if has_ids_below(old @edge, old @next_id) {
-    every spot in 0..spot_count { not is_withdrawn(@edge, old @next_id, spot) }
-  }
+  claim every spot in 0..spot_count { not is_withdrawn(@edge, old @next_id, spot) }
 
   if not @roles.has(person.role) { return }
   @people[@next_id] = person
