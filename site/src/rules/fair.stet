@@ -28,11 +28,14 @@ pub type Fair {
   claim every paper in @worn { has_spots_reserved(paper, @edge) }
   claim every id, _ in @roles { id < @next_id }
   claim every id, person in @people { id < @next_id and @roles.has(person.role) }
+  // No zone names an id that has yet to be given out.
+  claim every spot in 0..spot_count {
+    if @edge.slots[spot] is :open(zone) {
+      (every id in zone.roles { id < @next_id }) and every id in zone.barred { id < @next_id }
+    }
+  }
   // These hold for every change to a fair, including one that's added later.
   claim every method { @next_id >= old @next_id }
-  claim every method {
-    if has_ids_below(old @edge, old @next_id) { has_ids_below(@edge, @next_id) }
-  }
   claim every method except [set_barred, remove_zone] { keeps_withdrawals(old @edge, @edge) }
   claim every method except [set_admitted, remove_zone] {
     every role: Int { keeps_role(role, old @edge, @edge) }
@@ -67,22 +70,7 @@ fn has_spots_reserved(paper: Pass, edge: Edge) -> Bool {
   true
 }
 
-// No zone names an id that has yet to be given out. Only a file that was edited by hand could.
-spec fn has_ids_below(edge: Edge, limit: Int) -> Bool {
-  every spot in 0..spot_count {
-    if edge.slots[spot] is :open(zone) {
-      every id: Int {
-        if zone.roles.has(id) or zone.barred.has(id) { id < limit }
-      }
-    }
-  }
-}
-
-pub fn Fair.new() -> Fair {
-  claim has_ids_below(result.edge, result.next_id)
-
-  Fair { layout: Layout(), edge: Edge() }
-}
+pub fn Fair.new() -> Fair { Fair { layout: Layout(), edge: Edge() } }
 
 // This is the rule that passes are held to.
 pub spec fn is_allowed(fair: Fair, id: Int, spot: Spot) -> Bool {
