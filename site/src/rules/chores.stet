@@ -53,6 +53,9 @@ fn remedy_for(fair: Fair, paper: Pass) -> Remedy? {
     every spot in 0..spot_count { spots.has(spot) == wrongly_opens(fair, paper, spot) }
   }
 
+  // The page takes a chore with nothing to snip as one to collect.
+  claim if result is some(:snip(spots)) { not spots.is_empty() }
+
   // A pass is only collected if its wearer has left, or has another that opens all of their gates.
   claim (result is some(:collect_unlisted)) == not fair.people.has(paper.wearer)
   claim if result is some(:collect_replaced) {

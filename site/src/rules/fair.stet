@@ -43,6 +43,10 @@ pub type Fair {
   claim every method except [add_zone, remove_zone, set_mark, set_admitted, set_barred] {
     keeps_zones(old @edge, @edge)
   }
+  claim every method except [set_format] { @format == old @format }
+  claim every method except [rename_role] {
+    every id, was in old @roles { not @roles.has(id) or @roles.get(id) == was }
+  }
   claim every method except [add_person, set_person, remove_person, merge_role] {
     identical(@people, old @people)
   }
@@ -112,6 +116,7 @@ pub fn Fair.pass_for(self, id: Int) -> Pass? {
 }
 
 pub fn Fair.passes(self) -> List<Pass> {
+  claim result.size == @people.size
   claim every made in result { @pass_for(made.wearer) == made }
   claim every id, _ in @people {
     any made in result { made.wearer == id }
@@ -239,6 +244,10 @@ pub fn Fair.add_role(edit self, name: Str) -> ignorable Int {
 }
 
 pub fn Fair.rename_role(edit self, role: Int, name: Str) {
+  claim every id, was in old @roles {
+    @roles.get(id) == if id == role { name } else { was }
+  }
+
   if @roles.has(role) { @roles[role] = name }
 }
 
