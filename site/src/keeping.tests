@@ -23,6 +23,14 @@ test "an old copy can't free a spot that has been printed since" {
   expect tab.texts(spot_tile(8)) == ["8 Retired Pie Tent tabs may still be worn"]
 }
 
+test "opening an old copy warns of the reprints that it doesn't know of" {
+  tab = open_tab("/")
+  print_waiting(tab)
+  for button in ["Fair", "Save a copy", "Close", "Everyone", "Print 3 sheets"] { tab.click(button) }
+  open_file(tab, tab.downloads()[0].body)
+  expect tab.has_text(css("dialog.confirm"), "Collect the 10 printed passes")
+}
+
 test "a file that isn't a fair changes nothing" {
   tab = open_tab("/")
   open_file(tab, each("", "\{}", "Ann, Judge"))
