@@ -69,7 +69,8 @@ action replace_with(next: Fair, question: Text, reserves_spots: Bool = false) {
 }
 
 fn replacement_warning(fair: Fair, next: Fair) -> Text {
-  forgotten = fair.worn.count(paper => not next.worn.has(paper))
+  var forgotten = 0
+  for paper in Set.of(fair.worn) { forgotten += max(fair.copies(paper) - next.copies(paper), 0) }
   var warning = "It replaces the zones, roles and people that are here."
   if forgotten > 0 {
     warning += " Collect the {forgotten.with_noun("printed pass", "printed passes")} that it doesn’t know of, which could open the wrong gates."
