@@ -21,6 +21,12 @@ test "no letter of a name is lost" (first: Text, middle: Text, last: Text) {
   expect rows(name).join("").words().list().join("") == name.words().list().join("")
 }
 
+test "a name of thousands of letters, from an edited file, doesn't use up the memory" {
+  name = "one line is a wrapping ".repeat(each(20, 260))
+  expect wrappings(name).sum(choice => choice.sum(row => row.size)) < 2_000_000
+  expect rows(name).join(" ").words().list() == name.words().list()
+}
+
 // The claims share `measure` with the code. These are the sums of Helvetica Bold's own widths.
 test measure {
   "ABCDEFGHIJKLMNOPQRSTUVWXYZ" => 17889
