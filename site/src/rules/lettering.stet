@@ -139,10 +139,14 @@ spec fn is_wrapping(rows: [Text], text: Str) -> Bool {
   1 <= rows.size <= 3 and rows.flat_map(row => letters(row)) == letters(text)
 }
 
+// The work of wrapping grows with the cube of the length. Only an edited file has a longer text.
+const most_letters_wrapped = 150
+
 // Every way to put the text on one, two or three lines, breaking after a space or a hyphen.
 fn wrappings(text: Str) -> List<List<Text>> {
   claim result.size > 0 and result[0] == [text]
   claim every rows in result { is_wrapping(rows, text) }
+  claim result.size == 1 or text.char_count() <= most_letters_wrapped
 
   breaks = unicode.char_indices(text).list().filter_map(((at, c)) => {
     if c is ' ' | '-' and 0 < at < text.size - 1 { some(at + 1) } else { none }
