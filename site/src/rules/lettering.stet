@@ -148,6 +148,7 @@ fn wrappings(text: Str) -> List<List<Text>> {
   claim every rows in result { is_wrapping(rows, text) }
   claim result.size == 1 or text.char_count() <= most_letters_wrapped
 
+  if text.char_count() > most_letters_wrapped { return [[text]] }
   breaks = unicode.char_indices(text).list().filter_map(((at, c)) => {
     if c is ' ' | '-' and 0 < at < text.size - 1 { some(at + 1) } else { none }
   })
@@ -161,8 +162,10 @@ fn wrappings(text: Str) -> List<List<Text>> {
     for second in breaks[i + 1..] {
       invariant every rows in found { is_wrapping(rows, text) }
 
-      found.push([text[..first].trim(), text[first..second].trim(), text[second..].trim()])
+      thirds: List<Text> = [text[..first].trim(), text[first..second].trim(), text[second..].trim()]
       proof break_keeps_letters(text[first..], second - first)
+      prove is_wrapping(thirds, text)
+      found.push(thirds)
     }
   }
 
