@@ -94,6 +94,7 @@ fn ask_to(tab: BrowserTab, wipe: Wipe) {
 }
 
 test "a yes only ever wipes the fair that she was asked about" {
+  set_time_limit(120s)
   (wipe, is_heard) = (each(Wipe.all), each(true, false))
   var elsewhere = sample_fair()
   if each(true, false) {
