@@ -9,9 +9,24 @@ experimental.
 
     stet run --watch    # serves it, and needs Node 22.15 or later
     stet test           # some of the tests need Chromium
-    stet test --scripts # also measures PDFs, and needs Python 3.10 or later
+    stet test --scripts # also measures PDFs, ink and contrast, and needs Python 3.10 or later
     stet prove
     stet release        # writes the site to site/dist
+
+## Questions for the owner
+
+Each of these can let the wrong person through a gate, so settle them before a release.
+
+1. **Should replacing the fair keep the record of printed passes?** Opening an older copy, or
+   starting afresh, says how many passes to collect and then forgets whose they are. One of their
+   tabs may now be in another zone's spot. They could stay on the Snip list instead, but so would a
+   trial print of the sample.
+2. **Should pasting a known name with another role add a second person?** It does, since they may be
+   namesakes. So pasting an old list again gives someone who was demoted or removed a new pass with
+   their old access. It could hold those lines back, as it does exact repeats.
+3. **What should happen when a pass is lost?** It stays on the record as a copy to find, and opens
+   its gates until that zone is removed and added in another spot, which means reprinting. The page
+   could track lost passes, and offer that.
 
 ## Using it
 
@@ -35,13 +50,13 @@ All but one of the proofs are about the plain functions in site/src/rules. That 
 rightly, and draws what they return, is only tested.
 
 **A pass keeps a tab exactly when its wearer is allowed in that zone.**
-- Proved: everyone has a pass, which has a zone's tab just when their role may enter and it hasn't
+- Proved: everyone has one pass, which has a zone's tab just when their role may enter and it hasn't
   been withdrawn from them. The cut line goes round those tabs and across the root of every other
   spot, including the spare ones.
 - Proved: changing where a role may go affects nobody outside it, and changing a person affects
   nobody else. Renaming a zone, resizing, printing, snipping and a new season change nobody's access.
 - Proved: a withdrawal outlasts every change to a fair, apart from giving that zone back or removing
-  it. A new role may go nowhere, unless the fair came from a file that was edited by hand.
+  it. A new role may go nowhere.
 - Tested: the sheets draw the cut line, and mark the other spots with scissors and no symbol. Saving
   a person keeps their withdrawals, even one that's outside their role or from another window.
 
@@ -52,7 +67,8 @@ rightly, and draws what they return, is only tested.
   removing a printed zone retires its spot, and the only change that frees it is a new season.
 - Proved of the page itself: nothing begins a new season until a question has been answered yes.
 - Tested: printing makes that record, even from the browser's own menu, and the other steps print no
-  pass. Undo and Redo can't get past a print. Replacing the fair asks first.
+  pass. Undo and Redo can't get past a print that was made in this browser. Replacing the fair asks
+  first, and asks again if another window changes it meanwhile.
 
 **Passes print at their stated size, with no cut crossing a name.**
 - Proved: a sheet's places are the size of the pass, fit on it, and are 3 mm or more apart.
@@ -61,12 +77,16 @@ rightly, and draws what they return, is only tested.
   those of the fair's name.
 - Proved: the lines have every letter of the wearer's name, the role and any zone's name that's
   shown, in order, at the size that their boxes are made for. A name or a role is no smaller than
-  would fit on one line. At worst, for 70 wide letters on the narrowest pass, that's a 0.9 mm font.
-- Those proofs stop at the boxes, and go by a table of letter widths, which is only tested.
-- Tested, with Chromium's print styles: long, accented and non-Latin names stay clear of the cuts.
-  That measures the font's box, so it wouldn't see a tall pile of accents on one letter.
+  would fit on one line with room for its accents. For any that can be typed, that's a 0.9 mm font
+  or more.
+- Proved: what sticks out of those boxes, such as a pile of accents, stays between the cuts above and
+  below it, though it may come close to them.
+- Those proofs go by a table of letter widths and an allowance for accents, which are only tested.
+- Tested, in Chromium: long, accented and non-Latin names stay clear of the cuts, and so does the ink
+  of some tall and deep letters. Another device's fonts may differ.
 - Tested, on Chromium's A4 and Letter PDFs: each sheet takes one page, and all four sizes measure
-  right to 0.05 mm, are whole, and are 12 mm or more from the paper's edge.
+  right to 0.05 mm, are whole, and are 12 mm or more from the paper's edge. No dialog or focus ring
+  is printed.
 
 **Snipping only takes access away.**
 - Proved: every recorded pass that opens a gate that's closed to its wearer is on the list to snip
@@ -74,27 +94,36 @@ rightly, and draws what they return, is only tested.
   to collect if its wearer has left, or has another that opens all of their gates.
 - Proved: recording, scrapping, snipping or collecting a pass leaves every other recorded pass alone,
   and the only other change that touches the record is a new season.
+- Proved: recording a print adds a copy of each of its passes, scrapping one takes away one copy, and
+  snipping loses none.
 - Tested: once the printing and the list are done, the recorded passes open exactly the right gates.
-  **No, scrap them** forgets only the passes that weren't being worn already.
+  **No, scrap them** forgets only the copies from the last print.
 
 A "change" above is one of `Fair`'s methods. Undo, opening a copy and starting afresh replace the
 whole fair, and are only tested. A saved fair is checked as it's read, and is refused if a zone is
-off the pass, a worn tab's spot is free, someone has no role, or the name overlaps the role.
+off the pass, a worn tab's spot is free, someone has no role, a zone names a role or a person that's
+yet to be added, or the name overlaps the role. The lengths of its names aren't checked.
 
 The gate cards are only tested: on every size, a pass laid on a card covers STOP with that gate's tab
-and no other. So are reading pasted lists, saving, dragging, the size of the buttons and the contrast
-of the tabs. Nothing checks the contrast of the page itself. The reading distances come from a sign
-painter's rule of thumb, and the view's scale depends on the screen. Nothing has been tried on a real
-printer or tablet, or in a browser other than Chromium.
+and no other. The card names that tab's symbol, since trimming a pass's side would move its tabs.
+Reading pasted lists, saving, dragging and the size of the buttons are only tested too, as is a
+contrast of 7 to 1 for the tabs and the page's words, apart from dimmed buttons. The reading
+distances come from a sign painter's rule of thumb, and the view's scale depends on the screen.
+Nothing has been tried on a real printer or tablet, or in a browser other than Chromium.
 
 ## Where the brief was silent
 
 - A new zone admits nobody, and a new role may go nowhere.
 - A browser never says whether it printed. So passes count as worn once the print dialog opens,
   unless you answer **No, scrap them** before choosing something else to print. Their spots stay
-  reserved either way. Identical copies of a pass are recorded as one.
+  reserved either way. Printing again before you've answered is another try at the same copies.
+- Any other reprint is a second copy. The Snip step says how many to find, and one tick covers them.
+  A browser has room for some 12,000 copies.
 - With two windows open, saving a person saves only what was changed in that dialog. A zone's dialog
-  won't save if the other window has filled or emptied its spot.
+  won't save if the other window has changed its spot or taken its symbol, and no dialog gives anyone
+  a role that has been removed.
+- What's typed in a dialog, including a pasted list, is lost if the page is reloaded before it's saved.
+- A letter can have up to 8 accents.
 - Someone needs a new pass when they gain a zone, or when their name, their role or the look of one
   of their zones changes. A new layout, size or fair's name leaves the old passes good.
 - A new season frees the retired spots. That and replacing the fair can forget passes that are
