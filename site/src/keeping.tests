@@ -9,6 +9,34 @@ fn open_file(tab: BrowserTab, contents: [u8]) {
   tab.type(css("input[type=file]"), "copy.json")
 }
 
+fn save_copy(tab: BrowserTab) -> List<u8> {
+  for button in ["Fair", "Save a copy", "Close"] { tab.click(button) }
+  (tab.downloads().last() else panic("nothing was saved")).body
+}
+
+fn snip_list(tab: BrowserTab) -> List<Text> {
+  go_to(tab, "Snip")
+  tab.texts(css("article hgroup"))
+}
+
+// Prints everyone's pass, with the judges' Pie Tent tab in what was Cash Office's spot.
+fn print_with_pie_tent(tab: BrowserTab) {
+  remove_zone(tab, 6)
+  name_zone(tab, 6, "Pie Tent")
+  go_to(tab, "Roles")
+  tab.click("Judge in Pie Tent")
+  print_waiting(tab)
+}
+
+test "after an old copy is opened, a tab in another zone's spot is collected" {
+  tab = open_tab("/")
+  saved = save_copy(tab)
+  print_with_pie_tent(tab)
+  open_file(tab, saved)
+  tab.click(css("dialog.confirm button:last-child"))
+  expect snip_list(tab).size == 2
+}
+
 test "an old copy can't free a spot that has been printed since" {
   tab = open_tab("/")
   for button in ["Fair", "Save a copy", "Close"] { tab.click(button) }
