@@ -5,6 +5,7 @@ import json
 import uploads
 import widgets/dialog
 import ./desk
+import ./rules/copies
 import ./rules/fair { Fair }
 import ./rules/sample { sample_fair, sample_title }
 
@@ -26,7 +27,7 @@ view FairDialog() {
 
     opened = json.try_decode<Fair>(await Files.read_text(file) else "")
     @has_bad_file = opened is none
-    if opened is some(next) { replace_with(next, "Open this copy?", reserves_spots: true) }
+    if opened is some(next) { replace_with(next, "Open this copy?", is_copy: true) }
   }
 
   <dialog.Dialog aria-label="This fair" on.close={@is_open = false}>
@@ -56,15 +57,11 @@ view FairDialog() {
   </dialog.Dialog>
 }
 
-action replace_with(next: Fair, question: Text, reserves_spots: Bool = false) {
+action replace_with(next: Fair, question: Text, is_copy: Bool = false) {
   skip if running
 
   if not await agrees(question, "Replace", fair => replacement_warning(fair, next)) { return }
-  desk.start_over(fair => {
-    replaced = replace(edit fair, next)
-    if reserves_spots { fair.reserve_spots_of(replaced) }
-  })
-
+  desk.start_over(fair => fair = if is_copy { copies.opened(fair, next) } else { next })
   @is_open = false
 }
 
