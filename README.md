@@ -17,16 +17,9 @@ experimental.
 
 Each of these can let the wrong person through a gate, so settle them before a release.
 
-1. **Should replacing the fair keep the record of printed passes?** Opening an older copy, or
-   starting afresh, says how many passes to collect and then forgets whose they are. One of their
-   tabs may now be in another zone's spot. They could stay on the Snip list instead, but so would a
-   trial print of the sample.
-2. **Should pasting a known name with another role add a second person?** It does, since they may be
+1. **Should pasting a known name with another role add a second person?** It does, since they may be
    namesakes. So pasting an old list again gives someone who was demoted or removed a new pass with
    their old access. It could hold those lines back, as it does exact repeats.
-3. **What should happen when a pass is lost?** It stays on the record as a copy to find, and opens
-   its gates until that zone is removed and added in another spot, which means reprinting. The page
-   could track lost passes, and offer that.
 
 ## Using it
 
@@ -91,7 +84,7 @@ rightly, and draws what they return, is only tested.
 **Snipping only takes access away.**
 - Proved: every recorded pass that opens a gate that's closed to its wearer is on the list to snip
   or collect. A snip names all of the wrong tabs and no others, and adds none. A pass is only listed
-  to collect if its wearer has left, or has another that opens all of their gates.
+  to collect if it's a stray (below), or its wearer has left or has another that opens all their gates.
 - Proved: recording, scrapping, snipping or collecting a pass leaves every other recorded pass alone,
   and the only other change that touches the record is a new season.
 - Proved: recording a print adds a copy of each of its passes, scrapping one takes away one copy, and
@@ -99,10 +92,22 @@ rightly, and draws what they return, is only tested.
 - Tested: once the printing and the list are done, the recorded passes open exactly the right gates.
   **No, scrap them** forgets only the copies from the last print.
 
+**Opening a copy forgets no printed pass unless you choose that.** If passes are recorded here that
+the copy doesn't know of, you can keep them, forget them or cancel.
+- Proved: keeping adds each of them to the copy's own, and none that the copy already has. Forgetting
+  leaves just the copy's. Either way, access is as the copy says, and printed spots stay reserved.
+- Proved: every kept pass that opens a gate that it shouldn't is on the Snip list.
+- Proved: a kept pass counts as its wearer's just when the copy has that person under that name, has
+  no open zone of another name where the pass has a tab, and the pass wasn't a *stray* already. Any
+  other is a stray. For as long as it's recorded, it's listed to collect, and spares nobody a print.
+- Tested: the question, its number and its answers, the reason that each stray is listed with, and
+  that a stray outlasts a reload and goes with a tick or a new season.
+
 A "change" above is one of `Fair`'s methods. Undo, opening a copy and starting afresh replace the
-whole fair, and are only tested. A saved fair is checked as it's read, and is refused if a zone is
-off the pass, a worn tab's spot is free, someone has no role, a zone names a role or a person that's
-yet to be added, or the name overlaps the role. The lengths of its names aren't checked.
+whole fair. Undo and starting afresh are only tested. A saved fair is checked as it's read, and is
+refused if a zone is off the pass, a worn tab's spot is free, someone has no role, a zone names a role
+or a person that's yet to be added, or the name overlaps the role. The lengths of its names aren't
+checked.
 
 The gate cards are only tested: on every size, a pass laid on a card covers STOP with that gate's tab
 and no other. The card names that tab's symbol, since trimming a pass's side would move its tabs.
@@ -110,6 +115,15 @@ Reading pasted lists, saving, dragging and the size of the buttons are only test
 contrast of 7 to 1 for the tabs and the page's words, apart from dimmed buttons. The reading
 distances come from a sign painter's rule of thumb, and the view's scale depends on the screen.
 Nothing has been tried on a real printer or tablet, or in a browser other than Chromium.
+
+## Limits
+
+- A lost pass stays on the record as a copy to find. It opens its gates until those zones are removed
+  and added in other spots, which means reprinting.
+- Opening a copy matches passes by what's on them. So a pass that was snipped on only one side, here
+  or in the copy, is counted twice if you keep it. And if two devices each printed the same pass, the
+  two count as one.
+- What's typed in a dialog, including a pasted list, is lost if the page is reloaded before it's saved.
 
 ## Where the brief was silent
 
@@ -122,12 +136,13 @@ Nothing has been tried on a real printer or tablet, or in a browser other than C
 - With two windows open, saving a person saves only what was changed in that dialog. A zone's dialog
   won't save if the other window has changed its spot or taken its symbol, and no dialog gives anyone
   a role that has been removed.
-- What's typed in a dialog, including a pasted list, is lost if the page is reloaded before it's saved.
 - A letter can have up to 8 accents.
 - Someone needs a new pass when they gain a zone, or when their name, their role or the look of one
   of their zones changes. A new layout, size or fair's name leaves the old passes good.
-- A new season frees the retired spots. That and replacing the fair can forget passes that are
-  still out, so both ask first.
+- A new season frees the retired spots. That, starting an empty fair and loading the sample forget
+  passes that may still be out, so they ask first.
+- When a copy is opened, a person's or a zone's name is only the same if it's spelled just the same.
+  If the copy knows of a stray's pass, the copy's record of it stands.
 
 ## The code
 

@@ -9,6 +9,12 @@ import ./rules/copies
 import ./rules/fair { Fair }
 import ./rules/sample { sample_fair, sample_title }
 
+const what_is_replaced = "It replaces the zones, roles and people that are here."
+const changed_elsewhere = "Another window has just changed this fair. "
+
+// A copy that she's being asked about, and the fair that it would replace.
+data Offer { saved: Fair, here: Fair, is_repeated: Bool = false }
+
 var is_open = false
 
 pub view FairButtons() {
@@ -21,13 +27,26 @@ pub view FairButtons() {
 
 view FairDialog() {
   var has_bad_file = false
+  var offer: Offer? = none
 
   action open_copy(file: File) {
     skip if running
 
     opened = json.try_decode<Fair>(await Files.read_text(file) else "")
     @has_bad_file = opened is none
-    if opened is some(next) { replace_with(next, "Open this copy?", is_copy: true) }
+    if opened is some(saved) { @offer = Offer { saved, here: desk.newest() } }
+  }
+
+  // As in `agrees`, an answer only counts for the fair that she was asked about.
+  fn take_offer(keeps_passes: Bool) {
+    asked = @offer else return
+    if desk.newest() != asked.here {
+      @offer = Offer { ..asked, here: desk.fair, is_repeated: true }
+      return
+    }
+
+    desk.start_over(fair => fair = copies.opened(fair, asked.saved, keeps_passes))
+    @is_open = false
   }
 
   <dialog.Dialog aria-label="This fair" on.close={@is_open = false}>
@@ -55,25 +74,67 @@ view FairDialog() {
       <button class="primary" on.click={@is_open = false}>"Close"</button>
     </div>
   </dialog.Dialog>
+  if @offer is some(offer) {
+    <CopyQuestion offer={offer} on.answer={take_offer(value)} on.close={@offer = none}/>
+  }
 }
 
-action replace_with(next: Fair, question: Text, is_copy: Bool = false) {
+// `dialog.confirm` has two answers, and this can have three. It answers with whether to keep the
+// passes that the copy doesn't know of.
+view CopyQuestion(offer: Offer, on.answer: Bool, on.close) {
+  live unknown = copies.unknown_passes(offer.here, offer.saved).size
+
+  <dialog.AlertDialog
+    class="confirm"
+    aria-label="Open this copy?"
+    aria-describedby="copy-warning"
+    on.close={on.close()}
+  >
+    <form on.submit={on.answer(true)}>
+      <h2>"Open this copy?"</h2>
+      <div id="copy-warning" class="stack">
+        <p>
+          if offer.is_repeated { {changed_elsewhere} } {what_is_replaced}
+        </p>
+        if @unknown > 0 {
+          <p>
+            <strong>"It doesn’t know of {printed_passes(@unknown)}. "</strong>
+            "Keep them, and step 7 will list any to snip or collect."
+          </p>
+          <p>
+            "Only forget them if they were snipped or collected on the other device. Otherwise they could open the wrong gates."
+          </p>
+        }
+      </div>
+      <footer>
+        if @unknown > 0 {
+          <button type="button" class="remove" on.click={on.answer(false)}>"Forget them"</button>
+        }
+        <button type="button" autofocus on.click={on.close()}>"Cancel"</button>
+        if @unknown > 0 {
+          <button class="primary">"Keep them"</button>
+        } else {
+          <button class="danger">"Replace"</button>
+        }
+      </footer>
+    </form>
+  </dialog.AlertDialog>
+}
+
+fn printed_passes(count: Int) -> Text { count.with_noun("printed pass", "printed passes") }
+
+action replace_with(next: Fair, question: Text) {
   skip if running
 
   if not await agrees(question, "Replace", fair => replacement_warning(fair, next)) { return }
-  desk.start_over(fair => fair = if is_copy { copies.opened(fair, next) } else { next })
+  desk.start_over(fair => fair = next)
   @is_open = false
 }
 
 fn replacement_warning(fair: Fair, next: Fair) -> Text {
-  var forgotten = 0
-  for paper in Set.of(fair.worn) { forgotten += max(fair.copies(paper) - next.copies(paper), 0) }
-  var warning = "It replaces the zones, roles and people that are here."
-  if forgotten > 0 {
-    warning += " Collect the {forgotten.with_noun("printed pass", "printed passes")} that it doesn’t know of, which could open the wrong gates."
-  }
-
-  warning
+  forgotten = copies.unknown_passes(fair, next).size
+  if forgotten == 0 { return what_is_replaced }
+  "{what_is_replaced} Collect the {printed_passes(forgotten)} that it doesn’t know of, which could open the wrong gates."
 }
 
 action begin_season() {
@@ -99,6 +160,6 @@ fn agrees(question: Str, accept: Str, warning: fn(Fair) -> Text) -> Bool {
     }
 
     if desk.newest() == seen { return true }
-    preface = "Another window has just changed this fair. "
+    preface = changed_elsewhere
   }
 }

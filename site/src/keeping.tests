@@ -1,5 +1,7 @@
-import test_tabs { BrowserTab, css, open_tab, role }
-import ./helpers { go_to, name_zone, previewed, print_waiting, remove_zone, spot_tile }
+import test_tabs { BrowserTab, css, open_tab, role, wait }
+import ./helpers {
+  go_to, name_zone, paste_people, previewed, print_waiting, remove_zone, spot_tile,
+}
 
 with test_tabs
 
@@ -19,6 +21,11 @@ fn snip_list(tab: BrowserTab) -> List<Text> {
   tab.texts(css("article hgroup"))
 }
 
+fn waiting(tab: BrowserTab) -> Text {
+  go_to(tab, "Print")
+  tab.texts(css(".name text")).join(", ")
+}
+
 // Prints everyone's pass, with the judges' Pie Tent tab in what was Cash Office's spot.
 fn print_with_pie_tent(tab: BrowserTab) {
   remove_zone(tab, 6)
@@ -33,8 +40,91 @@ test "after an old copy is opened, a tab in another zone's spot is collected" {
   saved = save_copy(tab)
   print_with_pie_tent(tab)
   open_file(tab, saved)
-  tab.click(css("dialog.confirm button:last-child"))
-  expect snip_list(tab).size == 2
+  expect tab.has_text(css("dialog.confirm"), "It doesn’t know of 10 printed passes.")
+  expect tab.texts(css("dialog.confirm .primary")) == ["Keep them"]
+  tab.click("Keep them")
+  advice =
+    "Collect this pass. The copy that you opened had Cash Office in the spot of its Pie Tent tab."
+  for is_given_to_judges in [false, true] {
+    if is_given_to_judges {
+      go_to(tab, "Roles")
+      tab.click("Judge in Cash Office")
+    }
+
+    expect snip_list(tab) == ["Marisol Okafor {advice}", "Walt Lindqvist {advice}"]
+    expect waiting(tab)
+      == "Marisol Okafor, Walt Lindqvist, June Abernathy, Priya Raman, Gus Delacroix"
+  }
+}
+
+test "she can cancel opening an old copy, or forget the passes that it doesn't know of" {
+  tab = open_tab("/")
+  saved = save_copy(tab)
+  print_with_pie_tent(tab)
+  before = tab.stored(:unsent, "fair")
+  open_file(tab, saved)
+  if each(true, false) { tab.click("Cancel") } else { tab.press("escape") }
+  tab.click("Close")
+  expect tab.stored(:unsent, "fair") == before
+  open_file(tab, saved)
+  expect tab.has_text(css("dialog.confirm"), "snipped or collected on the other device")
+  tab.click("Forget them")
+  go_to(tab, "Zones")
+  expect tab.texts(spot_tile(6)) == ["6 Cash Office 3 people"]
+  expect snip_list(tab).is_empty() and tab.is_visible("No passes are out yet.")
+}
+
+test "the pass of someone who isn't in the copy is to collect, until a tick or a new season" {
+  tab = open_tab("/")
+  saved = save_copy(tab)
+  paste_people(tab, "Ada Finch, Judge")
+  tab.click("Add 1 person")
+  print_waiting(tab)
+  open_file(tab, saved)
+  expect tab.has_text(css("dialog.confirm"), "It doesn’t know of 11 printed passes.")
+  tab.click("Keep them")
+  chore =
+    "Ada Finch Collect this pass. The copy that you opened didn’t have this person under this name."
+  expect waiting(tab) == "" and snip_list(tab) == [chore]
+  paste_people(tab, "Ben Ott, Judge")
+  tab.click("Add 1 person")
+  tab.reload()
+  expect waiting(tab) == "Ben Ott" and snip_list(tab) == [chore]
+  if each(true, false) {
+    tab.click("Collected: Ada Finch")
+    wait(1s)
+    expect tab.is_visible("Of 10 printed passes, none opens a gate that it shouldn’t.")
+  } else {
+    for button in ["Fair", "Begin a new season", "Yes, forget them"] { tab.click(button) }
+    expect tab.is_visible("No passes are out yet.")
+  }
+}
+
+test "a kept pass is snipped as usual, and opening the copy again doesn't double it" {
+  tab = open_tab("/")
+  go_to(tab, "People")
+  for button in ["Edit Gus Delacroix", "Cash Office", "Save"] { tab.click(button) }
+  saved = save_copy(tab)
+  for button in ["Edit Gus Delacroix", "Cash Office", "Save"] { tab.click(button) }
+  print_waiting(tab)
+  for _ in 0..2 {
+    open_file(tab, saved)
+    tab.click("Keep them")
+  }
+
+  expect snip_list(tab) == ["Gus Delacroix Snip off Cash Office."]
+  tab.click("Snipped: Gus Delacroix")
+  wait(1s)
+  expect tab.is_visible("Of 10 printed passes, none opens a gate that it shouldn’t.")
+}
+
+test "starting afresh warns of the printed passes, and then forgets them" {
+  tab = open_tab("/")
+  print_waiting(tab)
+  ask_to(tab, each(Wipe.emptied, Wipe.sample_loaded))
+  expect tab.has_text(css("dialog.confirm"), "Collect the 10 printed passes")
+  tab.click("Replace")
+  expect snip_list(tab).is_empty() and tab.is_visible("No passes are out yet.")
 }
 
 test "an old copy can't free a spot that has been printed since" {
@@ -45,8 +135,8 @@ test "an old copy can't free a spot that has been printed since" {
   tab.click("Judge in Pie Tent")
   print_waiting(tab)
   open_file(tab, tab.downloads()[0].body)
-  expect tab.has_text(css("dialog.confirm"), "Collect the 10 printed passes")
-  tab.click("Replace")
+  expect tab.has_text(css("dialog.confirm"), "It doesn’t know of 10 printed passes.")
+  tab.click(each("Keep them", "Forget them"))
   go_to(tab, "Zones")
   expect tab.texts(spot_tile(8)) == ["8 Retired Pie Tent tabs may still be worn"]
 }
@@ -56,7 +146,7 @@ test "opening an old copy warns of the reprints that it doesn't know of" {
   print_waiting(tab)
   for button in ["Fair", "Save a copy", "Close", "Everyone", "Print 3 sheets"] { tab.click(button) }
   open_file(tab, tab.downloads()[0].body)
-  expect tab.has_text(css("dialog.confirm"), "Collect the 10 printed passes")
+  expect tab.has_text(css("dialog.confirm"), "It doesn’t know of 10 printed passes.")
 }
 
 test "a file that isn't a fair changes nothing" {
@@ -102,8 +192,8 @@ test "a yes doesn't cover the passes that another tab printed while she was bein
   second.click("Judge in Pie Tent")
   print_waiting(second)
   first.click("Replace")
-  expect first.has_text(css("dialog.confirm"), "Collect the 10 printed passes")
-  first.click("Replace")
+  expect first.has_text(css("dialog.confirm"), "It doesn’t know of 10 printed passes.")
+  first.click("Forget them")
   expect first.texts(spot_tile(8)) == ["8 Retired Pie Tent tabs may still be worn"]
 }
 
@@ -137,7 +227,7 @@ test "a yes only ever wipes the fair that she was asked about" {
   tab.click(css("dialog.confirm .danger"))
   expect tab.stored(:unsent, "fair") == json.encode(elsewhere)
   expect tab.has_text(css("dialog.confirm"), "Another window has just changed this fair.")
-  tab.click(css("dialog.confirm .danger"))
+  tab.click(css("dialog.confirm .danger, dialog.confirm .remove"))
   expect tab.count(css("dialog")) == 0
 }
 

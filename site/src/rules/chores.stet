@@ -1,18 +1,19 @@
 // What has to be done to bring the passes on paper into line with the fair as it is now.
 import ./edge { Spot, spot_count }
 import ./fair { Fair, is_allowed, keeps_access }
-import ./pass { Pass }
+import ./pass { Mismatch, Pass }
 
-pub type Remedy = snip(List<Spot>) | collect_unlisted | collect_replaced
+pub type Remedy = snip(List<Spot>) | collect_unlisted | collect_replaced | collect_stray(Mismatch)
 
 // One chore covers every copy of its pass.
 pub data Chore { paper: Pass, remedy: Remedy }
 
-// Whether a pass would get its wearer through a gate that's closed to them.
+// Whether a pass would get its wearer through a gate that's closed to them. Every gate is closed to
+// a stray.
 pub spec fn wrongly_opens(fair: Fair, paper: Pass, spot: Spot) -> Bool {
   paper.keeps(spot)
     and fair.edge.slots[spot] is :open(_)
-    and not is_allowed(fair, paper.wearer, spot)
+    and (paper.is_stray() or not is_allowed(fair, paper.wearer, spot))
 }
 
 spec fn opens_enough(fair: Fair, paper: Pass) -> Bool {
@@ -29,6 +30,11 @@ pub fn list(fair: Fair) -> List<Chore> {
         any chore in result { chore.paper == paper }
       }
     }
+  }
+
+  // Every stray is there to collect, with its reason, whatever the fair has become.
+  claim every paper in fair.worn {
+    if paper.mismatch is some(why) { result.has(Chore { paper, remedy: :collect_stray(why) }) }
   }
 
   claim every chore in result {
@@ -56,14 +62,22 @@ fn remedy_for(fair: Fair, paper: Pass) -> Remedy? {
   // The page takes a chore with nothing to snip as one to collect.
   claim if result is some(:snip(spots)) { not spots.is_empty() }
 
-  // A pass is only collected if its wearer has left, or has another that opens all of their gates.
-  claim (result is some(:collect_unlisted)) == not fair.people.has(paper.wearer)
+  claim (result is some(:collect_stray(_))) == paper.is_stray()
+
+  // Any other pass is only collected if its wearer has left, or has another that opens all of their
+  // gates.
+  claim (result is some(:collect_unlisted))
+    == not (paper.is_stray() or fair.people.has(paper.wearer))
   claim if result is some(:collect_replaced) {
     any other in fair.worn {
-      other != paper and other.wearer == paper.wearer and opens_enough(fair, other)
+      other != paper
+        and not other.is_stray()
+        and other.wearer == paper.wearer
+        and opens_enough(fair, other)
     }
   }
 
+  if paper.mismatch is some(why) { return :collect_stray(why) }
   due = fair.pass_for(paper.wearer) else return :collect_unlisted
   if not serves_as(paper, due) and not needs_printing(fair, due) { return :collect_replaced }
   var extra = List<Spot>()
@@ -79,7 +93,8 @@ fn remedy_for(fair: Fair, paper: Pass) -> Remedy? {
 pub fn needs_printing(fair: Fair, due: Pass) -> Bool {
   // She's spared a print just when they have a pass with the right words and every tab that's due.
   claim result != any paper in fair.worn {
-    (paper.wearer, paper.name, paper.role) == (due.wearer, due.name, due.role)
+    not paper.is_stray()
+      and (paper.wearer, paper.name, paper.role) == (due.wearer, due.name, due.role)
       and every spot in 0..spot_count {
         due.tabs[spot] is none or paper.tabs[spot] == due.tabs[spot]
       }
@@ -90,6 +105,7 @@ pub fn needs_printing(fair: Fair, due: Pass) -> Bool {
 
 // Whether scissors alone could make a printed pass do for the one that's due.
 fn serves_as(paper: Pass, due: Pass) -> Bool {
+  if paper.is_stray() { return false }
   if paper.wearer != due.wearer or paper.name != due.name or paper.role != due.role { return false }
   for spot in 0..spot_count {
     if due.keeps(spot) and paper.tabs[spot] != due.tabs[spot] { return false }

@@ -1,8 +1,8 @@
 // What becomes of the fair that's here when a saved copy is opened in its place.
 import ./chores
 import ./edge { Spot, spot_count }
-import ./fair { Fair, is_allowed }
-import ./pass { Pass }
+import ./fair { Fair, is_allowed, keeps_access }
+import ./pass { Mismatch, Pass }
 
 // Whether a tab lets someone through a gate that it wasn't printed for, or that this fair doesn't
 // open to the person who is named on it.
@@ -14,22 +14,103 @@ spec fn is_intruding(fair: Fair, paper: Pass, spot: Spot) -> Bool {
       and is_allowed(fair, paper.wearer, spot))
 }
 
-pub fn opened(here: Fair, saved: Fair) -> Fair {
-  // No printed pass is forgotten, and one that both know of isn't counted twice.
-  claim every paper: Pass {
-    result.copies(paper) == max(here.copies(paper), saved.copies(paper))
+// How many of these look just like one pass, whether they're strays or not.
+spec fn count_like(papers: [Pass], printed: Pass) -> Int {
+  papers.count(paper => paper.as_printed() == printed)
+}
+
+pub fn opened(here: Fair, saved: Fair, keeps_passes: Bool) -> Fair {
+  // Unless she chooses that, no pass is forgotten. One that both know of isn't counted twice.
+  claim if keeps_passes {
+    every printed: Pass {
+      count_like(result.worn, printed)
+        == max(count_like(here.worn, printed), count_like(saved.worn, printed))
+    }
+  } else {
+    result.worn == saved.worn
   }
 
-  // Every pass from here that opens a gate that it shouldn't is on the Snip list.
-  claim every paper in here.worn {
+  // The kept passes come after the copy's own, and each that opens a gate that it shouldn't is on
+  // the Snip list.
+  claim result.worn.size >= saved.worn.size and result.worn[..saved.worn.size] == saved.worn
+  claim every paper in result.worn[saved.worn.size..] {
     every spot in 0..spot_count {
-      if not saved.worn.has(paper) and is_intruding(saved, paper, spot) {
+      if is_intruding(result, paper, spot) {
         any chore in chores.list(result) { chore.paper == paper }
       }
     }
   }
 
+  claim every paper in result.worn[saved.worn.size..] {
+    any was in here.worn { paper == kept(was, saved) }
+  }
+
+  // Either way, the copy says who may go where, and the printed spots stay reserved.
+  claim keeps_access(saved, result)
+  claim every spot in 0..spot_count {
+    if here.edge.slots[spot].is_printed() { result.edge.slots[spot].is_printed() }
+  }
+
   var fair = saved
   fair.reserve_spots_of(here)
+  if keeps_passes {
+    fair.note_batch(unknown_passes(here, saved).map(paper => kept(paper, saved)))
+  }
+
   fair
+}
+
+// Each copy of a pass that's recorded here, beyond those that the other fair knows of.
+pub fn unknown_passes(here: Fair, other: Fair) -> List<Pass> {
+  claim every paper in result { here.worn.has(paper) }
+  claim every printed: Pass {
+    count_like(result, printed)
+      == max(count_like(here.worn, printed) - count_like(other.worn, printed), 0)
+  }
+
+  var unmatched = other.worn.map(paper => paper.as_printed()), unknown = List<Pass>()
+  for done, paper in here.worn {
+    invariant every printed: Pass {
+      excess = count_like(here.worn[..done], printed) - count_like(other.worn, printed)
+      count_like(unknown, printed) == max(excess, 0)
+        and unmatched.count(it => it == printed) == max(-excess, 0)
+    }
+
+    if unmatched.find(paper.as_printed()) is some(at) {
+      unmatched.remove(at)
+    } else {
+      unknown.push(paper)
+    }
+  }
+
+  unknown
+}
+
+// A pass as it goes on the record of a copy that didn't know of it.
+fn kept(paper: Pass, saved: Fair) -> Pass {
+  claim result.as_printed() == paper.as_printed()
+  claim if paper.is_stray() { result == paper }
+
+  // It's still its wearer's just when the copy has them under that name, and has no zone of another
+  // name where it has a tab.
+  spec fits = saved.people.get(paper.wearer)?.name == paper.name and every spot in 0..spot_count {
+    if paper.tabs[spot] is some(tab) and saved.edge.slots[spot] is :open(zone) {
+      tab.name == zone.mark.name
+    }
+  }
+
+  claim result.is_stray() == (paper.is_stray() or not fits)
+
+  if paper.is_stray() { paper } else { Pass { ..paper, mismatch: find_mismatch(paper, saved) } }
+}
+
+fn find_mismatch(paper: Pass, saved: Fair) -> Mismatch? {
+  if saved.people.get(paper.wearer)?.name != paper.name { return :no_such_person }
+  for spot in 0..spot_count {
+    tab = paper.tabs[spot] else continue
+    zone = saved.edge.zone(spot) else continue
+    if tab.name != zone.mark.name { return :other_zone(tab.name, zone.mark.name) }
+  }
+
+  none
 }

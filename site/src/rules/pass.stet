@@ -20,13 +20,27 @@ pub fn Format.width(self) -> Int { @spots * tab_width }
 
 pub fn Format.stated_size(self) -> Text { "{@width() / 10} × {pass_height / 10} mm" }
 
-// `tabs` has an item for each spot, which is none where the tab is cut away.
-pub data Pass { wearer: Int, name: Text, role: Text, format: Format, tabs: List<Mark?> }
-  where tabs.size == spot_count
+// Why a printed pass didn't fit a copy of the fair that was opened later.
+pub type Mismatch = no_such_person | other_zone(tab: Text, zone: Text)
+
+pub data Pass {
+  wearer: Int,
+  name: Text,
+  role: Text,
+  format: Format,
+  tabs: List<Mark?>,  // This has an item for each spot, which is none where the tab is cut away.
+  mismatch: Mismatch? = none,
+} where tabs.size == spot_count
 
 pub Pass is Json
 
 pub fn Pass.keeps(self, spot: edge.Spot) -> Bool { @tabs[spot] is not none }
+
+// A stray counts as nobody's pass, since its wearer's id may be given to someone else.
+pub fn Pass.is_stray(self) -> Bool { @mismatch is not none }
+
+// Just what's on the paper.
+pub fn Pass.as_printed(self) -> Pass { Pass { ..self, mismatch: none } }
 
 // The zones that it opens, in words.
 pub fn Pass.zones_text(self) -> Text {

@@ -69,6 +69,10 @@ fn instruction(chore: Chore) -> Text {
     :snip(spots) => "Snip off {spots.filter_map(spot => chore.paper.tabs[spot]?.name).join(", ")}."
     :collect_unlisted => "Collect this pass. They’re no longer on the list."
     :collect_replaced => "Collect this old pass as you hand over the new one."
+    :collect_stray(:no_such_person) =>
+      "Collect this pass. The copy that you opened didn’t have this person under this name."
+    :collect_stray(:other_zone(tab, zone)) =>
+      "Collect this pass. The copy that you opened had {zone} in the spot of its {tab} tab."
   }
 
   copies = desk.fair.copies(chore.paper)

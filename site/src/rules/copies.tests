@@ -1,0 +1,55 @@
+import ./fair { Person }
+import ./marks { Mark }
+import ./sample { sample_fair }
+
+// These are ids in the sample.
+const judge = 0
+const marisol = 1
+
+const ada = Person { name: "Ada Finch", role: judge }
+
+fn printed(take fair: Fair) -> Fair {
+  fair.note_batch(fair.passes().filter(due => chores.needs_printing(fair, due)))
+  fair
+}
+
+fn with_person(take fair: Fair, person: Person) -> Fair {
+  fair.add_person(person)
+  fair
+}
+
+fn strays(fair: Fair) -> List<Text> {
+  fair.worn.filter(paper => paper.is_stray()).map(paper => paper.name)
+}
+
+test "a pass is a stray if the copy has its wearer under another name, or only a namesake" {
+  var here = with_person(sample_fair(), Person { name: "Bo Yi", role: judge })
+  here.set_person(marisol, Person { name: "Mari Okafor", role: judge })
+  expect strays(opened(printed(here), sample_fair(), true)) == ["Mari Okafor", "Bo Yi"]
+}
+
+test "a zone with a new look is still the same zone" {
+  var here = sample_fair()
+  here.set_mark(5, Mark { name: "Cash Office", symbol: :tree, ink: :mint })
+  expect strays(opened(printed(here), sample_fair(), true)).is_empty()
+}
+
+test "a stray stays one when a copy that has its wearer is opened" {
+  here = opened(printed(with_person(sample_fair(), ada)), sample_fair(), true)
+  expect strays(opened(here, with_person(sample_fair(), ada), true)) == ["Ada Finch"]
+}
+
+test "a copy that knows of a stray's pass doesn't get it twice" {
+  newer = printed(with_person(sample_fair(), ada))
+  here = opened(newer, sample_fair(), true)
+  expect opened(here, newer, true).worn == newer.worn
+  expect opened(here, here, true) == here
+}
+
+test "a stray isn't the pass of a newcomer who is just like its wearer" {
+  here = opened(printed(with_person(sample_fair(), ada)), sample_fair(), true)
+  var fair = printed(with_person(here, ada))
+  expect fair.worn.count(paper => paper.name == ada.name) == 2
+  for chore in chores.list(fair) { chore.finish(edit fair) }
+  expect fair.worn == fair.passes()
+}
