@@ -34,6 +34,13 @@ test "a namesake can be added on purpose, and Escape doesn't lose the list" {
   expect tab.count(css("tbody tr"), showing: "Bo Yi") == 2
 }
 
+test "an old list doesn't bring back someone who was removed" {
+  tab = open_step("People")
+  for button in ["Edit Gus Delacroix", "Remove"] { tab.click(button) }
+  paste_people(tab, "Gus Delacroix, Vendor")
+  expect tab.texts(css("dialog .primary")) == ["Add 0 people"]
+}
+
 test "a zone that's withdrawn from one person stays so when their role changes" {
   tab = open_step("People")
   tab.click("Edit Gus Delacroix")
