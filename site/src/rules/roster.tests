@@ -1,3 +1,5 @@
+import json
+import ./copies
 import ./sample { sample_fair }
 
 fn entries(pasted: Str) -> List<Text> {
@@ -95,4 +97,46 @@ test "every entry becomes a person, whatever was pasted" (rows: List<(Text, Text
   roster = read(rows.map(((name, role)) => "{name},{role}").join("\n"), fair, none)
   enroll(edit fair, roster.entries)
   expect fair.passes().map(pass => pass.name) == roster.entries.map(entry => entry.name)
+}
+
+type Who = ann | bo | cy | di
+type Job = judge | vet
+type Id = Int where 0 <= it < 6
+
+type Event =
+  | paste(List<(Who, Job, Bool)>)
+  | remove(Id)
+  | rename(Id, Who)
+  | new_season
+  | reload
+  | save_copy
+  | open_copy(Bool)
+
+test "by itself, a paste adds just the names that the fair has never had" (events: List<Event>) {
+  var fair = Fair(), saved = Fair(), ever_listed = List<Who>()
+  for event in events + [Event.paste(Who.all.map(who => (who, Job.judge, false)))] {
+    match event {
+      :paste(rows) => {
+        var pasted = "", expected = fair.people.values().map(person => person.name)
+        for (who, job, is_shouted) in rows {
+          name: Text = if is_shouted { who.name.upper_ascii() } else { who.name }
+          pasted += "{name}, {job.name}\n"
+          if not ever_listed.has(who) { expected.push(name) }
+          ever_listed.push(who)
+        }
+
+        enroll(edit fair, read(pasted, fair, none).entries.filter(entry => not entry.is_repeat))
+        expect fair.people.values().map(person => person.name) == expected
+      }
+      :remove(id) => fair.remove_person(id)
+      :rename(id, who) => if fair.people.get(id) is some(person) {
+        fair.set_person(id, Person { ..person, name: who.name })
+        ever_listed.push(who)
+      }
+      :new_season => fair.forget_printing()
+      :reload => fair = json.decode<Fair>(json.encode(fair))
+      :save_copy => saved = fair
+      :open_copy(keeps_passes) => fair = copies.opened(fair, saved, keeps_passes)
+    }
+  }
 }
