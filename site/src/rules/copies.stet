@@ -1,8 +1,9 @@
 // What becomes of the fair that's here when a saved copy is opened in its place.
 import ./chores
 import ./edge { Spot, spot_count }
-import ./fair { Fair, is_allowed, keeps_access }
+import ./fair { Fair, is_allowed, keeps_access, keeps_names }
 import ./pass { Mismatch, Pass }
+import ./sample { sample_fair }
 
 // Whether a tab lets someone through a gate that it wasn't printed for, or that this fair doesn't
 // open to the person who is named on it.
@@ -51,8 +52,12 @@ pub fn opened(here: Fair, saved: Fair, keeps_passes: Bool) -> Fair {
     if here.edge.slots[spot].is_printed() { result.edge.slots[spot].is_printed() }
   }
 
+  // No name is forgotten either, apart from the made-up ones that a new device begins with.
+  claim keeps_names(saved, result) and (keeps_names(here, result) or here == sample_fair())
+
   var fair = saved
   fair.reserve_spots_of(here)
+  if here != sample_fair() { fair.remember_names_of(here) }
   if keeps_passes {
     fair.note_batch(unknown_passes(here, saved).map(paper => kept(paper, saved)))
   }

@@ -53,3 +53,8 @@ test "a stray isn't the pass of a newcomer who is just like its wearer" {
   for chore in chores.list(fair) { chore.finish(edit fair) }
   expect fair.worn == fair.passes()
 }
+
+test "a copy gains the names that were here, but not those of a new device's sample" {
+  expect opened(with_person(sample_fair(), ada), sample_fair(), false).names_ever().has(ada.name)
+  expect opened(sample_fair(), Fair(), true) == Fair()
+}

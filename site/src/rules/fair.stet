@@ -18,6 +18,7 @@ pub type Fair {
   pub readonly roles: Map<Int, Text> = Map(),
   pub readonly people: Map<Int, Person> = Map(),
   pub readonly worn: List<Pass> = [],  // Each copy of a pass that's on paper, as it is now.
+  past_names: Set<Text> = Set(),  // Those that have left `people` or `worn`, even if they're back.
   next_id: Int = 0,
 }
   // Every zone's tab fits on the pass.
@@ -36,6 +37,13 @@ pub type Fair {
   }
   // These hold for every change to a fair, including one that's added later.
   claim every method { @next_id >= old @next_id }
+  claim every method {
+    every name: Text {
+      if is_named(name, old @people, old @past_names, old @worn) {
+        is_named(name, @people, @past_names, @worn)
+      }
+    }
+  }
   claim every method except [set_barred, remove_zone] { keeps_withdrawals(old @edge, @edge) }
   claim every method except [set_admitted, remove_zone] {
     every role: Int { keeps_role(role, old @edge, @edge) }
@@ -88,6 +96,35 @@ pub spec fn keeps_access(before: Fair, after: Fair) -> Bool {
   every id: Int {
     every spot in 0..spot_count { is_allowed(after, id, spot) == is_allowed(before, id, spot) }
   }
+}
+
+// In a fair that was saved before past names were, a pass may be all that's left of someone.
+spec fn is_named(
+  name: Text,
+  people: Map<Int, Person>,
+  past_names: Set<Text>,
+  worn: [Pass],
+) -> Bool {
+  (any _, person in people { person.name == name })
+    or past_names.has(name)
+    or any paper in worn { paper.name == name }
+}
+
+// Whether anyone in the fair has or has had this name.
+pub spec fn has_had(fair: Fair, name: Text) -> Bool {
+  is_named(name, fair.people, fair.past_names, fair.worn)
+}
+
+pub spec fn keeps_names(before: Fair, after: Fair) -> Bool {
+  every name: Text {
+    if has_had(before, name) { has_had(after, name) }
+  }
+}
+
+pub fn Fair.names_ever(self) -> List<Text> {
+  claim every name: Text { result.has(name) == has_had(self, name) }
+
+  @people.values().map(person => person.name) + @past_names.keys() + @worn.map(paper => paper.name)
 }
 
 pub fn Fair.pass_for(self, id: Int) -> Pass? {
@@ -300,12 +337,16 @@ pub fn Fair.set_person(edit self, id: Int, person: Person) {
   claim only_changes_person(id, old self, self) and @people.has(id) == (old @people).has(id)
   claim if @people.has(id) and @roles.has(person.role) { @people.get(id) == person }
 
-  if @people.has(id) and @roles.has(person.role) { @people[id] = person }
+  if not @roles.has(person.role) { return }
+  was = @people.get(id) else return
+  if was.name != person.name { @past_names.add(was.name) }
+  @people[id] = person
 }
 
 pub fn Fair.remove_person(edit self, id: Int) {
   claim only_changes_person(id, old self, self) and not @people.has(id)
 
+  if @people.get(id) is some(person) { @past_names.add(person.name) }
   @people.retain((other, _) => other != id)
 }
 
@@ -332,7 +373,9 @@ pub fn Fair.note_scrapped(edit self, paper: Pass) {
   claim @copies(paper) == max(old @copies(paper) - 1, 0)
   claim every other: Pass { other == paper or @copies(other) == old @copies(other) }
 
-  if @worn.find(paper) is some(at) { @worn.remove(at) }
+  at = @worn.find(paper) else return
+  @past_names.add(paper.name)
+  @worn.remove(at)
 }
 
 // Takes those tabs off every copy.
@@ -348,6 +391,7 @@ pub fn Fair.note_gone(edit self, paper: Pass) {
 
   claim every other: Pass { other == paper or @copies(other) == old @copies(other) }
 
+  if @worn.has(paper) { @past_names.add(paper.name) }
   @worn.retain(other => other != paper)
 }
 
@@ -363,10 +407,17 @@ pub fn Fair.reserve_spots_of(edit self, other: Fair) {
   }
 }
 
+pub fn Fair.remember_names_of(edit self, other: Fair) {
+  claim keeps_names(other, self)
+
+  @past_names.extend(other.names_ever())
+}
+
 // This is for when every printed pass is out of use.
 pub fn Fair.forget_printing(edit self) {
   claim @worn.is_empty() and every slot in @edge.slots { not slot.is_printed() }
 
+  for paper in @worn { @past_names.add(paper.name) }
   @worn.clear()
   @edge.forget_printing()
 }

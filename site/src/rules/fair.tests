@@ -50,3 +50,14 @@ test "a file can't let in a role that has yet to be added" {
   saved = json.encode(sample_fair())
   expect json.try_decode<Fair>(saved.replace(`"roles":[3,9]`, `"roles":[3,9,15]`)) is none
 }
+
+// This was saved before past names and strays were. Gus has left, and his pass is still out.
+const first_format: Str = embed "first_format.json"
+
+test "a fair with no past names opens, and goes on knowing the name on a leaver's pass" {
+  var fair = json.try_decode<Fair>(first_format) else panic("it didn't open")
+  expect fair.people.size == 1 and fair.worn.map(paper => paper.is_stray()) == [false, false]
+  paper = fair.worn[0]
+  if each(true, false) { fair.note_gone(paper) } else { fair.forget_printing() }
+  expect fair.names_ever().has("Gus")
+}
