@@ -13,14 +13,6 @@ experimental.
     stet prove
     stet release        # writes the site to site/dist
 
-## Questions for the owner
-
-Each of these can let the wrong person through a gate, so settle them before a release.
-
-1. **Should pasting a known name with another role add a second person?** It does, since they may be
-   namesakes. So pasting an old list again gives someone who was demoted or removed a new pass with
-   their old access. It could hold those lines back, as it does exact repeats.
-
 ## Using it
 
 It opens on a sample fair. Change that, or tap **Start my own**.
@@ -103,6 +95,16 @@ the copy doesn't know of, you can keep them, forget them or cancel.
 - Tested: the question, its number and its answers, the reason that each stray is listed with, and
   that a stray outlasts a reload and goes with a tick or a new season.
 
+**A paste never adds a name that the fair has or has had, unless you choose to add it.** Exact repeats
+share one checkbox. Every other line that's held back is shown with its reason, and has its own.
+- Proved: no change makes a fair forget a name, not even a new season. Opening a copy keeps the names
+  of both, unless what was here is the untouched sample.
+- Proved: a line is held back just when the fair remembers its name, or that came earlier in the
+  paste. It's then only among the lines to add if you choose it. Adding lines changes nobody who is
+  here, and makes no person or role that isn't on one of them.
+- Tested: the reasons, which lines are exact repeats, that each chosen line becomes a person, that
+  a fair remembers no other names, and that past names are saved with it and its copies.
+
 A "change" above is one of `Fair`'s methods. Undo, opening a copy and starting afresh replace the
 whole fair. Undo and starting afresh are only tested. A saved fair is checked as it's read, and is
 refused if a zone is off the pass, a worn tab's spot is free, someone has no role, a zone names a role
@@ -123,6 +125,8 @@ Nothing has been tried on a real printer or tablet, or in a browser other than C
 - Opening a copy matches passes by what's on them. So a pass that was snipped on only one side, here
   or in the copy, is counted twice if you keep it. And if two devices each printed the same pass, the
   two count as one.
+- A fair that was saved before past names were kept only knows the names on its list and on its
+  recorded passes.
 - What's typed in a dialog, including a pasted list, is lost if the page is reloaded before it's saved.
 
 ## Where the brief was silent
@@ -143,6 +147,11 @@ Nothing has been tried on a real printer or tablet, or in a browser other than C
   passes that may still be out, so they ask first.
 - When a copy is opened, a person's or a zone's name is only the same if it's spelled just the same.
   If the copy knows of a stray's pass, the copy's record of it stands.
+- A copy is taken to be another version of the fair that's here, so anyone who isn't in it counts as
+  no longer on the list. To move to an unrelated fair, start an empty one before you open its copy.
+- Pasted names are compared without their case or extra spaces. Undo takes back a past name too.
+- If a held line is pasted twice, the second is only offered as a repeat once you've chosen the first.
+  Your ticks are cleared when you add.
 
 ## The code
 

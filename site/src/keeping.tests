@@ -260,6 +260,16 @@ test "a copy takes the worn passes, the withdrawals and the retired spots to ano
   expect phone.texts(css("article hgroup")) == ["Gus Delacroix Snip off Cash Office."]
 }
 
+test "a copy takes the past names to another device" {
+  (tab, phone) = (open_tab("/"), open_tab("/", browser: "phone"))
+  go_to(tab, "People")
+  for button in ["Edit Gus Delacroix", "Remove"] { tab.click(button) }
+  open_file(phone, save_copy(tab))
+  phone.click("Replace")
+  paste_people(phone, "Gus Delacroix, Vendor")
+  expect phone.texts(css(".held label")) == ["Gus Delacroix as Vendor. No longer on the list."]
+}
+
 test "every step of an empty fair says what to do" {
   tab = open_tab("/")
   for button in ["Start my own", "Cancel", "Start my own", "Replace"] { tab.click(button) }

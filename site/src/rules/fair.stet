@@ -111,7 +111,7 @@ spec fn is_named(
 }
 
 // Whether anyone in the fair has or has had this name.
-pub spec fn has_had(fair: Fair, name: Text) -> Bool {
+spec fn has_had(fair: Fair, name: Text) -> Bool {
   is_named(name, fair.people, fair.past_names, fair.worn)
 }
 

@@ -83,6 +83,22 @@ test "someone who is listed already, or twice, is a repeat" {
   expect roster.entries.map(entry => entry.is_repeat) == [true, false, true]
 }
 
+test "a held line names each role that its namesakes have" {
+  var fair = sample_fair()
+  enroll(edit fair, read("Bo Yi, Judge\nBo Yi, Judge", fair, none).entries)
+  expect read("BO  YI", fair, "Vendor").entries[0].hold == :here_as(["Exhibitor", "Judge"])
+}
+
+test "adding the repeats doesn't add a held line that was pasted twice" {
+  roster = read("Bo Yi, Vendor\nBo Yi, vendor", sample_fair(), none)
+  var extras = Extras { has_repeats: true }
+  expect roster.to_add(extras).is_empty() and roster.repeat_count(extras) == 0
+  extras.held.add(roster.entries[0].identity())
+  expect roster.to_add(extras).size == 2 and roster.repeat_count(extras) == 1
+  extras.has_repeats = false
+  expect roster.to_add(extras).size == 1
+}
+
 test "an unknown role is added once, and may go nowhere" {
   var fair = sample_fair()
   roster = read("Ann, Vet\nBen, VET\nCy, vendor", fair, none)
@@ -125,7 +141,7 @@ test "by itself, a paste adds just the names that the fair has never had" (event
           ever_listed.push(who)
         }
 
-        enroll(edit fair, read(pasted, fair, none).entries.filter(entry => not entry.is_repeat))
+        enroll(edit fair, read(pasted, fair, none).to_add(Extras {}))
         expect fair.people.values().map(person => person.name) == expected
       }
       :remove(id) => fair.remove_person(id)

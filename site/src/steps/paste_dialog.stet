@@ -1,7 +1,7 @@
 import widgets/dialog
 import ../controls { RoleOptions }
 import ../desk
-import ../rules/roster { Entry, Reject }
+import ../rules/roster { Entry, Extras, Hold, Reject }
 
 const most_shown = 4
 
@@ -10,17 +10,22 @@ var pasted = ""
 
 pub view PasteDialog(on.close) {
   var shared_role: Int? = none
-  var adds_repeats = false
+  var extras = Extras {}
 
   live role_name: Text? = if @shared_role is some(role) { desk.fair.roles.get(role) } else { none }
   live found = roster.read(@pasted, desk.fair, @role_name)
-  live entries = @found.entries.filter(entry => @adds_repeats or not entry.is_repeat)
-  live repeats = @found.entries.count(entry => entry.is_repeat)
+  live entries = @found.to_add(@extras)
+  live repeats = @found.repeat_count(@extras)
+  live held = @found.entries.filter(entry => entry.hold is not none and not entry.is_repeat)
 
   // The lines that couldn't be used stay in the box, to be mended.
   fn add() {
     (newcomers, rejects) = (@entries, @found.rejects)
+
+    // If another window has listed one of them unheard, she sees that before anyone is added.
+    if roster.read(@pasted, desk.newest(), @role_name).to_add(@extras) != newcomers { return }
     desk.change(fair => roster.enroll(edit fair, newcomers))
+    @extras = Extras {}
     @pasted = rejects.map(reject => reject.line).join("\n")
     if rejects.is_empty() { on.close() }
   }
@@ -45,9 +50,10 @@ pub view PasteDialog(on.close) {
         </select>
       </label>
       <Newcomers entries={@entries}/>
+      if not @held.is_empty() { <HeldLines entries={@held} extras={edit @extras}/> }
       if @repeats > 0 {
         <label>
-          <input type="checkbox" checked={edit @adds_repeats}/>
+          <input type="checkbox" checked={edit @extras.has_repeats}/>
           "Also add {@repeats.with_noun("repeated name", "repeated names")}"
         </label>
       }
@@ -77,6 +83,41 @@ view Newcomers(entries: [Entry]) {
     <p class="notice">
       "New roles start with no zones, so set them in step 2: {unknown.join(", ")}."
     </p>
+  }
+}
+
+view HeldLines(entries: [Entry], edit extras: Extras) {
+  fn choose(entry: Entry, is_chosen: Bool) {
+    if is_chosen {
+      @extras.held.add(entry.identity())
+    } else {
+      @extras.held.swap_remove(entry.identity())
+    }
+  }
+
+  <fieldset class="held">
+    <legend>
+      "{entries.size.with_noun("line is", "lines are")} held back. Tick any to add as a new person."
+    </legend>
+    for entry in entries key entry.identity() {
+      hold = entry.hold else continue
+      <label>
+        <input
+          type="checkbox"
+          checked={entry.is_cleared(@extras)}
+          on.change={choose(entry, checked)}
+        />
+        <span><strong>{entry.name}</strong>" as {entry.role}. {explanation(hold)}"</span>
+      </label>
+    }
+  </fieldset>
+}
+
+fn explanation(hold: Hold) -> Text {
+  match hold {
+    :here_as(roles) => "Already here as {roles.join(" and as ")}."
+    :no_longer_listed => "No longer on the list."
+    :earlier_in_paste => "Earlier in this paste."
   }
 }
 

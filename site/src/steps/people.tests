@@ -1,5 +1,8 @@
+import json
 import test_tabs { BrowserTab, css, in_row }
 import ../helpers { go_to, name_zone, open_step, paste_people, print_waiting }
+import ../rules/fair { Person }
+import ../rules/sample { sample_fair }
 
 with test_tabs
 
@@ -101,6 +104,77 @@ test "saving a name keeps the role and the withdrawal that another tab has given
   set_role(second, "June Abernathy", "Vendor")
   first.click("Save")
   expect zones_of(first, "June Moss") == "Main Gate, Food Court"
+}
+
+const gus_is_held = "Gus Delacroix as Vendor. No longer on the list."
+
+test "a name that the fair has or has had is held back with its reason, until she chooses it" {
+  tab = open_step("People")
+  for button in ["Edit Gus Delacroix", "Remove", "Edit Bo Yi"] { tab.click(button) }
+  tab.type("Name", "Bo Yee")
+  tab.click("Save")
+  set_role(tab, "June Abernathy", "Vendor")
+  for button in ["Fair", "Begin a new season", "Yes, forget them"] { tab.click(button) }
+  tab.reload()
+  paste_people(tab, """
+    Gus Delacroix, Vendor
+    june abernathy, Fair Board
+    Bo Yi, Exhibitor
+    Priya Raman, Vendor
+    Ada Finch, Judge
+    """)
+  expect tab.texts(css(".newcomers li")) == ["Ada Finch as Judge"]
+  expect tab.texts(css(".held label")) == [
+    gus_is_held,
+    "june abernathy as Fair Board. Already here as Vendor.",
+    "Bo Yi as Exhibitor. No longer on the list.",
+  ]
+  expect tab.is_visible("Also add 1 repeated name")
+  for button in [gus_is_held, "Add 2 people"] { tab.click(button) }
+  expect tab.count(css("tbody tr")) == 11
+  expect tab.texts(css("tbody strong"))[9..] == ["Gus Delacroix", "Ada Finch"]
+}
+
+test "a name's second line makes no role, and Undo takes back a pasted name" {
+  tab = open_step("People")
+  paste_people(tab, "Ada Finch, Judge\nAda Finch, Farrier")
+  expect tab.texts(css(".held label")) == ["Ada Finch as Farrier. Earlier in this paste."]
+  expect tab.count(css("dialog .notice")) == 0
+  tab.click("Add 1 person")
+  expect tab.count(css("tbody tr")) == 11
+  go_to(tab, "Roles")
+  expect tab.is_visible("Edit Judge") and not tab.is_visible("Edit Farrier")
+  tab.click("Undo")
+  paste_people(tab, "Ada Finch, Judge")
+  expect tab.count(css(".held")) == 0 and tab.is_enabled("Add 1 person")
+}
+
+test "a tick stays with its line as the list is edited, and only counts once" {
+  tab = open_step("People")
+  for button in ["Edit Gus Delacroix", "Remove"] { tab.click(button) }
+  paste_people(tab, "Gus Delacroix, Vendor")
+  for button in ["Add 1 person", "Add 0 people", "Add 1 person"] {
+    tab.click(gus_is_held)
+    expect tab.is_visible(button)
+  }
+
+  tab.type(css("textarea"), "Bo Yi, Fair Board\nGus Delacroix, Vendor\nBo Yi, Exhibitor\nCy")
+  expect tab.texts(css(".newcomers li")) == ["Gus Delacroix as Vendor"]
+  for button in ["Also add 1 repeated name", "Add 2 people"] { tab.click(button) }
+  tab.type(css("textarea"), "Gus Delacroix, Vendor")
+  expect tab.is_disabled("Add 0 people")
+}
+
+test "a tab that slept through a removal doesn't bring that person back" {
+  tab = open_step("People")
+  paste_people(tab, "Ada Finch, Judge")
+  var elsewhere = sample_fair()
+  elsewhere.add_person(Person { name: "Ada Finch", role: 0 })
+  elsewhere.remove_person(15)
+  tab.store(:unsent, "fair", json.encode(elsewhere), is_heard: false)
+  tab.click("Add 1 person")
+  expect tab.stored(:unsent, "fair") == json.encode(elsewhere)
+  expect tab.texts(css(".held label")) == ["Ada Finch as Judge. No longer on the list."]
 }
 
 test "someone can be found, removed and brought back" {

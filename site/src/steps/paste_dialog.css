@@ -1,0 +1,2 @@
+.newcomers, .held { overflow-wrap: anywhere }
+.held span { font-weight: 400 }
