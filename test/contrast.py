@@ -40,7 +40,29 @@ FAINT_WORDS = r"""(() => {
 })()"""
 
 
+def check_that_ticks_show(browser):
+    def picture(selector):
+        clip = browser.evaluate(f"""(() => {{
+          document.getAnimations().forEach(animation => animation.finish());
+          const box = document.querySelector("{selector}");
+          box.scrollIntoView({{block: "center"}});
+          const {{x, y, width, height}} = box.getBoundingClientRect();
+          return {{x: scrollX + x + 8, y: scrollY + y + 8, width: width - 16, height: height - 16, scale: 1}};
+        }})()""")
+        return browser.call("Page.captureScreenshot", clip=clip)["data"]
+
+    for button in ["People", "Add people"]:
+        browser.click(button)
+    browser.type("textarea", "Bo Yi, Exhibitor\nBo Yi, Judge")
+    for selector in ["form > label > [type=checkbox]", ".held [type=checkbox]"]:
+        unticked = picture(selector)
+        browser.press(selector)
+        assert picture(selector) != unticked, f"A tick doesn't show in {selector}"
+
+
 def main():
+    with open_site() as browser:
+        check_that_ticks_show(browser)
     faint = set()
     with open_site() as browser:
         for button in TOUR:
