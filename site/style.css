@@ -45,7 +45,7 @@ input[type="checkbox"] { width: 2rem; height: 2rem; border: var(--line) }
 label:has(> [type="checkbox"]) { align-items: center; min-height: var(--touch) }
 
 button { min-width: var(--touch); height: auto; font-weight: 700; line-height: 1.25; white-space: normal; touch-action: manipulation }
-button:where(:not(.primary, .danger)), select, textarea, input { background-color: white }
+button:where(:not(.primary, .danger)), select, textarea, input:where(:not(:checked)) { background-color: white }
 button > svg { width: 1.4rem; height: 1.4rem; flex: none; stroke-width: 2.5 }
 button:disabled { border-style: dashed; opacity: 0.6 }
 button[aria-pressed="true"] { color: black; background: var(--sun); box-shadow: inset 0 0 0 2px var(--ink) }
