@@ -92,6 +92,25 @@ test "passes that were scrapped are waiting again, even after two tries" {
   expect tab.count(css(".uncut-pass")) == 10
 }
 
+test "the step and every sheet say to print on one side only" {
+  tab = open_step("Print")
+  expect tab.has_text(css("main hgroup"), "Print on one side only.")
+  for number in 1..=3 {
+    expect tab.texts(css(".paper:nth-child({number}) text")).has("Print on one side only.")
+  }
+}
+
+test "a second try says to destroy the first, and counts as one copy" {
+  tab = open_step("Print")
+  tab.click("Print 3 sheets")
+  expect not tab.has_text(css("main"), "earlier")
+  tab.click("Print 3 sheets")
+  expect tab.has_text(css("[role=status]"), "Destroy the sheets from the earlier try")
+  tab.click("Yes, all good")
+  go_to(tab, "Snip")
+  expect tab.is_visible("Of 10 printed passes, none opens a gate that it shouldn’t.")
+}
+
 fn pick(tab: BrowserTab, name: Str, role: Str) {
   tab.type("Whose passes", name)
   tab.click("{name} ({role})")
