@@ -111,6 +111,26 @@ test "a second try says to destroy the first, and counts as one copy" {
   expect tab.is_visible("Of 10 printed passes, none opens a gate that it shouldn’t.")
 }
 
+type Way = button | browser_menu
+
+fn print_by(tab: BrowserTab, way: Way) {
+  if way is :button { return tab.click("Print 3 sheets") }
+  for is_printing in [true, false] { tab.set_printing(is_printing) }
+}
+
+test "however she prints, she's told to destroy sheets just when there was an earlier try" {
+  set_time_limit(120s)
+  (first, second) = (each(Way.all), each(Way.all))
+  tab = open_step("Print")
+  for fresh_start in ["Everyone", "No, scrap them", "Yes, all good", "Everyone"] {
+    tab.click(fresh_start)
+    for earlier_tries, way in [first, second, first] {
+      print_by(tab, way)
+      expect tab.has_text(css("[role=status]"), "Destroy") == (earlier_tries > 0)
+    }
+  }
+}
+
 fn pick(tab: BrowserTab, name: Str, role: Str) {
   tab.type("Whose passes", name)
   tab.click("{name} ({role})")
