@@ -23,8 +23,8 @@ It opens on a sample fair. Change that, or tap **Start my own**.
    last. Edit a person to withdraw a zone from them alone.
 4. **Arrange.** Move, size and align the name and the role, and place the symbols on their tabs.
 5. **Paces.** See the pass from 1 to 10 paces, in daylight, glare or dusk, or with no color.
-6. **Print.** Print cutting sheets and gate cards on A4 or Letter, at 100%. Each sheet has a bar to
-   measure, since a page can't stop a printer from scaling it.
+6. **Print.** Print cutting sheets and gate cards on A4 or Letter, at 100% and on one side only.
+   Each sheet has a bar to measure, since a page can't stop a printer from scaling it.
 7. **Snip.** Once passes are out, this lists the ones to snip or collect after any change.
 
 Your work is kept in the browser. **Fair** saves it to a file, opens one, or begins a new season.
@@ -134,7 +134,9 @@ Nothing has been tried on a real printer or tablet, or in a browser other than C
 - A new zone admits nobody, and a new role may go nowhere.
 - A browser never says whether it printed. So passes count as worn once the print dialog opens,
   unless you answer **No, scrap them** before choosing something else to print. Their spots stay
-  reserved either way. Printing again before you've answered is another try at the same copies.
+  reserved either way. Printing again before you've answered is another try at the same copies, so
+  the question then says to destroy the earlier sheets. A print that the browser announces within
+  2 seconds of the button's is taken to be the same try.
 - Any other reprint is a second copy. The Snip step says how many to find, and one tick covers them.
   A browser has room for some 12,000 copies.
 - With two windows open, saving a person saves only what was changed in that dialog. A zone's dialog

@@ -54,5 +54,16 @@ pub view CuttingSheet(passes: [Pass], title: Str, layout: Layout, caption: Str) 
         transform="translate({area.left} {area.top})"
       />
     }
+    <Words
+      class="one-side"
+      text="Print on one side only."
+      area={Area {
+        left: 1360,
+        top: footer_top - 14,
+        right: sheet_width - 30,
+        bottom: footer_top + 28,
+      }}
+      align={:right}
+    />
   </Sheet>
 }

@@ -26,6 +26,7 @@ pub view Printing() {
   // tablet may still be printing from the page. If she chooses other passes instead, they stay
   // worn.
   var just_sent: List<Pass>? = none
+  var has_earlier_try = false
 
   live batch = desk.passes.filter(due => match @job {
     :waiting =>
@@ -43,8 +44,9 @@ pub view Printing() {
 
   // A browser never says whether it printed, so the safe guess is that these are now being worn.
   // Until she has answered, printing a pass again is another try at the same copy.
-  fn note_printed() {
+  fn note_printed(is_new_try: Bool) {
     if @batch.is_empty() { return }
+    @has_earlier_try = @just_sent is not none and (is_new_try or @has_earlier_try)
     (on_sheets, tried) = (@batch, @just_sent else [])
     desk.change_for_good(fair => {
       fresh = on_sheets.filter(paper => not (tried.has(paper) and fair.worn.has(paper)))
@@ -52,6 +54,16 @@ pub view Printing() {
     })
 
     @just_sent = on_sheets
+  }
+
+  // The browser may or may not announce this print too. What it announces while this is running
+  // isn't another try.
+  action print() {
+    restart if running
+
+    note_printed(is_new_try: true)
+    Window.print()
+    await sleep(2s)
   }
 
   fn take_back() {
@@ -63,28 +75,21 @@ pub view Printing() {
   task hear_printing {
     loop {
       await Window.wait_for(["beforeprint"])
-      note_printed()
+      note_printed(is_new_try: not print.running)
     }
   }
 
   <section class="work">
     <header>
       <Heading title="Print and cut">
-        "Use A4 or Letter card, at 100%. "
+        "Use A4 or Letter card, at 100%. Print on one side only. "
         if @job is :cards {
           "Hang one at each gate."
         } else {
           "Cut along the solid black line, and punch the hole."
         }
       </Heading>
-      <button
-        class="primary"
-        disabled={@sheet_count == 0}
-        on.click={
-          note_printed()
-          Window.print()
-        }
-      >
+      <button class="primary" disabled={@sheet_count == 0} on.click={print()}>
         <Icon name={icons.printer}/>"Print {@sheet_count.with_noun("sheet", "sheets")}"
       </button>
     </header>
@@ -99,7 +104,11 @@ pub view Printing() {
       <PeoplePicker picked={@picked} on.change={(@picked, @just_sent) = (value, none)}/>
     }
     if @just_sent is not none {
-      <Outcome on.success={@just_sent = none} on.failure={take_back()}/>
+      <Outcome
+        has_earlier_try={@has_earlier_try}
+        on.success={@just_sent = none}
+        on.failure={take_back()}
+      />
     }
     if @sheet_count == 0 { <p class="notice">{@job.when_empty}</p> }
     <TablessWarning batch={@batch}/>
@@ -115,9 +124,12 @@ pub view Printing() {
   }
 }
 
-view Outcome(on.success, on.failure) {
+view Outcome(has_earlier_try: Bool, on.success, on.failure) {
   <div class="notice row" role="status">
     <strong>"Did they print, with the bar 127 mm (5 in) long?"</strong>
+    if has_earlier_try {
+      <strong>"Destroy the sheets from the earlier try, since only one copy is recorded."</strong>
+    }
     <button class="end" on.click={on.success()}>"Yes, all good"</button>
     <button on.click={on.failure()}>"No, scrap them"</button>
   </div>

@@ -1,8 +1,8 @@
 import json
-import test_tabs { BoundingBox, BrowserTab, css }
+import test_tabs { BoundingBox, BrowserTab, css, wait }
 import ../helpers {
-  go_to, open_fair, open_step, paste_people, pixels_per_mm, print_waiting, remove_zone, spot_tile,
-  tab_words,
+  go_to, is_within, open_fair, open_step, paste_people, pixels_per_mm, print_waiting, remove_zone,
+  spot_tile, tab_words,
 }
 import ../rules/fair { Person }
 import ../rules/marks { Symbol }
@@ -115,6 +115,7 @@ type Way = button | browser_menu
 
 fn print_by(tab: BrowserTab, way: Way) {
   if way is :button { return tab.click("Print 3 sheets") }
+  wait(3s)  // It takes her a moment to get to the menu.
   for is_printing in [true, false] { tab.set_printing(is_printing) }
 }
 
@@ -278,7 +279,10 @@ test "on paper, the ruler is 127 mm, and the passes lie apart and within the she
   sheet = tab.bounding_box(css(".paper:first-child"))
   ruler = tab.bounding_box(css(".paper:first-child .ruler"))
   expect (ruler.height / pixels_per_mm - 127.0).abs() < 0.05
+  advice = tab.bounding_box(css(".paper:first-child .one-side"))
+  expect is_within(advice, sheet)
   cuts = tab.bounding_boxes(css(".paper:first-child .cut"))
+  expect not cuts.any(cut => cut.overlaps(advice))
   for i, cut in cuts {
     expect sheet.x < cut.x and cut.x + cut.width < sheet.x + sheet.width
     expect sheet.y < cut.y and cut.y + cut.height < sheet.y + sheet.height
