@@ -63,10 +63,11 @@ rightly, and draws what they return, is only tested.
 - Proved: the lines have every letter of the wearer's name, the role and any zone's name that's
   shown, in order, at the size that their boxes are made for. A name or a role is no smaller than
   would fit on one line with room for its accents. For any that can be typed, that's a 0.9 mm font
-  or more.
+  or more. One of unaccented English letters and spaces gives up no room at all to accents.
 - Proved: what sticks out of those boxes, such as a pile of accents, stays between the cuts above and
   below it, though it may come close to them.
-- Those proofs go by a table of letter widths and an allowance for accents, which are only tested.
+- Those proofs go by a table of letter widths and an allowance for accents, whose amounts are only
+  tested.
 - Tested, in Chromium: long, accented and non-Latin names stay clear of the cuts, and so does the ink
   of some tall and deep letters. Another device's fonts may differ.
 - Tested, on Chromium's A4 and Letter PDFs: each sheet takes one page, and all four sizes measure

@@ -40,6 +40,8 @@ pub spec fn one_line_size(text: Str, width: Int, height: Int) -> Int {
 // How far ink may stick out above or below a line's area, in tenths of the font's size. The common
 // Latin letters stay inside, but some others are taller or deeper, and accents pile up.
 pub fn overhang(text: Str) -> Int {
+  claim if names.is_plain(text) { result == 0 }
+
   3 * names.tallest_pile(text) + if text.chars.any(c => c > 'ſ') { 2 } else { 0 }
 }
 

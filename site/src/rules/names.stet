@@ -16,8 +16,13 @@ pub fn tidy(typed: Str) -> Text { unicode.words(typed).join(" ") }
 
 pub fn are_alike(a: Str, b: Str) -> Bool { unicode.name_key(a) == unicode.name_key(b) }
 
+// Whether a text has only unaccented English letters and spaces.
+pub spec fn is_plain(text: Str) -> Bool { text.chars.all(c => c is ' ' | 'A'..='Z' | 'a'..='z') }
+
 // The most accents that are on any one letter.
 pub fn tallest_pile(name: Str) -> Size {
+  claim if is_plain(name) { result == 0 }
+
   var tallest: Size = 0, pile: Size = 0
   for c in name.chars {
     pile = if unicode.char_width(c) == 0 { pile + 1 } else { 0 }

@@ -29,6 +29,11 @@ pub fn lines(pass: Pass, layout: Layout, part: Part) -> List<Line> {
       >= min(one_line_size(words, width, height), lettering.safe_size(words, height + 56) - 2)
   }
 
+  // Plain words give up no room to accents.
+  claim if names.is_plain(words) {
+    every line in result { line.size >= one_line_size(words, width, height) }
+  }
+
   var area = layout.area(part, pass.format)
   if part is :role and layout.has_ribbon { area = area.inset(ribbon_end, 8) }
 
