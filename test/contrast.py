@@ -1,5 +1,9 @@
 #!/usr/bin/env python3
 """Checks that the page's words stand out by 7 to 1, so that they can be read in the sun."""
+import json
+import pathlib
+import time
+
 from chromium import open_site
 
 TOUR = [
@@ -51,23 +55,41 @@ def check_that_ticks_show(browser):
         }})()""")
         return browser.call("Page.captureScreenshot", clip=clip)["data"]
 
-    for button in ["People", "Add people"]:
-        browser.click(button)
-    browser.type("textarea", "Bo Yi, Exhibitor\nBo Yi, Judge")
     for selector in ["form > label > [type=checkbox]", ".held [type=checkbox]"]:
         unticked = picture(selector)
         browser.press(selector)
         assert picture(selector) != unticked, f"A tick doesn't show in {selector}"
 
 
+def paste_known_names(browser):
+    for button in ["People", "Add people"]:
+        browser.click(button)
+    browser.type("textarea", "Bo Yi, Exhibitor\nBo Yi, Judge")
+
+
+def open_copy(browser):
+    saved = json.dumps(pathlib.Path("site/src/rules/first_format.json").read_text())
+    browser.act_on("[type=file]", f"""const chosen = new DataTransfer();
+      chosen.items.add(new File([{saved}], "copy.json"));
+      element.files = chosen.files;
+      element.dispatchEvent(new Event("change", {{bubbles: true}}))""")
+    while not browser.evaluate("""document.body.textContent.includes("Keep them")"""):
+        time.sleep(0.05)
+
+
 def main():
-    with open_site() as browser:
-        check_that_ticks_show(browser)
     faint = set()
+    with open_site() as browser:
+        paste_known_names(browser)
+        faint.update(browser.evaluate(FAINT_WORDS))
+        check_that_ticks_show(browser)
     with open_site() as browser:
         for button in TOUR:
             browser.click(button)
             faint.update(browser.evaluate(FAINT_WORDS))
+        browser.click("Cancel")
+        open_copy(browser)
+        faint.update(browser.evaluate(FAINT_WORDS))
     assert not faint, "These are too faint:\n" + "\n".join(sorted(faint))
 
 
