@@ -42,6 +42,7 @@ pub fn opened(here: Fair, saved: Fair, keeps_passes: Bool) -> Fair {
     }
   }
 
+  // Each stays its wearer's, or becomes a stray, by the rule of `kept`.
   claim every paper in result.worn[saved.worn.size..] {
     any was in here.worn { paper == kept(was, saved) }
   }

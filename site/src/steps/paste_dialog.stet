@@ -22,7 +22,8 @@ pub view PasteDialog(on.close) {
   fn add() {
     (newcomers, rejects) = (@entries, @found.rejects)
 
-    // If another window has listed one of them unheard, she sees that before anyone is added.
+    // If this tab slept while another took one of these names, she sees that before anyone is
+    // added.
     if roster.read(@pasted, desk.newest(), @role_name).to_add(@extras) != newcomers { return }
     desk.change(fair => roster.enroll(edit fair, newcomers))
     @extras = Extras {}
