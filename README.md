@@ -85,8 +85,23 @@ rightly, and draws what they return, is only tested.
 - Tested: once the printing and the list are done, the recorded passes open exactly the right gates.
   **No, scrap them** forgets only the copies from the last print.
 
+**On one device, a fair never gives out a number twice.** Passes count from 1, in order on the sheets.
+A second try at a pass keeps its number, and any other reprint gets a new one. Scrapping, collecting,
+Undo and a new season free none. Opening a copy goes on from the higher side, and starting afresh
+begins at 1.
+
+**A lost pass counts as nobody's.** Its wearer is waiting unless they have another that serves, and
+it's never to snip or collect. It stays on the record until it's handed in. Older passes have no
+number, and stay good. Reporting one reports every unnumbered pass with that name and role.
+
+**A gate's refuse list has exactly the lost passes with a tab there, and you're told whenever its last
+printed list differs.** Lists only count as printed once you confirm it, and Undo can't go back past
+that. A new season and starting afresh forget the lost passes and the lists.
+
 **Opening a copy forgets no printed pass unless you choose that.** If passes are recorded here that
-the copy doesn't know of, you can keep them, forget them or cancel.
+the copy doesn't know of, you can keep them, forget them or cancel. Lost ones are always kept. Two
+records with the same number that were printed alike are one pass, which has the snips of both and is
+lost if either says so. Every gate that either side had printed a list for then needs a new one.
 - Proved: keeping adds each of them to the copy's own, and none that the copy already has. Forgetting
   leaves just the copy's. Either way, access is as the copy says, and printed spots stay reserved.
 - Proved: every kept pass that opens a gate that it shouldn't is on the Snip list.
@@ -121,11 +136,11 @@ Nothing has been tried on a real printer or tablet, or in a browser other than C
 
 ## Limits
 
-- A lost pass stays on the record as a copy to find. It opens its gates until those zones are removed
-  and added in other spots, which means reprinting.
-- Opening a copy matches passes by what's on them. So a pass that was snipped on only one side, here
-  or in the copy, is counted twice if you keep it. And if two devices each printed the same pass, the
-  two count as one.
+- Two devices can give different passes one number. Those stay separate when a copy is opened, so a
+  gate has to go by the name and the role too. If two devices each printed the same pass with the same
+  number, or with none, the two count as one.
+- Opening a copy matches unnumbered passes by what's on them now. So one that was snipped on only one
+  side, here or in the copy, is counted twice if it's kept.
 - A fair that was saved before past names were kept only knows the names on its list and on its
   recorded passes.
 - What's typed in a dialog, including a pasted list, is lost if the page is reloaded before it's saved.
