@@ -60,6 +60,9 @@ pub view PasteDialog(on.close) {
       }
       <Rejects rejects={@found.rejects}/>
       <footer>
+        // The held lines themselves may be out of sight.
+        left_out = @held.count(entry => not entry.is_cleared(@extras))
+        if left_out > 0 { <strong>"{left_out} held back"</strong> }
         <button type="button" on.click={on.close()}>"Close"</button>
         <button class="primary" disabled={@entries.is_empty()}>
           "Add {@entries.size.with_noun("person", "people")}"

@@ -1,6 +1,6 @@
 import json
 import test_tabs { BrowserTab, css, in_row }
-import ../helpers { go_to, name_zone, open_step, paste_people, print_waiting }
+import ../helpers { go_to, is_within, name_zone, open_step, paste_people, print_waiting }
 import ../rules/fair { Person }
 import ../rules/sample { sample_fair }
 
@@ -186,4 +186,18 @@ test "someone can be found, removed and brought back" {
   tab.click("Undo")
   expect tab.texts(css("tbody strong")) == ["Marisol Okafor", "Walt Lindqvist"]
   expect tab.count(css("dialog")) == 0
+}
+
+test "on a tablet, Add stays in view however much the dialog has to say" {
+  tab = open_step("People")
+  tab.resize(1180, 820)
+  paste_people(tab, List.filled_by(30, i => "Bo Yi, Job {i}\nGuest {i}, Vet\nNo role").join("\n"))
+  for distance in [0.0, 5000.0] {
+    tab.scroll_by(css("dialog"), 0.0, distance)
+    frame = tab.bounding_box(css("dialog"))
+    expect frame.y >= 0.0 and frame.y + frame.height <= 820.0
+    expect is_within(tab.bounding_box("Add 30 people"), frame)
+  }
+
+  expect tab.texts(css("dialog footer strong")) == ["30 held back"]
 }

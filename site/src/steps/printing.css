@@ -1,3 +1,5 @@
+.outcome > .stack { flex: 1 1 16rem; gap: 0.3rem }
+
 @media screen {
   .papers {
     display: grid;

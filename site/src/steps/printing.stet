@@ -125,13 +125,17 @@ pub view Printing() {
 }
 
 view Outcome(has_earlier_try: Bool, on.success, on.failure) {
-  <div class="notice row" role="status">
-    <strong>"Did they print, with the bar 127 mm (5 in) long?"</strong>
-    if has_earlier_try {
-      <strong>"Destroy the sheets from the earlier try, since only one copy is recorded."</strong>
-    }
-    <button class="end" on.click={on.success()}>"Yes, all good"</button>
-    <button on.click={on.failure()}>"No, scrap them"</button>
+  <div class="notice row outcome" role="status">
+    <div class="stack">
+      <strong>"Did they print, with the bar 127 mm (5 in) long?"</strong>
+      if has_earlier_try {
+        <strong>"Destroy the sheets from the earlier try, since only one copy is recorded."</strong>
+      }
+    </div>
+    <div class="row">
+      <button on.click={on.success()}>"Yes, all good"</button>
+      <button on.click={on.failure()}>"No, scrap them"</button>
+    </div>
   </div>
 }
 

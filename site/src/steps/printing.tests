@@ -111,6 +111,14 @@ test "a second try says to destroy the first, and counts as one copy" {
   expect tab.is_visible("Of 10 printed passes, none opens a gate that it shouldn’t.")
 }
 
+test "on a tablet, the two answers are side by side after a second try" {
+  tab = open_step("Print")
+  tab.resize(1180, 820)
+  for _ in 0..2 { tab.click("Print 3 sheets") }
+  (yes, no) = (tab.bounding_box("Yes, all good"), tab.bounding_box("No, scrap them"))
+  expect yes.y == no.y and 0.0 < no.x - (yes.x + yes.width) < 30.0
+}
+
 type Way = button | browser_menu
 
 fn print_by(tab: BrowserTab, way: Way) {
