@@ -62,3 +62,26 @@ pub fn print_waiting(tab: BrowserTab) {
   tab.click(css("button.primary"))
   tab.click("Yes, all good")
 }
+
+// The number and the name of each pass on the sheets.
+pub fn on_sheets(tab: BrowserTab) -> List<Text> {
+  go_to(tab, "Print")
+  var found = List<Text>()
+  for words in tab.texts(css(".uncut-pass .serial text, .uncut-pass .name text")) {
+    if words.to_int() is none { found[found.size - 1] += " {words}" } else { found.push(words) }
+  }
+
+  found
+}
+
+pub fn sheets_count(tab: BrowserTab, first: Int, last: Int) -> Bool {
+  go_to(tab, "Print")
+  tab.texts(css(".serial text")) == List.filled_by(last - first + 1, i => "{first + i}")
+}
+
+pub fn reprint(tab: BrowserTab, name: Str, role: Str) {
+  go_to(tab, "Print")
+  tab.click("Pick people")
+  tab.type("Whose passes", name)
+  for button in ["{name} ({role})", "Print 1 sheet", "Yes, all good"] { tab.click(button) }
+}

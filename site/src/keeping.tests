@@ -91,7 +91,7 @@ test "the pass of someone who isn't in the copy is to collect, until a tick or a
   tab.reload()
   expect waiting(tab) == "Ben Ott" and snip_list(tab) == [chore]
   if each(true, false) {
-    tab.click("Collected: Ada Finch")
+    tab.click("Collected: Ada Finch, 11")
     wait(1s)
     expect tab.is_visible("Of 10 printed passes, none opens a gate that it shouldn’t.")
   } else {
@@ -113,7 +113,7 @@ test "a kept pass is snipped as usual, and opening the copy again doesn't double
   }
 
   expect snip_list(tab) == ["Gus Delacroix Snip off Cash Office."]
-  tab.click("Snipped: Gus Delacroix")
+  tab.click("Snipped: Gus Delacroix, 8")
   wait(1s)
   expect tab.is_visible("Of 10 printed passes, none opens a gate that it shouldn’t.")
 }

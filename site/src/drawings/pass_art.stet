@@ -5,7 +5,7 @@ import ../rules/edge { Spot }
 import ../rules/layout { Layout, SymbolPlace }
 import ../rules/lettering { Line }
 import ../rules/marks { Mark }
-import ../rules/pass { Format, Pass, pass_height }
+import ../rules/pass { Format, Number, Pass, pass_height }
 import ../rules/wording { ribbon_end }
 import ./shapes { Block, Lines, Shape, Words, points_text }
 
@@ -44,7 +44,7 @@ pub view UncutPass(pass: Pass, title: Str, layout: Layout, ...g) {
 view Face(pass: Pass, title: Str, layout: Layout) {
   role_lines = wording.lines(pass, layout, :role)
 
-  <Awning title={title} format={pass.format}/>
+  <Awning title={title} format={pass.format} number={pass.number}/>
   <Lines class="name" lines={wording.lines(pass, layout, :name)} fill="black"/>
   if layout.has_ribbon {
     <Ribbon lines={role_lines} band={layout.area(:role, pass.format)}/>
@@ -55,18 +55,19 @@ view Face(pass: Pass, title: Str, layout: Layout) {
   }
 }
 
-view Awning(title: Str, format: Format) {
+view Awning(title: Str, format: Format, number: Number?) {
   hole = cuts.hole(format)
+  digits = number.map(it => wording.number_line(it, format))
+  label_end = if digits is some(line) { line.area.left - 25 } else { format.width() - 50 }
+  label = Area { left: hole.right + 30, top: 48, right: label_end, bottom: 100 }
   scallops = "q-37.5 56-75 0".repeat(format.spots * 2)
 
   <path d="M0 {corner}L{corner} 0H{format.width()}V125{scallops}Z" fill="#14213d"/>
   <Lines class="title" lines={wording.title_lines(title, format)} fill="white"/>
-  <Words
-    text="GATE PASS"
-    area={Area { left: hole.right + 30, top: 48, right: format.width() - 50, bottom: 100 }}
-    align={:right}
-    fill="#ffd21f"
-  />
+  if label.width() > 0 {
+    <Words class="label" text="GATE PASS" area={label} align={:right} fill="#ffd21f"/>
+  }
+  if digits is some(line) { <Lines class="serial" lines={[line]} fill="white"/> }
   <Block class="hole" area={hole} rx="30" fill="white"/>
 }
 

@@ -1,5 +1,5 @@
 import test_tabs { css }
-import ../helpers { is_within, open_fair }
+import ../helpers { is_within, open_fair, pixels_per_mm }
 import ../rules/fair { Fair, Person }
 import ../rules/layout { Align, Part }
 
@@ -52,5 +52,34 @@ test "as a browser draws them, the name, the role and the fair's name miss the c
     words = tab.bounding_box(css(part))
     expect is_within(words, tab.bounding_box(css(".cut")), margin_mm: margin_mm)
     expect not words.overlaps(tab.bounding_box(css(".hole")))
+  }
+}
+
+test "as a browser draws it, a number is 7 mm or more, and misses the cut, the hole and the words" {
+  set_time_limit(120s)
+  var fair = crowded_fair()
+  (format, last) = each(
+    (Format.pocket, 1),
+    (:pocket, 88_887),
+    (:pocket, 888_888_887),
+    (:lanyard, 99),
+    (:wide, 99),
+    (:grand, 99),
+  )
+  fair.set_format(format)
+  fair.layout.align(:name, :right)
+  fair.note_printed(Pass { ..fair.passes()[0], number: last })
+  tab = open_fair(fair, "Print")
+  tab.click("Everyone")
+  tab.set_printing(true)
+  expect tab.texts(css(".serial text")) == ["{last + 1}"]
+  expect tab.attribute(css(".serial text"), "font-size") == "72"
+  (digits, hole) = (tab.bounding_box(css(".serial")), tab.bounding_box(css(".hole")))
+  expect is_within(digits, tab.bounding_box(css(".cut")), margin_mm: 3.0)
+
+  // The sheet is on its side, so the number is below the hole.
+  expect digits.y - (hole.y + hole.height) >= 3.0 * pixels_per_mm
+  for words in tab.bounding_boxes(css(".name, .role, .title, .label, .tab")) {
+    expect not digits.overlaps(words)
   }
 }

@@ -20,6 +20,7 @@ pub type Fair {
   pub readonly worn: List<Pass> = [],  // Each copy of a pass that's on paper, as it is now.
   past_names: Set<Text> = Set(),  // Those that have left `people` or `worn`, even if they're back.
   next_id: Int = 0,
+  pub readonly last_number: Int = 0,  // The highest that any pass has been given.
 }
   // Every zone's tab fits on the pass.
   claim every spot in 0..spot_count {
@@ -35,8 +36,11 @@ pub type Fair {
       (every id in zone.roles { id < @next_id }) and every id in zone.barred { id < @next_id }
     }
   }
+  // No recorded pass has a number that's still to be given out.
+  claim @last_number >= 0 and every paper in @worn { (paper.number else 0) <= @last_number }
   // These hold for every change to a fair, including one that's added later.
   claim every method { @next_id >= old @next_id }
+  claim every method { @last_number >= old @last_number }
   claim every method {
     every name: Text {
       if is_named(name, old @people, old @past_names, old @worn) {
@@ -359,6 +363,7 @@ pub fn Fair.note_printed(edit self, paper: Pass) {
     if paper.tabs[spot] is some(mark) { @edge.note_printed(spot, mark) }
   }
 
+  @last_number = max(@last_number, paper.number else 0)
   @worn.push(paper)
 }
 

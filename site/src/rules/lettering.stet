@@ -186,7 +186,7 @@ proof fn break_keeps_letters(text: [u8], at: Int) {
 
 // The text's width in bold Helvetica or Arial, in thousandths of the font's size. It's never zero,
 // even for bare accents, since a browser would ignore that width and let them run on.
-fn measure(text: Str) -> Size {
+pub fn measure(text: Str) -> Size {
   claim 278 <= result <= 1000 * max(text.char_count(), 1)
 
   var width: Size = 0

@@ -23,6 +23,8 @@ pub fn Format.stated_size(self) -> Text { "{@width() / 10} × {pass_height / 10}
 // Why a printed pass didn't fit a copy of the fair that was opened later.
 pub type Mismatch = no_such_person | other_zone(tab: Text, zone: Text)
 
+pub type Number = Int where it >= 1
+
 pub data Pass {
   wearer: Int,
   name: Text,
@@ -30,6 +32,7 @@ pub data Pass {
   format: Format,
   tabs: List<Mark?>,  // This has an item for each spot, which is none where the tab is cut away.
   mismatch: Mismatch? = none,
+  number: Number? = none,  // It gets this on a sheet. Older passes were printed without one.
 } where tabs.size == spot_count
 
 pub Pass is Json
@@ -41,6 +44,16 @@ pub fn Pass.is_stray(self) -> Bool { @mismatch is not none }
 
 // Just what's on the paper.
 pub fn Pass.as_printed(self) -> Pass { Pass { ..self, mismatch: none } }
+
+// Whether this is a due pass, with a number on it.
+pub fn Pass.is_print_of(self, due: Pass) -> Bool {
+  @wearer == due.wearer and self == Pass { ..due, number: @number }
+}
+
+// What tells it from other passes, in words.
+pub fn Pass.description(self) -> Text {
+  if @number is some(number) { "{@name}, {number}" } else { @name }
+}
 
 // The zones that it opens, in words.
 pub fn Pass.zones_text(self) -> Text {

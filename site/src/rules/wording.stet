@@ -1,10 +1,11 @@
-// The names of the wearer, the role, the zones and the fair, as they're set on a pass.
+// The names of the wearer, the role, the zones and the fair, and the number, as they're set on a
+// pass.
 import ./cuts { Area, Point, hole, keeps_margin, outline, stays_clear }
 import ./edge { Spot }
 import ./layout { Layout, Part, SymbolPlace }
 import ./lettering { Line, is_ink_between, is_true_to_size, letters, one_line_size }
 import ./names { Kind }
-import ./pass { Format, Pass, body_height }
+import ./pass { Format, Number, Pass, body_height }
 
 // How far the role's ribbon reaches past each end of its words.
 pub const ribbon_end = 70
@@ -93,6 +94,32 @@ pub proof fn no_cut_crosses_title(pass: Pass, title: Str) {
     line.area.right <= hole(pass.format).left - 30
       and every i in 1..cut.size { keeps_margin(cut[i - 1], cut[i], line.area, 0) }
   }
+}
+
+// The number is in the top right corner. One that's too long for that is squeezed, and not shrunk.
+pub fn number_line(number: Number, format: Format) -> Line {
+  claim result.text == "{number}" and result.size >= 70
+  claim result.area.height() == result.size * 6 / 5 and result.area.width() > 0
+
+  (text, size, right) = ("{number}", 72, format.width() - 50)
+  left = max(right - lettering.measure(text) * size / 1000, hole(format).right + 35)
+  Line { text, size, area: Area { left, top: 33, right, bottom: 119 } }
+}
+
+// The number is 3 mm or more from the cut and the hole, and clear of the other names.
+pub proof fn number_stays_clear(
+  pass: Pass,
+  number: Number,
+  title: Str,
+  layout: Layout,
+  part: Part,
+) {
+  spec digits = number_line(number, pass.format)
+  spec cut = outline(pass)
+  claim every i in 1..cut.size { stays_clear(cut[i - 1], cut[i], digits.area) }
+  claim hole(pass.format).right + 30 <= digits.area.left and digits.area.right < pass.format.width()
+  claim every line in title_lines(title, pass.format) { line.area.right < digits.area.left }
+  claim every line in lines(pass, layout, part) { 0 < digits.area.bottom < line.area.top }
 }
 
 // Whether something is 1 mm or more inside a spot's tab, so that a snip takes all of it off.

@@ -6,6 +6,7 @@ import ../controls { Heading }
 import ../desk
 import ../drawings/sheet { CuttingSheet }
 import ../rules/chores
+import ../rules/numbering
 import ../rules/pass { Pass }
 import ../rules/sheets
 
@@ -28,14 +29,15 @@ pub view Printing() {
   var just_sent: List<Pass>? = none
   var has_earlier_try = false
 
-  live batch = desk.passes.filter(due => match @job {
-    :waiting =>
-      chores.needs_printing(desk.fair, due) or (@just_sent is some(sent) and sent.has(due))
+  live tried: List<Pass> = @just_sent else []
+  live wanted = desk.passes.filter(due => match @job {
+    :waiting => chores.needs_printing(desk.fair, due) or @tried.any(paper => paper.is_print_of(due))
     :everyone => true
     :picked => @picked.any(option => option.value == "{due.wearer}")
     :cards => false
   })
 
+  live batch = numbering.numbered(desk.fair, @wanted, @tried)
   live sheet_count = if @job is :cards {
     desk.fair.edge.gates().size
   } else {
@@ -47,13 +49,15 @@ pub view Printing() {
   fn note_printed(is_new_try: Bool) {
     if @batch.is_empty() { return }
     @has_earlier_try = @just_sent is not none and (is_new_try or @has_earlier_try)
-    (on_sheets, tried) = (@batch, @just_sent else [])
-    desk.change_for_good(fair => {
-      fresh = on_sheets.filter(paper => not (tried.has(paper) and fair.worn.has(paper)))
-      fair.note_batch(fresh)
-    })
 
-    @just_sent = on_sheets
+    // If this tab has slept, the sheets are drawn again before they print. They then have whoever
+    // she saw on them, and whoever is wanted now.
+    var wearers = Set.of(@wanted.map(due => due.wearer))
+    desk.change_for_good(fair => {
+      wearers.extend(@wanted.map(due => due.wearer))
+      on_sheets = fair.passes().filter(due => wearers.has(due.wearer))
+      @just_sent = numbering.issue(edit fair, on_sheets, tried: @tried)
+    })
   }
 
   // The browser may or may not announce this print too. What it announces while this is running

@@ -1,8 +1,8 @@
 import json
 import test_tabs { BoundingBox, BrowserTab, css, wait }
 import ../helpers {
-  go_to, is_within, open_fair, open_step, paste_people, pixels_per_mm, print_waiting, remove_zone,
-  spot_tile, tab_words,
+  go_to, is_within, on_sheets, reprint, sheets_count, open_fair, open_step, paste_people,
+  pixels_per_mm, print_waiting, remove_zone, spot_tile, tab_words,
 }
 import ../rules/fair { Person }
 import ../rules/marks { Symbol }
@@ -196,9 +196,15 @@ test "scrapping a print doesn't forget another tab's print of the same passes" {
 test "a pass that was printed again has both of its copies snipped" {
   tab = open_step("Print")
   print_waiting(tab)
-  tab.click("Pick people")
-  pick(tab, "Gus Delacroix", "Vendor")
-  for button in ["Print 1 sheet", "Yes, all good"] { tab.click(button) }
+  reprint(tab, "Gus Delacroix", "Vendor")
+  expect vendors_to_snip(tab) == ["Priya Raman", "Gus Delacroix", "Gus Delacroix"]
+  expect tab.texts(css("article .pass-number")) == ["No. 7", "No. 8", "No. 11"]
+}
+
+test "the copies of an unnumbered pass share one entry on the Snip list" {
+  var fair = sample_fair()
+  fair.note_batch(fair.passes() + [fair.passes()[7]])
+  tab = open_fair(fair, "Print")
   expect vendors_to_snip(tab) == ["Priya Raman", "Gus Delacroix"]
   expect tab.texts(css("article hgroup")) == [
     "Priya Raman Snip off Cash Office.",
@@ -225,6 +231,36 @@ test "a tab that slept through a print can't scrap it" {
   sleep_through_a_print(tab)
   for button in ["Print 3 sheets", "No, scrap them"] { tab.click(button) }
   expect vendors_to_snip(tab) == ["Priya Raman", "Gus Delacroix"]
+}
+
+test "a tab that slept through a print doesn't print its numbers again" {
+  tab = open_step("Print")
+  var elsewhere = sample_fair()
+  numbering.issue(edit elsewhere, sample_fair().passes())
+  elsewhere.add_person(Person { name: "Ann Lee", role: 0 })
+  tab.store(:unsent, "fair", json.encode(elsewhere), is_heard: false)
+  print_by(tab, each(Way.all))
+  expect sheets_count(tab, 11, 21)
+  tab.click("Yes, all good")
+  go_to(tab, "Snip")
+  expect tab.is_visible("Of 21 printed passes, none opens a gate that it shouldn’t.")
+}
+
+test "numbers count from 1, and only a second try or a fresh start uses one again" {
+  tab = open_step("Print")
+  shown = on_sheets(tab)
+  expect [0, 3, 6, 7, 9].map(i => shown[i])
+    == ["1 Marisol Okafor", "4 Bo Yi", "7 Priya Raman", "8 Gus Delacroix", "10 Kofi Brennan"]
+  for _ in 0..2 { tab.click("Print 3 sheets") }
+  expect sheets_count(tab, 1, 10)
+  tab.click("No, scrap them")
+  expect sheets_count(tab, 11, 20)
+  print_waiting(tab)
+  for button in ["Fair", "Begin a new season", "Yes, forget them"] { tab.click(button) }
+  tab.reload()
+  expect sheets_count(tab, 21, 30)
+  for button in ["Fair", "Load the sample", "Replace"] { tab.click(button) }
+  expect sheets_count(tab, 1, 10)
 }
 
 test "Redo can't bring back a fair from before a print" {

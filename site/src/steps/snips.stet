@@ -29,7 +29,7 @@ action finish(chore: Chore) {
 
 pub view Snips() {
   var search = ""
-  live found = @listed.filter(chore => text_search.contains(chore.paper.name, @search))
+  live found = @listed.filter(chore => text_search.contains(chore.paper.description(), @search))
   live shown: List<Chore> = @found[..min(@found.size, most_shown)]
 
   <section class="work" tabindex="-1">
@@ -102,9 +102,12 @@ view ChoreCard(chore: Chore) {
     </figure>
     <div class="work">
       <header>
+        if chore.paper.number is some(number) {
+          <strong class="pass-number">"No. {number}"</strong>
+        }
         <hgroup><h3>{chore.paper.name}</h3><p>{instruction(chore)}</p></hgroup>
         <button
-          aria-label="{verb}: {chore.paper.name}"
+          aria-label="{verb}: {chore.paper.description()}"
           disabled={finish.running}
           on.click={finish(chore)}
         >

@@ -14,7 +14,7 @@ test "a withdrawn zone is listed until it's snipped, and a double tap ticks off 
   expect tab.texts(css("article hgroup"))
     == ["Priya Raman Snip off Cash Office.", "Gus Delacroix Snip off Cash Office."]
   expect tab_words(tab, "article:first-of-type .loose") == "Cash Office"
-  tab.double_click("Snipped: Priya Raman")
+  tab.double_click("Snipped: Priya Raman, 7")
   wait(2s)
   expect tab.texts(css("article h3")) == ["Gus Delacroix"]
 
@@ -33,7 +33,7 @@ test "the pass of someone who has left is collected" {
   tab.click("Remove")
   tab.reload()
   go_to(tab, "Snip")
-  tab.click("Collected: Bo Yi")
+  tab.click("Collected: Bo Yi, 4")
   wait(1s)
   expect tab.is_visible("Of 9 printed passes, none opens a gate that it shouldn’t.")
 }
@@ -55,7 +55,7 @@ test "a quick Undo takes back the tick, and not the withdrawal" {
   go_to(tab, "Roles")
   tab.click("Vendor in Cash Office")
   go_to(tab, "Snip")
-  for button in ["Snipped: Priya Raman", "Undo"] { tab.click(button) }
+  for button in ["Snipped: Priya Raman, 7", "Undo"] { tab.click(button) }
   wait(1s)
   expect tab.texts(css("article h3")) == ["Priya Raman", "Gus Delacroix"]
 }
