@@ -71,9 +71,12 @@ pub fn start_over(make_change: fn(edit Fair)) {
   @fresh_starts += 1
 }
 
+// Taking back the opening of a copy doesn't free the numbers that the copy had given out.
 pub fn undo_change() {
   var next = newest()
-  if @history.undo(edit next) { @saved.set(next) }
+  if not @history.undo(edit next) { return }
+  next.skip_numbers_of(@fair)
+  @saved.set(next)
 }
 
 pub fn redo_change() {

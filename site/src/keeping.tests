@@ -1,6 +1,6 @@
 import test_tabs { BrowserTab, css, open_tab, role, wait }
 import ./helpers {
-  go_to, name_zone, paste_people, previewed, print_waiting, remove_zone, spot_tile,
+  go_to, name_zone, paste_people, previewed, print_waiting, remove_zone, sheets_count, spot_tile,
 }
 
 with test_tabs
@@ -147,6 +147,30 @@ test "opening an old copy warns of the reprints that it doesn't know of" {
   for button in ["Fair", "Save a copy", "Close", "Everyone", "Print 3 sheets"] { tab.click(button) }
   open_file(tab, tab.downloads()[0].body)
   expect tab.has_text(css("dialog.confirm"), "It doesn’t know of 10 printed passes.")
+}
+
+test "numbers go on from the higher side when a copy is opened, even if that's undone" {
+  (tablet, laptop) = (open_tab("/"), open_tab("/", browser: "laptop"))
+  print_waiting(tablet)
+  open_file(tablet, save_copy(laptop))
+  for button in [each("Keep them", "Forget them"), "Everyone"] { tablet.click(button) }
+  expect sheets_count(tablet, 11, 20)
+  open_file(laptop, save_copy(tablet))
+  for button in ["Replace", "Undo", "Redo"] {
+    laptop.click(button)
+    go_to(laptop, "Print")
+    laptop.click("Everyone")
+    expect sheets_count(laptop, 11, 20)
+  }
+}
+
+test "undoing a fresh start goes on from the old fair's numbers" {
+  tab = open_tab("/")
+  print_waiting(tab)
+  for button in ["Fair", "Load the sample", "Replace", "Undo", "Everyone"] { tab.click(button) }
+  expect sheets_count(tab, 11, 20)
+  tab.click("Redo")
+  expect sheets_count(tab, 1, 10)
 }
 
 test "a file that isn't a fair changes nothing" {

@@ -56,7 +56,11 @@ pub fn opened(here: Fair, saved: Fair, keeps_passes: Bool) -> Fair {
   // No name is forgotten either, apart from the made-up ones that a new device begins with.
   claim keeps_names(saved, result) and (keeps_names(here, result) or here == sample_fair())
 
+  // Numbers go on from the higher side.
+  claim result.last_number == max(here.last_number, saved.last_number)
+
   var fair = saved
+  fair.skip_numbers_of(here)
   fair.reserve_spots_of(here)
   if here != sample_fair() { fair.remember_names_of(here) }
   if keeps_passes {

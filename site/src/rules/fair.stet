@@ -418,6 +418,12 @@ pub fn Fair.remember_names_of(edit self, other: Fair) {
   @past_names.extend(other.names_ever())
 }
 
+pub fn Fair.skip_numbers_of(edit self, other: Fair) {
+  claim identical(self, Fair { ..old self, last_number: max(old @last_number, other.last_number) })
+
+  @last_number = max(@last_number, other.last_number)
+}
+
 // This is for when every printed pass is out of use.
 pub fn Fair.forget_printing(edit self) {
   claim @worn.is_empty() and every slot in @edge.slots { not slot.is_printed() }
