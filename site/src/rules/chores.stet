@@ -9,9 +9,10 @@ pub type Remedy = snip(List<Spot>) | collect_unlisted | collect_replaced | colle
 pub data Chore { paper: Pass, remedy: Remedy }
 
 // Whether a pass would get its wearer through a gate that's closed to them. Every gate is closed to
-// a stray.
+// a stray. A lost pass is out of the scissors' reach, and is left to the refuse lists.
 pub spec fn wrongly_opens(fair: Fair, paper: Pass, spot: Spot) -> Bool {
   paper.keeps(spot)
+    and not paper.is_lost
     and fair.edge.slots[spot] is :open(_)
     and (paper.is_stray() or not is_allowed(fair, paper.wearer, spot))
 }
@@ -32,14 +33,19 @@ pub fn list(fair: Fair) -> List<Chore> {
     }
   }
 
-  // Every stray is there to collect, with its reason, whatever the fair has become.
+  // Unless it's lost, every stray is there to collect, with its reason, whatever the fair has
+  // become.
   claim every paper in fair.worn {
-    if paper.mismatch is some(why) { result.has(Chore { paper, remedy: :collect_stray(why) }) }
+    if not paper.is_lost and paper.mismatch is some(why) {
+      result.has(Chore { paper, remedy: :collect_stray(why) })
+    }
   }
 
   claim every chore in result {
     fair.worn.has(chore.paper) and remedy_for(fair, chore.paper) == chore.remedy
   }
+
+  claim every chore in result { not chore.paper.is_lost }
 
   var found = List<Chore>()
   for paper in fair.worn {
@@ -62,21 +68,23 @@ fn remedy_for(fair: Fair, paper: Pass) -> Remedy? {
   // The page takes a chore with nothing to snip as one to collect.
   claim if result is some(:snip(spots)) { not spots.is_empty() }
 
-  claim (result is some(:collect_stray(_))) == paper.is_stray()
+  claim if paper.is_lost { result is none }
+  claim (result is some(:collect_stray(_))) == (paper.is_stray() and not paper.is_lost)
 
   // Any other pass is only collected if its wearer has left, or has another that opens all of their
   // gates.
   claim (result is some(:collect_unlisted))
-    == not (paper.is_stray() or fair.people.has(paper.wearer))
+    == not (paper.is_stray() or paper.is_lost or fair.people.has(paper.wearer))
   claim if result is some(:collect_replaced) {
     any other in fair.worn {
       other != paper
-        and not other.is_stray()
+        and not (other.is_stray() or other.is_lost)
         and other.wearer == paper.wearer
         and opens_enough(fair, other)
     }
   }
 
+  if paper.is_lost { return none }
   if paper.mismatch is some(why) { return :collect_stray(why) }
   due = fair.pass_for(paper.wearer) else return :collect_unlisted
   if not serves_as(paper, due) and not needs_printing(fair, due) { return :collect_replaced }
@@ -93,7 +101,7 @@ fn remedy_for(fair: Fair, paper: Pass) -> Remedy? {
 pub fn needs_printing(fair: Fair, due: Pass) -> Bool {
   // She's spared a print just when they have a pass with the right words and every tab that's due.
   claim result != any paper in fair.worn {
-    not paper.is_stray()
+    not (paper.is_stray() or paper.is_lost)
       and (paper.wearer, paper.name, paper.role) == (due.wearer, due.name, due.role)
       and every spot in 0..spot_count {
         due.tabs[spot] is none or paper.tabs[spot] == due.tabs[spot]
@@ -105,7 +113,7 @@ pub fn needs_printing(fair: Fair, due: Pass) -> Bool {
 
 // Whether scissors alone could make a printed pass do for the one that's due.
 fn serves_as(paper: Pass, due: Pass) -> Bool {
-  if paper.is_stray() { return false }
+  if paper.is_stray() or paper.is_lost { return false }
   if paper.wearer != due.wearer or paper.name != due.name or paper.role != due.role { return false }
   for spot in 0..spot_count {
     if due.keeps(spot) and paper.tabs[spot] != due.tabs[spot] { return false }

@@ -1,4 +1,5 @@
 import ./fair { Person }
+import ./numbering
 import ./sample { sample_fair }
 import ./symbol_choice
 
@@ -70,6 +71,26 @@ test "a pass that's snipped down to another's tabs is still a second pass" {
   for chore in list(fair) { chore.finish(edit fair) }
   fair.remove_person(marisol)
   expect list(fair).map(chore => fair.copies(chore.paper)) == [2]
+}
+
+test "a lost pass is nobody's, and is never to snip or collect" {
+  var fair = sample_fair()
+  lost = numbering.issue(edit fair, sample_fair().passes())[0]
+  fair.set_barred(2, marisol, true)
+  fair.note_lost(lost)
+  expect remedies(fair).is_empty() and waiting(fair) == 1
+  fair.remove_person(marisol)
+  expect remedies(fair).is_empty()
+}
+
+test "an old pass isn't collected once its replacement is lost" {
+  var fair = printed_fair()
+  fair.set_person(marisol, Person { name: "Mari Okafor", role: judge })
+  due = fair.passes()[0]
+  replacement = numbering.issue(edit fair, [due])[0]
+  expect remedies(fair) == [:collect_replaced]
+  fair.note_lost(replacement)
+  expect remedies(fair).is_empty() and waiting(fair) == 1
 }
 
 type Id = Int where 0 <= it < 15

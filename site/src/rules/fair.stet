@@ -68,6 +68,8 @@ pub type Fair {
     note_scrapped,
     note_snipped,
     note_gone,
+    note_lost,
+    note_handed_in,
     forget_printing,
   ] { identical(@worn, old @worn) }
   claim every method except [forget_printing] {
@@ -398,6 +400,35 @@ pub fn Fair.note_gone(edit self, paper: Pass) {
 
   if @worn.has(paper) { @past_names.add(paper.name) }
   @worn.retain(other => other != paper)
+}
+
+pub fn Fair.lost(self) -> List<Pass> { @worn.filter(paper => paper.is_lost) }
+
+pub fn Fair.note_lost(edit self, paper: Pass) {
+  // That pass is lost. So is every unnumbered one with its name and role, if it has no number
+  // itself. Nothing else changes.
+  claim @worn.size == old @worn.size and every i in 0..@worn.size {
+    was = (old @worn)[i]
+    is_meant = was.number == paper.number
+      and if paper.number is none {
+        (was.name, was.role) == (paper.name, paper.role)
+      } else {
+        was.as_printed() == paper.as_printed()
+      }
+
+    @worn[i] == Pass { ..was, is_lost: was.is_lost or is_meant }
+  }
+
+  @worn =
+    @worn.map(other => Pass { ..other, is_lost: other.is_lost or other.is_reported_with(paper) })
+}
+
+// Forgets one copy of a lost pass, since any others are still out.
+pub fn Fair.note_handed_in(edit self, paper: Pass) {
+  claim @copies(paper) == max(old @copies(paper) - if paper.is_lost { 1 } else { 0 }, 0)
+  claim every other: Pass { other == paper or @copies(other) == old @copies(other) }
+
+  if paper.is_lost { @note_scrapped(paper) }
 }
 
 // Reserves the spots that another version of this fair has printed, as when an old copy is opened.

@@ -61,3 +61,28 @@ test "a fair with no past names opens, and goes on knowing the name on a leaver'
   if each(true, false) { fair.note_gone(paper) } else { fair.forget_printing() }
   expect fair.names_ever().has("Gus")
 }
+
+test "a report finds its pass after a snip, and spares another that has its number" {
+  var fair = sample_fair()
+  paper = Pass { ..fair.passes()[0], number: 1 }
+  fair.set_barred(2, marisol, true)
+  fair.note_batch([paper, Pass { ..fair.passes()[0], number: 1 }])
+  fair.note_snipped(paper, [2])
+  fair.note_lost(paper)
+  expect fair.worn[0].tabs == fair.worn[1].tabs and fair.worn.map(it => it.is_lost) == [true, false]
+}
+
+test "unnumbered passes are reported by name and role, and are handed in one at a time" {
+  var fair = sample_fair()
+  paper = fair.passes()[0]
+  fair.note_batch([paper, paper, paper.without([0]), Pass { ..paper, wearer: walt }])
+  fair.note_batch([
+    Pass { ..paper, role: "Vendor" },
+    Pass { ..paper, name: "Mari" },
+    Pass { ..paper, number: 1 },
+  ])
+  fair.note_lost(paper)
+  expect fair.lost() == fair.worn[..4]
+  fair.note_handed_in(fair.lost()[0])
+  expect fair.lost().size == 3 and fair.worn.size == 6
+}

@@ -25,6 +25,8 @@ pub type Mismatch = no_such_person | other_zone(tab: Text, zone: Text)
 
 pub type Number = Int where it >= 1
 
+pub type Tabs = List<Mark?> where it.size == spot_count
+
 pub data Pass {
   wearer: Int,
   name: Text,
@@ -33,6 +35,8 @@ pub data Pass {
   tabs: List<Mark?>,  // This has an item for each spot, which is none where the tab is cut away.
   mismatch: Mismatch? = none,
   number: Number? = none,  // It gets this on a sheet. Older passes were printed without one.
+  printed_tabs: Tabs? = none,  // What a numbered pass had at first, once it has been snipped.
+  is_lost: Bool = false,
 } where tabs.size == spot_count
 
 pub Pass is Json
@@ -42,8 +46,21 @@ pub fn Pass.keeps(self, spot: edge.Spot) -> Bool { @tabs[spot] is not none }
 // A stray counts as nobody's pass, since its wearer's id may be given to someone else.
 pub fn Pass.is_stray(self) -> Bool { @mismatch is not none }
 
-// Just what's on the paper.
-pub fn Pass.as_printed(self) -> Pass { Pass { ..self, mismatch: none } }
+// Just what came off the printer. An unnumbered pass has no record of the tabs that it has lost since.
+pub fn Pass.as_printed(self) -> Pass {
+  Pass { ..self, tabs: @printed_tabs else @tabs, printed_tabs: none, mismatch: none, is_lost: false }
+}
+
+// Whether two records are of one numbered pass. Two devices can give different passes one number.
+pub fn Pass.is_same_pass(self, other: Pass) -> Bool {
+  @number is not none and @number == other.number and @as_printed() == other.as_printed()
+}
+
+// A gate can't tell unnumbered passes apart if they have the same name and role.
+pub fn Pass.is_reported_with(self, other: Pass) -> Bool {
+  if @number is not none { return @is_same_pass(other) }
+  other.number is none and @name == other.name and @role == other.role
+}
 
 // Whether this is a due pass, with a number on it.
 pub fn Pass.is_print_of(self, due: Pass) -> Bool {
@@ -62,7 +79,8 @@ pub fn Pass.zones_text(self) -> Text {
 }
 
 pub fn Pass.without(self, spots: [edge.Spot]) -> Pass {
-  claim result == Pass { ..self, tabs: result.tabs }
+  claim result == Pass { ..self, tabs: result.tabs, printed_tabs: result.printed_tabs }
+  claim if @number is none { result.printed_tabs == @printed_tabs } else { result.is_same_pass(self) }
 
   // Snipping takes off those tabs, and never adds or moves one.
   claim every spot in 0..spot_count {
@@ -71,5 +89,6 @@ pub fn Pass.without(self, spots: [edge.Spot]) -> Pass {
 
   var snipped = self
   for spot in spots { snipped.tabs[spot] = none }
+  if @number is not none and snipped.tabs != @tabs { snipped.printed_tabs = @printed_tabs else @tabs }
   snipped
 }
