@@ -2,7 +2,7 @@
 import ./chores
 import ./edge { Spot, spot_count }
 import ./fair { Fair, is_allowed, keeps_access, keeps_names }
-import ./pass { Mismatch, Pass }
+import ./pass { Mismatch, Pass, is_update }
 import ./sample { sample_fair }
 
 // Whether a tab lets someone through a gate that it wasn't printed for, or that this fair doesn't
@@ -15,12 +15,18 @@ spec fn is_intruding(fair: Fair, paper: Pass, spot: Spot) -> Bool {
       and is_allowed(fair, paper.wearer, spot))
 }
 
-// How many of these look just like one pass, whether they're strays or not.
+// How many of these were printed just like one pass, whatever has become of them.
 spec fn count_like(papers: [Pass], printed: Pass) -> Int {
   papers.count(paper => paper.as_printed() == printed)
 }
 
 pub fn opened(here: Fair, saved: Fair, keeps_passes: Bool) -> Fair {
+  // The copy's own passes come first, with the snips and the reports of both sides.
+  claim result.worn.size >= saved.worn.size
+  claim every i in 0..saved.worn.size {
+    is_update(result.worn[i], saved.worn[i], here.worn + saved.worn)
+  }
+
   // Unless she chooses that, no pass is forgotten. One that both know of isn't counted twice.
   claim if keeps_passes {
     every printed: Pass {
@@ -28,15 +34,20 @@ pub fn opened(here: Fair, saved: Fair, keeps_passes: Bool) -> Fair {
         == max(count_like(here.worn, printed), count_like(saved.worn, printed))
     }
   } else {
-    result.worn == saved.worn
+    every paper in result.worn[saved.worn.size..] { paper.is_lost }
   }
 
-  // The kept passes come after the copy's own, and each that opens a gate that it shouldn't is on
-  // the Snip list.
-  claim result.worn.size >= saved.worn.size and result.worn[..saved.worn.size] == saved.worn
+  // Whatever she chooses, a pass that either side has as lost is still recorded, and still lost.
+  claim every was in here.worn + saved.worn {
+    if was.is_lost {
+      any paper in result.worn { paper.is_lost and paper.as_printed() == was.as_printed() }
+    }
+  }
+
+  // Each kept pass that opens a gate that it shouldn't is on the Snip list, unless it's lost.
   claim every paper in result.worn[saved.worn.size..] {
     every spot in 0..spot_count {
-      if is_intruding(result, paper, spot) {
+      if is_intruding(result, paper, spot) and not paper.is_lost {
         any chore in chores.list(result) { chore.paper == paper }
       }
     }
@@ -44,7 +55,7 @@ pub fn opened(here: Fair, saved: Fair, keeps_passes: Bool) -> Fair {
 
   // Each stays its wearer's, or becomes a stray, by the rule of `kept`.
   claim every paper in result.worn[saved.worn.size..] {
-    any was in here.worn { paper == kept(was, saved) }
+    any was in here.worn { is_update(paper, kept(was, saved), here.worn + saved.worn) }
   }
 
   // Either way, the copy says who may go where, and the printed spots stay reserved.
@@ -63,10 +74,9 @@ pub fn opened(here: Fair, saved: Fair, keeps_passes: Bool) -> Fair {
   fair.skip_numbers_of(here)
   fair.reserve_spots_of(here)
   if here != sample_fair() { fair.remember_names_of(here) }
-  if keeps_passes {
-    fair.note_batch(unknown_passes(here, saved).map(paper => kept(paper, saved)))
-  }
-
+  staying = unknown_passes(here, saved).filter(paper => keeps_passes or paper.is_lost)
+  fair.note_batch(staying.map(paper => kept(paper, saved)))
+  fair.note_updates(here)
   fair
 }
 
@@ -98,7 +108,7 @@ pub fn unknown_passes(here: Fair, other: Fair) -> List<Pass> {
 
 // A pass as it goes on the record of a copy that didn't know of it.
 fn kept(paper: Pass, saved: Fair) -> Pass {
-  claim result.as_printed() == paper.as_printed()
+  claim result == Pass { ..paper, mismatch: result.mismatch }
   claim if paper.is_stray() { result == paper }
 
   // It's still its wearer's just when the copy has them under that name, and has no zone of another

@@ -1,5 +1,6 @@
 import ./fair { Person }
 import ./marks { Mark }
+import ./numbering
 import ./sample { sample_fair }
 
 // These are ids in the sample.
@@ -57,4 +58,42 @@ test "a stray isn't the pass of a newcomer who is just like its wearer" {
 test "a copy gains the names that were here, but not those of a new device's sample" {
   expect opened(with_person(sample_fair(), ada), sample_fair(), false).names_ever().has(ada.name)
   expect opened(sample_fair(), Fair(), true) == Fair()
+}
+
+fn with_numbers(take fair: Fair) -> Fair {
+  due = fair.passes()
+  numbering.issue(edit fair, due)
+  fair
+}
+
+test "one pass has the snips of both sides, and is lost if either says so" {
+  var first = with_numbers(sample_fair()), second = with_numbers(sample_fair())
+  paper = copy first.worn[0]
+  first.note_snipped(paper, [0, 1])
+  second.note_snipped(paper, [1, 2])
+  second.note_lost(paper)
+  (here, saved) = each((first, second), (second, first))
+  expect unknown_passes(here, saved).is_empty()
+  fair = opened(here, saved, each(true, false))
+  expect fair.worn.size == 10 and fair.lost().map(it => it.zones_text()) == ["Stage, Night Camp"]
+}
+
+test "passes that two devices gave one number stay separate, even if a snip makes them look alike" {
+  var here = with_numbers(sample_fair()), saved = sample_fair()
+  paper = copy here.worn[0]
+  here.note_snipped(paper, [2])
+  here.note_lost(paper)
+  saved.set_barred(2, marisol, true)
+  fair = opened(here, with_numbers(saved), each(true, false))
+  expect fair.worn.filter(it => it.number == 1).map(it => it.is_lost) == [false, true]
+}
+
+test "an unnumbered pass that was snipped and then lost doesn't come back as a good one" {
+  var reported = printed(sample_fair())
+  paper = copy reported.worn[0]
+  reported.note_snipped(paper, [2])
+  reported.note_lost(paper)
+  (here, saved) = each((reported, printed(sample_fair())), (printed(sample_fair()), reported))
+  hers = opened(here, saved, true).worn.filter(it => it.wearer == marisol)
+  expect hers.map(it => it.is_lost) == [true, true]
 }

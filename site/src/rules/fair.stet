@@ -5,7 +5,7 @@ import ./edge {
 }
 import ./layout { Layout }
 import ./marks { Mark }
-import ./pass { Format, Pass }
+import ./pass { Format, Pass, is_update }
 
 pub data Person { name: Text, role: Int }
 
@@ -70,6 +70,7 @@ pub type Fair {
     note_gone,
     note_lost,
     note_handed_in,
+    note_updates,
     forget_printing,
   ] { identical(@worn, old @worn) }
   claim every method except [forget_printing] {
@@ -430,6 +431,18 @@ pub fn Fair.note_handed_in(edit self, paper: Pass) {
 
   if paper.is_lost { @note_scrapped(paper) }
 }
+
+// Gives each pass the snips and the reports that this or another version of the fair has for it.
+pub fn Fair.note_updates(edit self, other: Fair) {
+  claim @worn.size == old @worn.size
+  claim every i in 0..@worn.size { is_update(@worn[i], (old @worn)[i], other.worn + old @worn) }
+
+  // Most records have nothing to tell, and leaving them out saves time.
+  telling = other.worn.filter(has_news) + @worn.filter(has_news)
+  @worn = @worn.map(paper => paper.updated_by(telling))
+}
+
+fn has_news(paper: Pass) -> Bool { paper.is_lost or paper.printed_tabs is not none }
 
 // Reserves the spots that another version of this fair has printed, as when an old copy is opened.
 pub fn Fair.reserve_spots_of(edit self, other: Fair) {

@@ -92,3 +92,28 @@ pub fn Pass.without(self, spots: [edge.Spot]) -> Pass {
   if @number is not none and snipped.tabs != @tabs { snipped.printed_tabs = @printed_tabs else @tabs }
   snipped
 }
+
+// Whether a record has gained the snips and the reports that some others have for its pass, and
+// nothing else.
+pub spec fn is_update(now: Pass, was: Pass, others: [Pass]) -> Bool {
+  is_reported = any other in others { other.is_lost and was.is_reported_with(other) }
+  now.as_printed() == was.as_printed()
+    and now.mismatch == was.mismatch
+    and now.is_lost == (was.is_lost or is_reported)
+    and every spot in 0..spot_count {
+      is_snipped = any other in others { was.is_same_pass(other) and not other.keeps(spot) }
+      now.tabs[spot] == if is_snipped { none } else { was.tabs[spot] }
+    }
+}
+
+pub fn Pass.updated_by(self, others: [Pass]) -> Pass {
+  claim is_update(result, self, others)
+
+  related = others.filter(other => @is_reported_with(other))
+  var snips = List<edge.Spot>()
+  for spot in 0..spot_count {
+    if related.any(other => not other.keeps(spot) and @is_same_pass(other)) { snips.push(spot) }
+  }
+
+  Pass { ..@without(snips), is_lost: @is_lost or related.any(other => other.is_lost) }
+}
