@@ -3,6 +3,7 @@ import ./chores
 import ./edge { Spot, spot_count }
 import ./fair { Fair, is_allowed, keeps_access, keeps_names }
 import ./pass { Mismatch, Pass, is_update }
+import ./refusals { LastList }
 import ./sample { sample_fair }
 
 // Whether a tab lets someone through a gate that it wasn't printed for, or that this fair doesn't
@@ -70,7 +71,14 @@ pub fn opened(here: Fair, saved: Fair, keeps_passes: Bool) -> Fair {
   // Numbers go on from the higher side.
   claim result.last_number == max(here.last_number, saved.last_number)
 
+  // Every gate that either side had printed a list for needs a new one.
+  claim every spot in 0..spot_count {
+    had_one = here.last_lists.has(spot) or saved.last_lists.has(spot)
+    result.last_lists.get(spot) == if had_one { some(LastList.unknown) } else { none }
+  }
+
   var fair = saved
+  fair.doubt_lists(here)
   fair.skip_numbers_of(here)
   fair.reserve_spots_of(here)
   if here != sample_fair() { fair.remember_names_of(here) }

@@ -6,6 +6,7 @@ import ./edge {
 import ./layout { Layout }
 import ./marks { Mark }
 import ./pass { Format, Pass, is_update }
+import ./refusals { Entry, LastList }
 
 pub data Person { name: Text, role: Int }
 
@@ -21,6 +22,8 @@ pub type Fair {
   past_names: Set<Text> = Set(),  // Those that have left `people` or `worn`, even if they're back.
   next_id: Int = 0,
   pub readonly last_number: Int = 0,  // The highest that any pass has been given.
+  // For each gate that has had a refuse list.
+  pub readonly last_lists: Map<Spot, LastList> = Map(),
 }
   // Every zone's tab fits on the pass.
   claim every spot in 0..spot_count {
@@ -73,6 +76,9 @@ pub type Fair {
     note_updates,
     forget_printing,
   ] { identical(@worn, old @worn) }
+  claim every method except [add_zone, note_listed, doubt_lists, forget_printing] {
+    identical(@last_lists, old @last_lists)
+  }
   claim every method except [forget_printing] {
     every spot in 0..spot_count {
       if old @edge.slots[spot].is_printed() { @edge.slots[spot].is_printed() }
@@ -201,7 +207,15 @@ pub fn Fair.add_zone(edit self, spot: Spot, mark: Mark) {
     every paper in @worn { not paper.keeps(spot) }
   }
 
-  if spot < @format.spots { @edge.add(spot, mark) }
+  // A new gate has had no refuse list, whatever was in its spot before.
+  claim every other in 0..spot_count {
+    is_new = not identical(@edge.slots[other], old @edge.slots[other])
+    @last_lists.get(other) == if is_new { none } else { (old @last_lists).get(other) }
+  }
+
+  if spot >= @format.spots or @edge.slots[spot] is not :spare { return }
+  @edge.add(spot, mark)
+  @last_lists.swap_remove(spot)
 }
 
 pub fn Fair.remove_zone(edit self, spot: Spot) {
@@ -468,11 +482,34 @@ pub fn Fair.skip_numbers_of(edit self, other: Fair) {
   @last_number = max(@last_number, other.last_number)
 }
 
+pub fn Fair.note_listed(edit self, spot: Spot, entries: [Entry]) {
+  claim @last_lists.get(spot) is some(:printed(last)) and last == entries
+  claim every other in 0..spot_count {
+    other == spot or @last_lists.get(other) == (old @last_lists).get(other)
+  }
+
+  @last_lists[spot] = :printed(entries)
+}
+
+// Calls for a new refuse list wherever this or another version of the fair has printed one.
+pub fn Fair.doubt_lists(edit self, other: Fair) {
+  claim every spot in 0..spot_count {
+    had_one = (old @last_lists).has(spot) or other.last_lists.has(spot)
+    @last_lists.get(spot) == if had_one { some(LastList.unknown) } else { none }
+  }
+
+  for spot in 0..spot_count {
+    if @last_lists.has(spot) or other.last_lists.has(spot) { @last_lists[spot] = :unknown }
+  }
+}
+
 // This is for when every printed pass is out of use.
 pub fn Fair.forget_printing(edit self) {
   claim @worn.is_empty() and every slot in @edge.slots { not slot.is_printed() }
+  claim @last_lists.is_empty()
 
   for paper in @worn { @past_names.add(paper.name) }
   @worn.clear()
+  @last_lists.clear()
   @edge.forget_printing()
 }

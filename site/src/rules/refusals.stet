@@ -1,0 +1,82 @@
+// Which lost passes each gate has to refuse, and which gates need a new list of them.
+import ./edge { Gate, Spot, spot_count }
+import ./fair { Fair }
+import ./pass { Number, Pass }
+
+// One line of a refuse list.
+pub data Entry { number: Number?, name: Text, role: Text }
+
+// Once a copy has been opened, there's no telling which side's list is hanging at a gate.
+pub type LastList = printed(List<Entry>) | unknown
+
+pub data RefuseList { gate: Gate, entries: List<Entry> }
+
+// Whether a pass is lost, has a tab in this spot, and is what this line describes.
+spec fn calls_for(paper: Pass, spot: Spot, entry: Entry) -> Bool {
+  paper.is_lost
+    and paper.tabs[spot] is not none
+    and (paper.number, paper.name, paper.role) == (entry.number, entry.name, entry.role)
+}
+
+pub fn entries(fair: Fair, spot: Spot) -> List<Entry> {
+  // It has exactly the lost passes with a tab there. Unnumbered ones that are alike share a line.
+  claim every entry: Entry {
+    passes = fair.worn.count(paper => calls_for(paper, spot, entry))
+    result.count(it => it == entry) == if entry.number is none { min(passes, 1) } else { passes }
+  }
+
+  // They're in order of number, and those with none come last.
+  claim every i in 1..result.size {
+    if result[i].number is some(later) {
+      result[i - 1].number is some(earlier) and earlier <= later
+    }
+  }
+
+  var found = List<Entry>()
+  for paper in fair.worn {
+    if not (paper.is_lost and paper.keeps(spot)) { continue }
+    entry = Entry { number: paper.number, name: paper.name, role: paper.role }
+    if entry.number is not none or not found.has(entry) { found.push(entry) }
+  }
+
+  // Ties are broken too, so that the same entries always make the same list.
+  found.sort_by(
+    entry => (entry.number is none, entry.number else 0, entry.name[..], entry.role[..])
+  )
+  found
+}
+
+pub fn all(fair: Fair) -> List<RefuseList> {
+  claim result.map(list => list.gate) == fair.edge.gates()
+  claim every list in result { list.entries == entries(fair, list.gate.spot) }
+
+  fair.edge.gates().map(gate => RefuseList { gate, entries: entries(fair, gate.spot) })
+}
+
+pub fn needed(fair: Fair) -> List<RefuseList> {
+  // A gate needs a new list unless its last one is known to have just its entries.
+  claim every list: RefuseList {
+    is_up_to_date = match fair.last_lists.get(list.gate.spot) {
+      none => list.entries.is_empty()
+      some(:printed(last)) => last == list.entries
+      some(:unknown) => false
+    }
+
+    result.has(list) == (all(fair).has(list) and not is_up_to_date)
+  }
+
+  // She's told of every gate that a lost pass could get through.
+  claim every paper in fair.worn {
+    every spot in 0..spot_count {
+      is_refused = fair.last_lists.get(spot) is some(:printed(last))
+        and any entry in last { calls_for(paper, spot, entry) }
+      if paper.is_lost and paper.keeps(spot) and fair.edge.slots[spot] is :open(_) {
+        is_refused or any list in result { list.gate.spot == spot }
+      }
+    }
+  }
+
+  all(fair).filter(list => {
+    (fair.last_lists.get(list.gate.spot) else LastList.printed([])) != :printed(list.entries)
+  })
+}
