@@ -67,7 +67,7 @@ fieldset { min-width: 0; margin: 0; padding: 0; border: 0 }
 .zone-toggle[aria-pressed="true"] { background: #fff1b3 }
 
 .notice { padding: 0.7rem 1rem; border: var(--line); border-radius: var(--radius); color: black; background: #fff1b3 }
-.notice.problem { border-color: var(--red); background: #ffe9e6; font-weight: 700 }
+.notice.problem { border-color: var(--red); background: #ffe9e6; font-weight: 700; overflow-wrap: anywhere }
 
 .multi-select { border: var(--line); background: white }
 .multi-select input { border: 0; outline: 0; box-shadow: none }
@@ -105,6 +105,12 @@ dialog form > * { margin-block: 0 }
 @media (width >= 960px) {
   .beside-preview { grid-template-columns: minmax(0, 6fr) minmax(0, 5fr) }
 }
+
+.work :is(table, th, td) { font-size: 1rem }
+.work th { font-weight: 700 }
+.work :is(nav, th) button { min-width: var(--touch); min-height: var(--touch) }
+.work td { padding-block: 0.4rem; vertical-align: middle; overflow-wrap: anywhere }
+.work td button { white-space: nowrap }
 
 /* This is a pass on the grass, with its controls beside it. */
 .pass-card { display: flex; flex-wrap: wrap; overflow: hidden; border: var(--line); border-radius: 1rem; background: white }

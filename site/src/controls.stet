@@ -9,6 +9,16 @@ pub view Heading(title: Str, children: view()) {
   <hgroup><h2>{title}</h2><p>children()</p></hgroup>
 }
 
+pub view ListsNeeded() {
+  gates = desk.needed_lists.map(list => list.gate.mark.name)
+
+  if not gates.is_empty() {
+    <p class="notice problem lists-needed" role="status">
+      "{gates.size.with_noun("gate needs", "gates need")} a new refuse list: {gates.join(", ")}."
+    </p>
+  }
+}
+
 // A row of buttons that each have `aria-pressed`.
 pub view Choices(label: Str, children: view(), ...div) {
   <fieldset>

@@ -3,6 +3,7 @@ import storage
 import extra/undo
 import ./rules/chores
 import ./rules/fair { Fair }
+import ./rules/refusals
 import ./rules/sample { sample_fair }
 
 var history = undo.History<Fair>.new(max_steps: 100)
@@ -22,6 +23,8 @@ live saved = storage.slot(
 pub live fair: Fair = @saved.value
 pub live passes = @fair.passes()
 pub live chore_list = chores.list(@fair)
+pub live lost = @fair.lost()
+pub live needed_lists = refusals.needed(@fair)
 pub live can_undo = @history.can_undo()
 pub live can_redo = @history.can_redo()
 

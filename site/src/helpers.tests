@@ -1,5 +1,5 @@
 import json
-import test_tabs { BoundingBox, BrowserTab, css, open_tab }
+import test_tabs { BoundingBox, BrowserTab, css, open_tab, wait }
 import ./rules/fair { Fair }
 
 pub const pixels_per_mm = 96.0 / 25.4
@@ -84,4 +84,33 @@ pub fn reprint(tab: BrowserTab, name: Str, role: Str) {
   tab.click("Pick people")
   tab.type("Whose passes", name)
   for button in ["{name} ({role})", "Print 1 sheet", "Yes, all good"] { tab.click(button) }
+}
+
+// Taps a button on the Snip step, and waits until it takes taps again.
+pub fn tick(tab: BrowserTab, button: Str) {
+  go_to(tab, "Snip")
+  tab.click(button)
+  wait(1s)
+}
+
+// Reports the first pass that's found.
+pub fn report_lost(tab: BrowserTab, search: Str) {
+  go_to(tab, "Snip")
+  tab.type("Find a pass by name or number", search)
+  tick(tab, css(".finder tbody tr:first-child button"))
+}
+
+pub fn withdraw(tab: BrowserTab, zone: Str, name: Str) {
+  go_to(tab, "People")
+  for button in ["Edit {name}", "{zone}", "Save"] { tab.click(button) }
+}
+
+// The gates that need a new refuse list, which both steps have to agree on.
+pub fn gates_in_need(tab: BrowserTab) -> Text {
+  go_to(tab, "Print")
+  notices = tab.texts(css(".lists-needed"))
+  go_to(tab, "Snip")
+  expect tab.texts(css(".lists-needed")) == notices
+  notice = notices.first() else return ""
+  notice.cut_text(": ").1 else panic("it names no gate")
 }

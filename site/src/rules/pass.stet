@@ -25,6 +25,8 @@ pub type Mismatch = no_such_person | other_zone(tab: Text, zone: Text)
 
 pub type Number = Int where it >= 1
 
+pub fn number_text(number: Number?) -> Text { if number is some(it) { "{it}" } else { "No number" } }
+
 pub type Tabs = List<Mark?> where it.size == spot_count
 
 pub data Pass {

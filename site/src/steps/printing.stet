@@ -2,7 +2,7 @@ import icons { Icon }
 import text_search
 import widgets/combobox
 import ../drawings/gate_card { GateCard }
-import ../controls { Heading }
+import ../controls { Heading, ListsNeeded }
 import ../desk
 import ../drawings/sheet { CuttingSheet }
 import ../rules/chores
@@ -97,6 +97,7 @@ pub view Printing() {
         <Icon name={icons.printer}/>"Print {@sheet_count.with_noun("sheet", "sheets")}"
       </button>
     </header>
+    <ListsNeeded/>
     <div class="choices" role="group" aria-label="What to print">
       for choice in Job.all {
         <button aria-pressed={choice == @job} on.click={(@job, @just_sent) = (choice, none)}>

@@ -1,15 +1,17 @@
 import icons { Icon }
 import json
 import text_search
-import ../controls { Heading }
+import ../controls { Heading, ListsNeeded }
 import ../desk
 import ../drawings/pass_art { PassPicture, Tab }
 import ../rules/chores { Chore }
 import ../rules/cuts
 import ../rules/edge { Spot }
 import ../rules/marks { Mark }
+import ../rules/pass { Pass }
+import ./lost { LostPasses, PassFinder }
 
-const most_shown = 8
+pub const most_shown = 8
 
 data Finishing { chore: Chore, list: List<Chore> }
 
@@ -18,24 +20,39 @@ data Finishing { chore: Chore, list: List<Chore> }
 var finishing: Finishing? = none
 live listed: List<Chore> = @finishing?.list else desk.chore_list
 
-action finish(chore: Chore) {
-  skip if running
+// All of this step's buttons rest while this runs, since each of them moves the others.
+pub action settle() {
+  restart if running
 
-  @finishing = Finishing { chore, list: desk.chore_list }
-  desk.change(fair => chore.finish(edit fair))
   await sleep(700ms)
   @finishing = none
 }
 
+fn finish(chore: Chore) {
+  @finishing = Finishing { chore, list: desk.chore_list }
+  desk.change(fair => chore.finish(edit fair))
+  settle()
+}
+
+fn report(paper: Pass) {
+  desk.change(fair => fair.note_lost(paper))
+  settle()
+}
+
+pub fn is_found(paper: Pass, search: Str) -> Bool {
+  text_search.contains(paper.description(), search.trim())
+}
+
 pub view Snips() {
   var search = ""
-  live found = @listed.filter(chore => text_search.contains(chore.paper.description(), @search))
+  live found = @listed.filter(chore => is_found(chore.paper, @search))
   live shown: List<Chore> = @found[..min(@found.size, most_shown)]
 
   <section class="work" tabindex="-1">
     <Heading title="Go round with the scissors">
       "When someone loses a zone after their pass is printed, it shows up here with the tab to snip."
     </Heading>
+    <ListsNeeded/>
     if @listed.is_empty() { <NothingToSnip/> }
     if @listed.size > most_shown or not @search.is_empty() {
       <label>
@@ -45,7 +62,19 @@ pub view Snips() {
       <p role="status">"Showing {@shown.size} of {@listed.size}."</p>
     }
     for chore in @shown key json.encode(chore.paper) { <ChoreCard chore={chore}/> }
+    if not desk.fair.worn.is_empty() { <PassFinder/> }
+    <LostPasses key={desk.fresh_starts}/>
   </section>
+}
+
+pub view ReportButton(paper: Pass) {
+  <button
+    aria-label="Report lost: {paper.description()}"
+    disabled={settle.running}
+    on.click={report(paper)}
+  >
+    "Report lost"
+  </button>
 }
 
 view NothingToSnip() {
@@ -57,6 +86,8 @@ view NothingToSnip() {
     <p>
       if count == 0 {
         "No passes are out yet."
+      } else if not desk.lost.is_empty() {
+        "But a lost pass still opens any gate that doesn’t refuse it."
       } else {
         "Of {count.with_noun("printed pass", "printed passes")}, none opens a gate that it shouldn’t."
       }
@@ -108,12 +139,16 @@ view ChoreCard(chore: Chore) {
         <hgroup><h3>{chore.paper.name}</h3><p>{instruction(chore)}</p></hgroup>
         <button
           aria-label="{verb}: {chore.paper.description()}"
-          disabled={finish.running}
+          disabled={settle.running}
           on.click={finish(chore)}
         >
           <Icon name={icons.check}/>{verb}
         </button>
       </header>
+      <div class="row">
+        <ReportButton paper={chore.paper}/>
+        <small>"If it’s missing, or they won’t hand it over."</small>
+      </div>
     </div>
   </article>
 }

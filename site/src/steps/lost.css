@@ -1,0 +1,1 @@
+.part { padding-top: 1.1rem; border-top: var(--line) }
