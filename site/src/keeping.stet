@@ -82,7 +82,7 @@ view FairDialog() {
 // `dialog.confirm` has two answers, and this can have three. It answers with whether to keep the
 // passes that the copy doesn't know of.
 view CopyQuestion(offer: Offer, on.answer: Bool, on.close) {
-  live unknown = copies.unknown_passes(offer.here, offer.saved).size
+  live unknown = copies.count_in_question(offer.here, offer.saved)
 
   <dialog.AlertDialog
     class="confirm"
@@ -104,6 +104,7 @@ view CopyQuestion(offer: Offer, on.answer: Bool, on.close) {
           <p>
             "Only forget them if they were snipped or collected on the other device. Otherwise they could open the wrong gates."
           </p>
+          if not offer.here.lost().is_empty() { <p>"Lost passes stay lost either way."</p> }
         }
       </div>
       <footer>
@@ -132,9 +133,15 @@ action replace_with(next: Fair, question: Text) {
 }
 
 fn replacement_warning(fair: Fair, next: Fair) -> Text {
-  forgotten = copies.unknown_passes(fair, next).size
+  forgotten = copies.count_in_question(fair, next)
   if forgotten == 0 { return what_is_replaced }
   "{what_is_replaced} Collect the {printed_passes(forgotten)} that it doesn’t know of, which could open the wrong gates."
+}
+
+fn lost_warning(fair: Fair) -> Text {
+  count = fair.lost().size
+  if count == 0 { return "" }
+  " {count.with_noun("pass is", "passes are")} lost, and will no longer be on any refuse list."
 }
 
 action begin_season() {
@@ -154,7 +161,7 @@ fn agrees(question: Str, accept: Str, warning: fn(Fair) -> Text) -> Bool {
   var preface = ""
   loop {
     seen = desk.newest()
-    detail = preface + warning(seen)
+    detail = preface + warning(seen) + lost_warning(seen)
     if not await dialog.confirm(question, detail: detail, accept: accept, is_destructive: true) {
       return false
     }

@@ -1,6 +1,7 @@
 import test_tabs { BrowserTab, css, open_tab, role, wait }
 import ./helpers {
-  go_to, name_zone, paste_people, previewed, print_waiting, remove_zone, sheets_count, spot_tile,
+  gates_in_need, go_to, name_zone, on_sheets, paste_people, previewed, print_waiting, remove_zone,
+  report_lost, sheets_count, spot_tile, tick, withdraw,
 }
 
 with test_tabs
@@ -171,6 +172,51 @@ test "undoing a fresh start goes on from the old fair's numbers" {
   expect sheets_count(tab, 11, 20)
   tab.click("Redo")
   expect sheets_count(tab, 1, 10)
+}
+
+test "a lost pass outlasts forgetting the others, until a new season" {
+  set_time_limit(120s)
+  tab = open_tab("/")
+  saved = save_copy(tab)
+  print_waiting(tab)
+  report_lost(tab, "8")
+  open_file(tab, saved)
+  expect tab.has_text(css("dialog.confirm"), "It doesn’t know of 9 printed passes.")
+  tab.click("Forget them")
+  expect gates_in_need(tab) == "Main Gate, Food Court, Cash Office." and sheets_count(tab, 11, 20)
+  ask_to(tab, :new_season)
+  expect tab.has_text(css("dialog.confirm"), " 1 pass is lost")
+  tab.click("Yes, forget them")
+  expect gates_in_need(tab) == "" and tab.is_visible("No passes are out yet.")
+}
+
+test "opening a copy keeps the snip and the report that came after it" {
+  set_time_limit(120s)
+  tab = open_tab("/")
+  print_waiting(tab)
+  withdraw(tab, "Cash Office", "Priya Raman")
+  saved = save_copy(tab)
+  tick(tab, "Snipped: Priya Raman, 7")
+  report_lost(tab, "8")
+  open_file(tab, saved)
+  expect not tab.has_text(css("dialog.confirm"), "pass")
+  tab.click("Replace")
+  expect snip_list(tab).is_empty() and tab.is_visible("Handed in: Gus Delacroix, 8")
+  expect on_sheets(tab) == ["11 Gus Delacroix"]
+}
+
+test "starting afresh says how many passes are lost, and doesn't ask her to collect those" {
+  set_time_limit(120s)
+  tab = open_tab("/")
+  print_waiting(tab)
+  for number in ["7", "8"] { report_lost(tab, number) }
+  ask_to(tab, each(Wipe.emptied, Wipe.sample_loaded))
+  for words in ["Collect the 8 printed passes", " 2 passes are lost"] {
+    expect tab.has_text(css("dialog.confirm"), words)
+  }
+
+  tab.click("Replace")
+  expect gates_in_need(tab) == "" and tab.is_visible("No passes are out yet.")
 }
 
 test "a file that isn't a fair changes nothing" {

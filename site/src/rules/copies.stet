@@ -114,6 +114,11 @@ pub fn unknown_passes(here: Fair, other: Fair) -> List<Pass> {
   unknown
 }
 
+// How many passes she's asked about. Lost ones are left out, since she can't collect them.
+pub fn count_in_question(here: Fair, other: Fair) -> Int {
+  unknown_passes(here, other).count(paper => not paper.is_lost)
+}
+
 // A pass as it goes on the record of a copy that didn't know of it.
 fn kept(paper: Pass, saved: Fair) -> Pass {
   claim result == Pass { ..paper, mismatch: result.mismatch }
