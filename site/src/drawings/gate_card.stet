@@ -36,11 +36,15 @@ pub view GateCard(gate: Gate, title: Str, format: Format, place: SymbolPlace) {
     </g>
     <Words
       text="If the tab is there, let them in."
-      area={Area { left, top: 1500, right, bottom: 1630 }}
+      area={Area { left, top: 1468, right, bottom: 1578 }}
+    />
+    <Words
+      text="But refuse any pass that’s on this gate’s refuse list."
+      area={Area { left, top: 1580, right, bottom: 1670 }}
     />
     <Words
       text="A gap, a gray crossed tab or a taped-on tab means no entry."
-      area={Area { left, top: 1640, right, bottom: 1725 }}
+      area={Area { left, top: 1672, right, bottom: 1757 }}
     />
   </Sheet>
 }

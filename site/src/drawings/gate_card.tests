@@ -49,7 +49,7 @@ test "laid on a gate's card, a printed pass covers STOP with that gate's tab and
   }
 }
 
-test "each card shows its own zone's symbol, color and name" {
+test "each card shows its own zone's symbol, color and name, and says to refuse a listed pass" {
   tab = open_fair(full_fair(:grand), "Print")
   tab.click("Gate cards")
   for spot in 0..12 {
@@ -58,6 +58,8 @@ test "each card shows its own zone's symbol, color and name" {
     expect tab.attribute(css("{card} .tab > path"), "d") == Symbol.all[spot].path
     expect tab.attribute(css("{card} .tab > rect:first-child"), "fill") == Ink.all[spot].color
     expect tab.texts(css("{card} .tab text")) == ["Z{spot + 1}"]
+    expect tab.texts(css("{card} text"))
+      .has("But refuse any pass that’s on this gate’s refuse list.")
   }
 }
 

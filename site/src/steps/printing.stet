@@ -1,13 +1,17 @@
 import icons { Icon }
+import locale
 import text_search
 import widgets/combobox
 import ../drawings/gate_card { GateCard }
 import ../controls { Heading, ListsNeeded }
 import ../desk
+import ../drawings/refuse_list { RefusePages }
 import ../drawings/sheet { CuttingSheet }
 import ../rules/chores
+import ../rules/list_pages
 import ../rules/numbering
 import ../rules/pass { Pass }
+import ../rules/refusals { RefuseList }
 import ../rules/sheets
 
 const most_suggestions = 30
@@ -17,6 +21,8 @@ table Job  | label: Str        | when_empty: Str {
   everyone | "Everyone"        | "Add some people in step 3 first."
   picked   | "Pick people"     | "Pick whose passes to print."
   cards    | "Gate cards"      | "Name some zones in step 1 first."
+  new_lists | "New refuse lists" | "Every gate’s refuse list is up to date."
+  all_lists | "All refuse lists" | "Name some zones in step 1 first."
 }
 
 pub view Printing() {
@@ -28,25 +34,33 @@ pub view Printing() {
   // worn.
   var just_sent: List<Pass>? = none
   var has_earlier_try = false
+  var time_on_lists = Clock.now()
 
   live tried: List<Pass> = @just_sent else []
   live wanted = desk.passes.filter(due => match @job {
     :waiting => chores.needs_printing(desk.fair, due) or @tried.any(paper => paper.is_print_of(due))
     :everyone => true
     :picked => @picked.any(option => option.value == "{due.wearer}")
-    :cards => false
+    :cards | :new_lists | :all_lists => false
   })
 
   live batch = numbering.numbered(desk.fair, @wanted, @tried)
-  live sheet_count = if @job is :cards {
-    desk.fair.edge.gates().size
-  } else {
-    @batch.size.ceil_div(sheets.capacity(desk.fair.format))
+  live lists: List<RefuseList> = match @job {
+    :new_lists => desk.needed_lists
+    :all_lists => refusals.all(desk.fair)
+    else => []
+  }
+
+  live sheet_count = match @job {
+    :cards => desk.fair.edge.gates().size
+    :new_lists | :all_lists => @lists.sum(list => list_pages.pages(list.entries).size)
+    else => @batch.size.ceil_div(sheets.capacity(desk.fair.format))
   }
 
   // A browser never says whether it printed, so the safe guess is that these are now being worn.
   // Until she has answered, printing a pass again is another try at the same copy.
   fn note_printed(is_new_try: Bool) {
+    @time_on_lists = Clock.now()
     if @batch.is_empty() { return }
     @has_earlier_try = @just_sent is not none and (is_new_try or @has_earlier_try)
 
@@ -89,6 +103,8 @@ pub view Printing() {
         "Use A4 or Letter card, at 100%. Print on one side only. "
         if @job is :cards {
           "Hang one at each gate."
+        } else if @job is :new_lists | :all_lists {
+          "Give each gate its list, in place of its old one."
         } else {
           "Cut along the solid black line, and punch the hole."
         }
@@ -122,6 +138,10 @@ pub view Printing() {
     <div class="papers">
       if @job is :cards {
         <GateCards/>
+      } else if @job is :new_lists | :all_lists {
+        for list in @lists key list.gate.spot {
+          <RefusePages list={list} title={desk.fair.title} printed_at={locale.date_time(@time_on_lists)}/>
+        }
       } else {
         <CuttingSheets batch={@batch} count={@sheet_count}/>
       }
