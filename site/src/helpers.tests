@@ -114,3 +114,12 @@ pub fn gates_in_need(tab: BrowserTab) -> Text {
   notice = notices.first() else return ""
   notice.cut_text(": ").1 else panic("it names no gate")
 }
+
+// The gate and the entries of each page that's ready to print.
+pub fn lists_shown(tab: BrowserTab, job: Str) -> List<Text> {
+  go_to(tab, "Print")
+  tab.click(job)
+  List.filled_by(tab.count(css(".paper")), i => {
+    tab.texts(css(".paper:nth-child({i + 1}) :is(.gate, .refusal) text")).join(", ")
+  })
+}

@@ -1,7 +1,7 @@
 import test_tabs { BrowserTab, css, open_tab, role, wait }
 import ./helpers {
-  gates_in_need, go_to, name_zone, on_sheets, paste_people, previewed, print_waiting, remove_zone,
-  report_lost, sheets_count, spot_tile, tick, withdraw,
+  gates_in_need, go_to, lists_shown, name_zone, on_sheets, paste_people, previewed, print_waiting,
+  remove_zone, report_lost, sheets_count, spot_tile, tick, withdraw,
 }
 
 with test_tabs
@@ -184,6 +184,9 @@ test "a lost pass outlasts forgetting the others, until a new season" {
   expect tab.has_text(css("dialog.confirm"), "It doesn’t know of 9 printed passes.")
   tab.click("Forget them")
   expect gates_in_need(tab) == "Main Gate, Food Court, Cash Office." and sheets_count(tab, 11, 20)
+  expect lists_shown(tab, "All refuse lists")
+      .count(page => page.ends_with(", 8, Gus Delacroix, Vendor"))
+    == 3
   ask_to(tab, :new_season)
   expect tab.has_text(css("dialog.confirm"), " 1 pass is lost")
   tab.click("Yes, forget them")
@@ -328,6 +331,21 @@ test "a copy takes the worn passes, the withdrawals and the retired spots to ano
   expect phone.texts(spot_tile(3)) == ["3 Retired Barns tabs may still be worn"]
   go_to(phone, "Snip")
   expect phone.texts(css("article hgroup")) == ["Gus Delacroix Snip off Cash Office."]
+}
+
+test "a copy takes the lost passes to another device, where their gates need new lists" {
+  set_time_limit(120s)
+  (tab, phone) = (open_tab("/"), open_tab("/", browser: "phone"))
+  print_waiting(tab)
+  report_lost(tab, "8")
+  go_to(tab, "Print")
+  for button in ["All refuse lists", "Print 7 sheets", "Yes, all good"] { tab.click(button) }
+  open_file(phone, save_copy(tab))
+  phone.click("Replace")
+  phone.reload()
+  expect gates_in_need(phone)
+    == "Main Gate, Show Ring, Barns, Food Court, Stage, Cash Office, Night Camp."
+  expect phone.is_visible("Handed in: Gus Delacroix, 8")
 }
 
 test "a copy takes the past names to another device" {

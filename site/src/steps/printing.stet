@@ -16,11 +16,11 @@ import ../rules/sheets
 
 const most_suggestions = 30
 
-table Job  | label: Str        | when_empty: Str {
-  waiting  | "New and changed" | "Nobody is waiting for a pass."
-  everyone | "Everyone"        | "Add some people in step 3 first."
-  picked   | "Pick people"     | "Pick whose passes to print."
-  cards    | "Gate cards"      | "Name some zones in step 1 first."
+table Job   | label: Str         | when_empty: Str {
+  waiting   | "New and changed"  | "Nobody is waiting for a pass."
+  everyone  | "Everyone"         | "Add some people in step 3 first."
+  picked    | "Pick people"      | "Pick whose passes to print."
+  cards     | "Gate cards"       | "Name some zones in step 1 first."
   new_lists | "New refuse lists" | "Every gate’s refuse list is up to date."
   all_lists | "All refuse lists" | "Name some zones in step 1 first."
 }
@@ -34,6 +34,9 @@ pub view Printing() {
   // worn.
   var just_sent: List<Pass>? = none
   var has_earlier_try = false
+
+  // These are the lists of the last print, as they were then. They only count once she confirms it.
+  var lists_sent: List<RefuseList> = []
   var time_on_lists = Clock.now()
 
   live tried: List<Pass> = @just_sent else []
@@ -60,7 +63,7 @@ pub view Printing() {
   // A browser never says whether it printed, so the safe guess is that these are now being worn.
   // Until she has answered, printing a pass again is another try at the same copy.
   fn note_printed(is_new_try: Bool) {
-    @time_on_lists = Clock.now()
+    if @job is :new_lists | :all_lists { return send_lists() }
     if @batch.is_empty() { return }
     @has_earlier_try = @just_sent is not none and (is_new_try or @has_earlier_try)
 
@@ -72,6 +75,19 @@ pub view Printing() {
       on_sheets = fair.passes().filter(due => wearers.has(due.wearer))
       @just_sent = numbering.issue(edit fair, on_sheets, tried: @tried)
     })
+  }
+
+  fn send_lists() {
+    _ = desk.newest()
+    @time_on_lists = Clock.now()
+    if not @lists.is_empty() { @lists_sent = @lists }
+  }
+
+  fn confirm_lists() {
+    desk.change_for_good(
+      fair => for list in @lists_sent { fair.note_listed(list.gate.spot, list.entries) }
+    )
+    @lists_sent = []
   }
 
   // The browser may or may not announce this print too. What it announces while this is running
@@ -116,7 +132,10 @@ pub view Printing() {
     <ListsNeeded/>
     <div class="choices" role="group" aria-label="What to print">
       for choice in Job.all {
-        <button aria-pressed={choice == @job} on.click={(@job, @just_sent) = (choice, none)}>
+        <button
+          aria-pressed={choice == @job}
+          on.click={(@job, @just_sent, @lists_sent) = (choice, none, [])}
+        >
           {choice.label}
         </button>
       }
@@ -126,9 +145,17 @@ pub view Printing() {
     }
     if @just_sent is not none {
       <Outcome
+        question="Did they print, with the bar 127 mm (5 in) long?"
         has_earlier_try={@has_earlier_try}
         on.success={@just_sent = none}
         on.failure={take_back()}
+      />
+    }
+    if not @lists_sent.is_empty() {
+      <Outcome
+        question="Did every page of the lists print?"
+        on.success={confirm_lists()}
+        on.failure={@lists_sent = []}
       />
     }
     if @sheet_count == 0 { <p class="notice">{@job.when_empty}</p> }
@@ -140,7 +167,11 @@ pub view Printing() {
         <GateCards/>
       } else if @job is :new_lists | :all_lists {
         for list in @lists key list.gate.spot {
-          <RefusePages list={list} title={desk.fair.title} printed_at={locale.date_time(@time_on_lists)}/>
+          <RefusePages
+            list={list}
+            title={desk.fair.title}
+            printed_at={locale.date_time(@time_on_lists)}
+          />
         }
       } else {
         <CuttingSheets batch={@batch} count={@sheet_count}/>
@@ -149,10 +180,10 @@ pub view Printing() {
   }
 }
 
-view Outcome(has_earlier_try: Bool, on.success, on.failure) {
+view Outcome(question: Str, has_earlier_try: Bool = false, on.success, on.failure) {
   <div class="notice row outcome" role="status">
     <div class="stack">
-      <strong>"Did they print, with the bar 127 mm (5 in) long?"</strong>
+      <strong>{question}</strong>
       if has_earlier_try {
         <strong>"Destroy the sheets from the earlier try, since only one copy is recorded."</strong>
       }
