@@ -9,7 +9,8 @@ from chromium import open_site
 TOUR = [
     "Print", "3 sheets", "Yes, all good", "Pick people", "Zones", "Barns", "Remove", "Add a zone", "Save",
     "Cancel", "Roles", "Main Gate", "People", "Add people", "Close", "Arrange", "Paces", "Farther", "Farther",
-    "Snip", "Fair", "Begin a new season",
+    "Snip", "Report lost", "Report lost", "Handed in", "Print", "New refuse lists", "sheets", "Fair",
+    "Begin a new season",
 ]
 
 # Gives the words that are too faint. It leaves out drawings, and buttons that are dimmed because

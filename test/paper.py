@@ -5,32 +5,12 @@ A page test has the print styles, but no paper. So it can't see a sheet that's s
 off at a margin or split over two pages.
 """
 import re
-import zlib
 
 from chromium import open_site
-
-PAPERS = {"A4": (210, 297), "Letter": (215.9, 279.4)}
+from pdf import LEAST_MARGIN, PAPERS, bounds, pages_of
 
 # Each size's spots, its width in millimeters, and how many of the ten passes are on each page.
 FORMATS = [(5, 75, [6, 4]), (8, 120, [4, 4, 2]), (10, 150, [2] * 5), (12, 180, [2] * 5)]
-
-# Printers can't reach the paper's very edge.
-LEAST_MARGIN = 12
-
-
-def pages_of(pdf):
-    """Gives each page's drawing commands."""
-    for number in re.findall(rb"/Contents (\d+) 0 R", pdf):
-        start = re.search(rb"\n" + number + rb" 0 obj\n.*?stream\n", pdf, re.S).end()
-        yield zlib.decompressobj().decompress(pdf[start:]).decode("latin-1")
-
-
-def bounds(points, transforms):
-    """Gives the left, bottom, right and top of some points on the paper, in millimeters."""
-    for a, b, c, d, e, f in reversed(transforms):
-        points = [(a * x + c * y + e, b * x + d * y + f) for x, y in points]
-    xs, ys = zip(*points)
-    return [edge * 25.4 / 72 for edge in (min(xs), min(ys), max(xs), max(ys))]
 
 
 def outlines(page):
