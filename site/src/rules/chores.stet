@@ -47,12 +47,12 @@ pub fn list(fair: Fair) -> List<Chore> {
 
   claim every chore in result { not chore.paper.is_lost }
 
-  var found = List<Chore>()
+  var found = Set<Chore>()
   for paper in fair.worn {
-    if remedy_for(fair, paper) is some(remedy) { found.push_unique(Chore { paper, remedy }) }
+    if remedy_for(fair, paper) is some(remedy) { found.add(Chore { paper, remedy }) }
   }
 
-  found
+  found.keys()
 }
 
 fn remedy_for(fair: Fair, paper: Pass) -> Remedy? {
