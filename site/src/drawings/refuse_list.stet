@@ -1,6 +1,6 @@
 // The list of lost passes that hangs beside a gate's card.
 import ../rules/cuts { Area }
-import ../rules/list_pages { Column, Row, rows_top }
+import ../rules/list_pages { Row, rows_top }
 import ../rules/marks { Mark }
 import ../rules/refusals { RefuseList }
 import ../rules/sheets { sheet_height, sheet_width }
@@ -63,7 +63,9 @@ view Banner(mark: Mark, place: Str, printed_at: Str) {
 
 view Refusal(row: Row) {
   <g class="refusal">
-    for column in Column.all { <Lines lines={row.lines(column)}/> }
-    <path d="M{left} {row.bottom()}H{right}" stroke="black" stroke-width="2"/>
+    <Lines lines={row.number}/>
+    <Lines lines={row.name}/>
+    <Lines lines={row.role}/>
+    <path d="M{left} {row.bottom}H{right}" stroke="black" stroke-width="2"/>
   </g>
 }

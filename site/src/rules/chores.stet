@@ -69,6 +69,7 @@ fn remedy_for(fair: Fair, paper: Pass) -> Remedy? {
   claim if result is some(:snip(spots)) { not spots.is_empty() }
 
   claim if paper.is_lost { result is none }
+  claim if result is some(:collect_stray(why)) { paper.mismatch == why }
   claim (result is some(:collect_stray(_))) == (paper.is_stray() and not paper.is_lost)
 
   // Any other pass is only collected if its wearer has left, or has another that opens all of their

@@ -82,15 +82,51 @@ pub fn opened(here: Fair, saved: Fair, keeps_passes: Bool) -> Fair {
   fair.skip_numbers_of(here)
   fair.reserve_spots_of(here)
   if here != sample_fair() { fair.remember_names_of(here) }
-  staying = unknown_passes(here, saved).filter(paper => keeps_passes or paper.is_lost)
-  fair.note_batch(staying.map(paper => kept(paper, saved)))
-  fair.note_updates(here)
+  fair.note_batch(carried_over(here, saved, keeps_passes))
+  spec joined = fair.worn
+  fair.note_updates(here, saved)
+  proof counts_agree(fair.worn, joined)
   fair
+}
+
+proof fn counts_agree(first: [Pass], second: [Pass]) {
+  require first.size == second.size
+  require every i in 0..first.size { first[i].as_printed() == second[i].as_printed() }
+  claim every printed: Pass { count_like(first, printed) == count_like(second, printed) }
+
+  if first.size > 0 { counts_agree(first[1..], second[1..]) }
+}
+
+// The passes that go on the copy's record, after its own.
+fn carried_over(here: Fair, saved: Fair, keeps_passes: Bool) -> List<Pass> {
+  claim every paper in result {
+    (keeps_passes or paper.is_lost) and any was in here.worn { paper == kept(was, saved) }
+  }
+
+  claim if keeps_passes {
+    every printed: Pass {
+      count_like(result, printed)
+        == max(count_like(here.worn, printed) - count_like(saved.worn, printed), 0)
+    }
+  }
+
+  claim every was in here.worn {
+    if was.is_lost {
+      any paper in saved.worn + result { paper.as_printed() == was.as_printed() }
+    }
+  }
+
+  staying = unknown_passes(here, saved).filter(paper => keeps_passes or paper.is_lost)
+  staying.map(paper => kept(paper, saved))
 }
 
 // Each copy of a pass that's recorded here, beyond those that the other fair knows of.
 pub fn unknown_passes(here: Fair, other: Fair) -> List<Pass> {
   claim every paper in result { here.worn.has(paper) }
+  claim every paper in here.worn {
+    result.has(paper) or any known in other.worn { known.as_printed() == paper.as_printed() }
+  }
+
   claim every printed: Pass {
     count_like(result, printed)
       == max(count_like(here.worn, printed) - count_like(other.worn, printed), 0)

@@ -386,6 +386,7 @@ pub fn Fair.note_printed(edit self, paper: Pass) {
 
 pub fn Fair.note_batch(edit self, batch: [Pass]) {
   claim @worn == old @worn + batch
+  claim @last_number == old @last_number or any paper in batch { paper.number == @last_number }
 
   for paper in batch { @note_printed(paper) }
 }
@@ -446,13 +447,15 @@ pub fn Fair.note_handed_in(edit self, paper: Pass) {
   if paper.is_lost { @note_scrapped(paper) }
 }
 
-// Gives each pass the snips and the reports that this or another version of the fair has for it.
-pub fn Fair.note_updates(edit self, other: Fair) {
+// Gives each pass the snips and the reports that either of two versions of the fair has for it.
+pub fn Fair.note_updates(edit self, first: Fair, second: Fair) {
   claim @worn.size == old @worn.size
-  claim every i in 0..@worn.size { is_update(@worn[i], (old @worn)[i], other.worn + old @worn) }
+  claim every i in 0..@worn.size {
+    is_update(@worn[i], (old @worn)[i], first.worn + second.worn)
+  }
 
   // Most records have nothing to tell, and leaving them out saves time.
-  telling = other.worn.filter(has_news) + @worn.filter(has_news)
+  telling = first.worn.filter(has_news) + second.worn.filter(has_news)
   @worn = @worn.map(paper => paper.updated_by(telling))
 }
 
@@ -498,9 +501,8 @@ pub fn Fair.doubt_lists(edit self, other: Fair) {
     @last_lists.get(spot) == if had_one { some(LastList.unknown) } else { none }
   }
 
-  for spot in 0..spot_count {
-    if @last_lists.has(spot) or other.last_lists.has(spot) { @last_lists[spot] = :unknown }
-  }
+  @last_lists =
+    Map.of(@last_lists.keys() + other.last_lists.keys(), spot => (spot, LastList.unknown))
 }
 
 // This is for when every printed pass is out of use.

@@ -41,27 +41,42 @@ fn Column.height(self, entry: Entry) -> Size {
   3 * line_height
 }
 
-pub data Row { entry: Entry, top: Int }
-
-pub fn Row.bottom(self) -> Int {
-  tallest =
-    max(Column.number.height(@entry), max(Column.name.height(@entry), Column.role.height(@entry)))
-  @top + tallest + 2 * padding
+pub data Row {
+  entry: Entry,
+  top: Int,
+  bottom: Int,
+  number: List<Line>,
+  name: List<Line>,
+  role: List<Line>,
 }
 
-pub fn Row.lines(self, column: Column) -> List<Line> {
-  // No letter is left out, or leaves its row and column.
-  claim result.map(line => line.text).flat_map(row => letters(row)) == letters(column.words(@entry))
-  claim every line in result {
-    cuts.is_inside(line.area, Area {
-      left: column.left,
-      top: @top,
-      right: column.right,
-      bottom: @bottom(),
-    })
-  }
+fn row_at(top: Int, entry: Entry) -> Row {
+  claim result.entry == entry and result.top == top and is_whole(result)
+  claim top < result.bottom <= top + 3 * line_height + 2 * padding
 
-  column.set(@entry, @top + padding, column.height(@entry))
+  (number, name, role) =
+    (Column.number.height(entry), Column.name.height(entry), Column.role.height(entry))
+  Row {
+    entry,
+    top,
+    bottom: top + max(number, max(name, role)) + 2 * padding,
+    number: Column.number.set(entry, top + padding, number),
+    name: Column.name.set(entry, top + padding, name),
+    role: Column.role.set(entry, top + padding, role),
+  }
+}
+
+// Whether no letter is left out, or leaves its row and column.
+spec fn is_whole(row: Row) -> Bool {
+  is_cell(row, :number, row.number, pass.number_text(row.entry.number))
+    and is_cell(row, :name, row.name, row.entry.name)
+    and is_cell(row, :role, row.role, row.entry.role)
+}
+
+spec fn is_cell(row: Row, column: Column, lines: [Line], words: Str) -> Bool {
+  cell = Area { left: column.left, top: row.top, right: column.right, bottom: row.bottom }
+  lines.map(line => line.text).flat_map(text => letters(text)) == letters(words)
+    and every line in lines { cuts.is_inside(line.area, cell) }
 }
 
 // An empty list has one empty page.
@@ -72,12 +87,12 @@ pub fn pages(entries: [Entry]) -> List<List<Row>> {
 
   var full = List<List<Row>>(), rows = List<Row>()
   for entry in entries {
-    row = Row { entry, top: rows.last()?.bottom() else rows_top }
-    if row.bottom() <= rows_bottom {
+    row = row_at(rows.last()?.bottom else rows_top, entry)
+    if row.bottom <= rows_bottom {
       rows.push(row)
     } else {
       full.push(rows)
-      rows = [Row { entry, top: rows_top }]
+      rows = [row_at(rows_top, entry)]
     }
   }
 
@@ -85,6 +100,7 @@ pub fn pages(entries: [Entry]) -> List<List<Row>> {
 }
 
 spec fn is_laid_out(rows: [Row]) -> Bool {
-  (every row in rows { rows_top <= row.top and row.bottom() <= rows_bottom })
-    and every i in 1..rows.size { rows[i].top == rows[i - 1].bottom() }
+  (every row in rows {
+    is_whole(row) and rows_top <= row.top and row.bottom <= rows_bottom
+  }) and every i in 1..rows.size { rows[i].top == rows[i - 1].bottom }
 }

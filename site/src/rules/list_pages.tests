@@ -6,8 +6,8 @@ test "a long name or role wraps, and stays in large print" {
   }
 
   row = pages([entry])[0][0]
-  expect Column.all.map(column => row.lines(column).size) == [1, 3, 2]
-  for column in Column.all { expect row.lines(column).all(line => line.size >= 64) }
+  expect (row.number.size, row.name.size, row.role.size) == (1, 3, 2)
+  expect (row.number + row.name + row.role).all(line => line.size >= 64)
 }
 
 test "a list takes no more pages than it needs" {

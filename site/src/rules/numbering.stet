@@ -30,6 +30,8 @@ pub fn numbered(fair: Fair, due: [Pass], tried: [Pass]) -> List<Pass> {
 
   var on_sheets = List<Pass>(), last = fair.last_number
   for wanted in due {
+    invariant last == fair.last_number + on_sheets.count(paper => is_new(paper, fair))
+
     if tried.first_where(paper => paper.is_print_of(wanted) and fair.worn.has(paper))
         is some(paper) {
       on_sheets.push(paper)

@@ -25,7 +25,9 @@ pub type Mismatch = no_such_person | other_zone(tab: Text, zone: Text)
 
 pub type Number = Int where it >= 1
 
-pub fn number_text(number: Number?) -> Text { if number is some(it) { "{it}" } else { "No number" } }
+pub fn number_text(number: Number?) -> Text {
+  if number is some(it) { "{it}" } else { "No number" }
+}
 
 pub type Tabs = List<Mark?> where it.size == spot_count
 
@@ -36,7 +38,7 @@ pub data Pass {
   format: Format,
   tabs: List<Mark?>,  // This has an item for each spot, which is none where the tab is cut away.
   mismatch: Mismatch? = none,
-  number: Number? = none,  // It gets this on a sheet. Older passes were printed without one.
+  number: Number? = none,      // It gets this on a sheet. Older passes were printed without one.
   printed_tabs: Tabs? = none,  // What a numbered pass had at first, once it has been snipped.
   is_lost: Bool = false,
 } where tabs.size == spot_count
@@ -48,10 +50,19 @@ pub fn Pass.keeps(self, spot: edge.Spot) -> Bool { @tabs[spot] is not none }
 // A stray counts as nobody's pass, since its wearer's id may be given to someone else.
 pub fn Pass.is_stray(self) -> Bool { @mismatch is not none }
 
-// Just what came off the printer. An unnumbered pass has no record of the tabs that it has lost since.
+// Just what came off the printer. An unnumbered pass has no record of the tabs that it has lost
+// since.
 pub fn Pass.as_printed(self) -> Pass {
-  Pass { ..self, tabs: @printed_tabs else @tabs, printed_tabs: none, mismatch: none, is_lost: false }
+  Pass {
+    ..self,
+    tabs: @printed_tabs else @tabs,
+    printed_tabs: none,
+    mismatch: none,
+    is_lost: false,
+  }
 }
+
+fn Pass.is_snipped(self, spot: edge.Spot) -> Bool { not @keeps(spot) and @as_printed().keeps(spot) }
 
 // Whether two records are of one numbered pass. Two devices can give different passes one number.
 pub fn Pass.is_same_pass(self, other: Pass) -> Bool {
@@ -82,7 +93,11 @@ pub fn Pass.zones_text(self) -> Text {
 
 pub fn Pass.without(self, spots: [edge.Spot]) -> Pass {
   claim result == Pass { ..self, tabs: result.tabs, printed_tabs: result.printed_tabs }
-  claim if @number is none { result.printed_tabs == @printed_tabs } else { result.is_same_pass(self) }
+  claim if @number is none {
+    result.printed_tabs == @printed_tabs
+  } else {
+    result.is_same_pass(self)
+  }
 
   // Snipping takes off those tabs, and never adds or moves one.
   claim every spot in 0..spot_count {
@@ -91,7 +106,10 @@ pub fn Pass.without(self, spots: [edge.Spot]) -> Pass {
 
   var snipped = self
   for spot in spots { snipped.tabs[spot] = none }
-  if @number is not none and snipped.tabs != @tabs { snipped.printed_tabs = @printed_tabs else @tabs }
+  if @number is not none and snipped.tabs != @tabs {
+    snipped.printed_tabs = @printed_tabs else @tabs
+  }
+
   snipped
 }
 
@@ -103,7 +121,7 @@ pub spec fn is_update(now: Pass, was: Pass, others: [Pass]) -> Bool {
     and now.mismatch == was.mismatch
     and now.is_lost == (was.is_lost or is_reported)
     and every spot in 0..spot_count {
-      is_snipped = any other in others { was.is_same_pass(other) and not other.keeps(spot) }
+      is_snipped = any other in others { was.is_same_pass(other) and other.is_snipped(spot) }
       now.tabs[spot] == if is_snipped { none } else { was.tabs[spot] }
     }
 }
@@ -114,7 +132,7 @@ pub fn Pass.updated_by(self, others: [Pass]) -> Pass {
   related = others.filter(other => @is_reported_with(other))
   var snips = List<edge.Spot>()
   for spot in 0..spot_count {
-    if related.any(other => not other.keeps(spot) and @is_same_pass(other)) { snips.push(spot) }
+    if related.any(other => @is_same_pass(other) and other.is_snipped(spot)) { snips.push(spot) }
   }
 
   Pass { ..@without(snips), is_lost: @is_lost or related.any(other => other.is_lost) }

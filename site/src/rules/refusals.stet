@@ -65,18 +65,24 @@ pub fn needed(fair: Fair) -> List<RefuseList> {
     result.has(list) == (all(fair).has(list) and not is_up_to_date)
   }
 
-  // She's told of every gate that a lost pass could get through.
-  claim every paper in fair.worn {
-    every spot in 0..spot_count {
-      is_refused = fair.last_lists.get(spot) is some(:printed(last))
-        and any entry in last { calls_for(paper, spot, entry) }
-      if paper.is_lost and paper.keeps(spot) and fair.edge.slots[spot] is :open(_) {
-        is_refused or any list in result { list.gate.spot == spot }
-      }
-    }
-  }
-
   all(fair).filter(list => {
     (fair.last_lists.get(list.gate.spot) else LastList.printed([])) != :printed(list.entries)
   })
+}
+
+// She's told of every gate that a lost pass could get through.
+pub proof fn no_lost_pass_gets_by(fair: Fair, paper: Pass, gate: Gate) {
+  require fair.worn.has(paper) and paper.is_lost and paper.keeps(gate.spot)
+  require fair.edge.gates().has(gate)
+
+  spec entry = Entry { number: paper.number, name: paper.name, role: paper.role }
+  spec told = needed(fair)
+  claim (fair.last_lists.get(gate.spot) is some(:printed(last)) and last.has(entry))
+    or any list in told { list.gate == gate and list.entries.has(entry) }
+
+  prove calls_for(paper, gate.spot, entry)
+  prove fair.worn.count(other => calls_for(other, gate.spot, entry)) > 0
+  prove entries(fair, gate.spot).count(it => it == entry) > 0
+  prove entries(fair, gate.spot).has(entry)
+  prove any list in all(fair) { list.gate == gate }
 }
