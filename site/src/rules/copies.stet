@@ -66,7 +66,7 @@ pub fn opened(here: Fair, saved: Fair, keeps_passes: Bool) -> Fair {
   }
 
   // No name is forgotten either, apart from the made-up ones that a new device begins with.
-  claim keeps_names(saved, result) and (keeps_names(here, result) or here == sample_fair())
+  claim keeps_names(saved, result) and (keeps_names(here, result) or is_untouched_sample(here))
 
   // Numbers go on from the higher side.
   claim result.last_number == max(here.last_number, saved.last_number)
@@ -81,12 +81,19 @@ pub fn opened(here: Fair, saved: Fair, keeps_passes: Bool) -> Fair {
   fair.doubt_lists(here)
   fair.skip_numbers_of(here)
   fair.reserve_spots_of(here)
-  if here != sample_fair() { fair.remember_names_of(here) }
+  if not is_untouched_sample(here) { fair.remember_names_of(here) }
   fair.note_batch(carried_over(here, saved, keeps_passes))
   spec joined = fair.worn
   fair.note_updates(here, saved)
   proof counts_agree(fair.worn, joined)
   fair
+}
+
+// Opening a copy and undoing that changes nothing but the numbers that are left.
+fn is_untouched_sample(fair: Fair) -> Bool {
+  var untouched = sample_fair()
+  untouched.skip_numbers_of(fair)
+  fair == untouched
 }
 
 proof fn counts_agree(first: [Pass], second: [Pass]) {

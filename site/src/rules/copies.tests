@@ -97,3 +97,17 @@ test "an unnumbered pass that was snipped and then lost doesn't come back as a g
   hers = opened(here, saved, true).worn.filter(it => it.wearer == marisol)
   expect hers.map(it => it.is_lost) == [true, true]
 }
+
+test "the sample's names aren't kept just because opening another copy was undone" {
+  var undone = sample_fair()
+  undone.skip_numbers_of(with_numbers(sample_fair()))
+  expect opened(undone, Fair(), true).names_ever().is_empty()
+}
+
+test "forgetting keeps every copy of a lost unnumbered pass" {
+  var here = printed(sample_fair())
+  paper = copy here.worn[0]
+  here.note_printed(paper)
+  here.note_lost(paper)
+  expect opened(here, each(sample_fair(), printed(sample_fair())), false).lost().size == 2
+}
