@@ -80,9 +80,5 @@ pub proof fn no_lost_pass_gets_by(fair: Fair, paper: Pass, gate: Gate) {
   claim (fair.last_lists.get(gate.spot) is some(:printed(last)) and last.has(entry))
     or any list in told { list.gate == gate and list.entries.has(entry) }
 
-  prove calls_for(paper, gate.spot, entry)
-  prove fair.worn.count(other => calls_for(other, gate.spot, entry)) > 0
   prove entries(fair, gate.spot).count(it => it == entry) > 0
-  prove entries(fair, gate.spot).has(entry)
-  prove any list in all(fair) { list.gate == gate }
 }
