@@ -23,9 +23,10 @@ It opens on a sample fair. Change that, or tap **Start my own**.
    last. Edit a person to withdraw a zone from them alone.
 4. **Arrange.** Move, size and align the name and the role, and place the symbols on their tabs.
 5. **Paces.** See the pass from 1 to 10 paces, in daylight, glare or dusk, or with no color.
-6. **Print.** Print cutting sheets and gate cards on A4 or Letter, at 100% and on one side only.
-   Each sheet has a bar to measure, since a page can't stop a printer from scaling it.
-7. **Snip.** Once passes are out, this lists the ones to snip or collect after any change.
+6. **Print.** Print cutting sheets, gate cards and refuse lists on A4 or Letter, at 100% and on one
+   side only. Sheets and cards have a bar to measure, since a page can't stop a printer from scaling.
+7. **Snip.** Once passes are out, this lists the ones to snip or collect after any change. Report a
+   lost pass here, and then print the refuse lists that its gates need.
 
 Your work is kept in the browser. **Fair** saves it to a file, opens one, or begins a new season.
 
@@ -76,10 +77,12 @@ rightly, and draws what they return, is only tested.
 
 **Snipping only takes access away.**
 - Proved: every recorded pass that opens a gate that's closed to its wearer is on the list to snip
-  or collect. A snip names all of the wrong tabs and no others, and adds none. A pass is only listed
-  to collect if it's a stray (below), or its wearer has left or has another that opens all their gates.
-- Proved: recording, scrapping, snipping or collecting a pass leaves every other recorded pass alone,
-  and the only other change that touches the record is a new season.
+  or collect, unless it's lost. A snip names all of the wrong tabs and no others, and adds none. A pass
+  is only listed to collect if it's a stray (below), or its wearer has left or has another that opens
+  all their gates and isn't lost.
+- Proved: recording, scrapping, snipping, collecting or handing in a pass leaves every other recorded
+  pass alone. The only other changes that touch the record are a report, taking in a copy's snips and
+  reports, and a new season.
 - Proved: recording a print adds a copy of each of its passes, scrapping one takes away one copy, and
   snipping loses none.
 - Tested: once the printing and the list are done, the recorded passes open exactly the right gates.
@@ -89,25 +92,49 @@ rightly, and draws what they return, is only tested.
 A second try at a pass keeps its number, and any other reprint gets a new one. Scrapping, collecting,
 Undo and a new season free none. Opening a copy goes on from the higher side, and starting afresh
 begins at 1.
+- Proved: a second try at a pass that's still on the record keeps its number. Every other pass on the
+  sheets gets the next one above the highest so far, and recording the print uses those up.
+- Proved: no change lowers that highest number, and no recorded pass has a higher one. Opening a copy
+  takes the higher of the two, whatever you answer.
+- Proved: on every size, any number is in a font of 7 mm or more. Its box is at least 3 mm from the
+  cut and the hole, and clear of those of the wearer's name, the role and the fair's name.
+- Tested: Undo, starting afresh, two windows, which print is a second try, and that the sheets and the
+  Snip list show the numbers. So is that a number misses all the other words as Chromium draws them.
 
 **A lost pass counts as nobody's.** Its wearer is waiting unless they have another that serves, and
 it's never to snip or collect. It stays on the record until it's handed in. Older passes have no
 number, and stay good. Reporting one reports every unnumbered pass with that name and role.
+- Proved: a lost pass spares nobody a print, and isn't on the Snip list. A report marks just the passes
+  that it should, and handing in takes one copy of a lost pass off the record.
+- Tested: finding a pass, the list of lost ones, the advice to destroy one, Undo, and that Snip gives
+  no all-clear while any is lost.
 
 **A gate's refuse list has exactly the lost passes with a tab there, and you're told whenever its last
 printed list differs.** Lists only count as printed once you confirm it, and Undo can't go back past
 that. A new season and starting afresh forget the lost passes and the lists.
+- Proved: each open zone has a list, with a line for each numbered lost pass that has a tab in its
+  spot, in order of number. Then come the unnumbered ones, with one line for each name and role.
+- Proved: a gate needs a new list unless its last one had just those lines. So every lost pass with a
+  tab at an open gate is on that gate's last list, or on a new one that it needs.
+- Proved: a list's pages have each line once, in order, with all of its letters. Their boxes are
+  inside their row and column, and no row overlaps another or runs off its page.
+- Tested: both steps name the gates, and a yes records the lists as they were when they printed. So are
+  the size of the print, the headings, and a list of 120 on Chromium's A4 and Letter PDFs.
+- Tested: the numbers, reports and lists agree with a slow model, through random prints, snips, copies
+  and seasons.
 
 **Opening a copy forgets no printed pass unless you choose that.** If passes are recorded here that
 the copy doesn't know of, you can keep them, forget them or cancel. Lost ones are always kept. Two
 records with the same number that were printed alike are one pass, which has the snips of both and is
 lost if either says so. Every gate that either side had printed a list for then needs a new one.
 - Proved: keeping adds each of them to the copy's own, and none that the copy already has. Forgetting
-  leaves just the copy's. Either way, access is as the copy says, and printed spots stay reserved.
-- Proved: every kept pass that opens a gate that it shouldn't is on the Snip list.
+  adds only lost ones. Either way, access is as the copy says, and printed spots stay reserved.
+- Proved: a pass that's lost on either side is still recorded as lost. Each numbered pass has the snips
+  of both sides and no others, and neither side's lists count as up to date.
+- Proved: every kept pass that opens a gate that it shouldn't is on the Snip list, unless it's lost.
 - Proved: a kept pass counts as its wearer's just when the copy has that person under that name, has
   no open zone of another name where the pass has a tab, and the pass wasn't a *stray* already. Any
-  other is a stray. For as long as it's recorded, it's listed to collect, and spares nobody a print.
+  other is a stray. It spares nobody a print, and is listed to collect unless it's lost.
 - Tested: the question, its number and its answers, the reason that each stray is listed with, and
   that a stray outlasts a reload and goes with a tick or a new season.
 
@@ -124,8 +151,8 @@ share one checkbox. Every other line that's held back is shown with its reason, 
 A "change" above is one of `Fair`'s methods. Undo, opening a copy and starting afresh replace the
 whole fair. Undo and starting afresh are only tested. A saved fair is checked as it's read, and is
 refused if a zone is off the pass, a worn tab's spot is free, someone has no role, a zone names a role
-or a person that's yet to be added, or the name overlaps the role. The lengths of its names aren't
-checked.
+or a person that's yet to be added, a pass has a number that's yet to be given out, or the name overlaps
+the role. The lengths of its names aren't checked.
 
 The gate cards are only tested: on every size, a pass laid on a card covers STOP with that gate's tab
 and no other. The card names that tab's symbol, since trimming a pass's side would move its tabs.
@@ -141,6 +168,9 @@ Nothing has been tried on a real printer or tablet, or in a browser other than C
   number, or with none, the two count as one.
 - Opening a copy matches unnumbered passes by what's on them now. So one that was snipped on only one
   side, here or in the copy, is counted twice if it's kept.
+- Starting afresh forgets the numbers. If you then open an old copy, they go on from that copy's, and
+  any that were given out after it was saved come round again.
+- A pass that was scrapped, collected or handed in comes back if you open a copy that still has it.
 - A fair that was saved before past names were kept only knows the names on its list and on its
   recorded passes.
 - What's typed in a dialog, including a pasted list, is lost if the page is reloaded before it's saved.
@@ -153,8 +183,15 @@ Nothing has been tried on a real printer or tablet, or in a browser other than C
   reserved either way. Printing again before you've answered is another try at the same copies, so
   the question then says to destroy the earlier sheets. A print that the browser announces within
   2 seconds of the button's is taken to be the same try.
-- Any other reprint is a second copy. The Snip step says how many to find, and one tick covers them.
-  A browser has room for some 12,000 copies.
+- Copies of an unnumbered pass share an entry on the Snip list, and one tick covers them. Once they're
+  lost, they're handed in one at a time, and their line stays on a refuse list until the last is back.
+  They're only reported together if the name and the role are spelled just the same.
+- A browser has room for some 11,000 passes, or fewer if many have been snipped.
+- The number is in a pass's top right corner. The previews in steps 1 to 5 leave it out, since a pass
+  only gets one on a sheet.
+- A refuse list is in a 7 mm font. A long name or role wraps at its spaces and hyphens, and only goes
+  below 6.4 mm (18 points) if it won't fit on three lines.
+- Renaming a zone doesn't call for a new refuse list. A new zone starts with no list printed.
 - With two windows open, saving a person saves only what was changed in that dialog. A zone's dialog
   won't save if the other window has changed its spot or taken its symbol, and no dialog gives anyone
   a role that has been removed.
@@ -164,7 +201,8 @@ Nothing has been tried on a real printer or tablet, or in a browser other than C
 - A new season frees the retired spots. That, starting an empty fair and loading the sample forget
   passes that may still be out, so they ask first.
 - When a copy is opened, a person's or a zone's name is only the same if it's spelled just the same.
-  If the copy knows of a stray's pass, the copy's record of it stands.
+  If the copy knows of a stray's pass, the copy says whose it is. If an unnumbered pass is lost on
+  either side, so is every one with its name and role.
 - A copy is taken to be another version of the fair that's here, so anyone who isn't in it counts as
   no longer on the list. To move to an unrelated fair, start an empty one before you open its copy.
 - Pasted names are compared without their case or extra spaces. Undo takes back a past name too.
@@ -176,7 +214,7 @@ Nothing has been tried on a real printer or tablet, or in a browser other than C
 | In site/src | What's there |
 |-|-|
 | rules/ | The rules and their claims, with no vars or views |
-| drawings/ | The SVG of passes, sheets and cards |
+| drawings/ | The SVG of passes, sheets, cards and refuse lists |
 | steps/ | The seven steps, and their dialogs |
 | desk.stet | The saved fair, and Undo |
 
