@@ -169,7 +169,8 @@ Nothing has been tried on a real printer or tablet, or in a browser other than C
 - Opening a copy matches unnumbered passes by what's on them now. So one that was snipped on only one
   side, here or in the copy, is counted twice if it's kept.
 - Starting afresh forgets the numbers. If you then open an old copy, they go on from that copy's, and
-  any that were given out after it was saved come round again.
+  any that were given out after it was saved come round again. So do those of a print that the page
+  says it couldn't save, if you reload without saving a copy and opening it.
 - A pass that was scrapped, collected or handed in comes back if you open a copy that still has it.
 - A fair that was saved before past names were kept only knows the names on its list and on its
   recorded passes.
