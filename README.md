@@ -17,7 +17,8 @@ experimental.
 
 It opens on a sample fair. Change that, or tap **Start my own**.
 
-1. **Zones.** Give each a name, a symbol and a color. A pass has 5, 8, 10 or 12 spots.
+1. **Zones.** Give each a name, a symbol and a color. A pass has 5, 8, 10 or 12 spots, and a
+   narrower one saves card.
 2. **Roles.** Tap the zones that each role may enter.
 3. **People.** Paste lines such as `Ada Finch, Judge`, or columns from a spreadsheet with the role
    last. Edit a person to withdraw a zone from them alone.
@@ -55,6 +56,14 @@ rightly, and draws what they return, is only tested.
 - Tested: printing makes that record, even from the browser's own menu, and the other steps print no
   pass. Undo and Redo can't get past a print that was made in this browser. Replacing the fair asks
   first, and asks again if another window changes it meanwhile.
+
+**Choosing a size changes nobody's access, and leaves every zone a spot of its own on the pass.** The
+zones past its last spot move into its spare spots, leftmost to leftmost, with their roles and
+withdrawals. No other zone moves, so a wider size moves none. It's one step to undo.
+
+**Choosing a size leaves the passes that are out as good as they were.** So a zone whose tab has been
+printed never moves, and none moves into a retired spot. A size that would need either stays dimmed
+until a new season, even if it has as many spots as there are zones. The step says why.
 
 **Passes print at their stated size, with no cut crossing a name.**
 - Proved: a sheet's places are the size of the pass, fit on it, and are 3 mm or more apart.
@@ -199,6 +208,8 @@ Nothing has been tried on a real printer or tablet, or in a browser other than C
 - A letter can have up to 8 accents.
 - Someone needs a new pass when they gain a zone, or when their name, their role or the look of one
   of their zones changes. A new layout, size or fair's name leaves the old passes good.
+- The message of a move is about the last size that was chosen. A zone leaves it once it's removed or
+  renamed, and it goes with Undo, a reload, a new season, another fair or a change in another window.
 - A new season frees the retired spots. That, starting an empty fair and loading the sample forget
   passes that may still be out, so they ask first.
 - When a copy is opened, a person's or a zone's name is only the same if it's spelled just the same.
