@@ -1,5 +1,5 @@
 // The spots along a pass's bottom edge, and the zone that each belongs to. A zone is known by its
-// spot, so there's no way to say that one has moved.
+// spot, which it keeps for as long as its tab may be worn.
 import json { Json }
 import ./marks { Mark, Symbol }
 
@@ -128,6 +128,12 @@ pub fn Edge.remove(edit self, spot: Spot) {
 
   :open(zone) = @slots[spot] else return
   @slots[spot] = if zone.is_printed { :retired(zone.mark) } else { :spare }
+}
+
+pub fn Edge.move_zone(edit self, from: Spot, to: Spot) {
+  require not @slots[from].is_printed() and @slots[to] is :spare
+
+  @slots.swap(from, to)
 }
 
 pub fn Edge.set_mark(edit self, spot: Spot, mark: Mark) {

@@ -7,6 +7,7 @@ import ./layout { Layout }
 import ./marks { Mark }
 import ./pass { Format, Pass, is_update }
 import ./refusals { Entry, LastList }
+import ./sizing { Move }
 
 pub data Person { name: Text, role: Int }
 
@@ -51,13 +52,20 @@ pub type Fair {
       }
     }
   }
-  claim every method except [set_barred, remove_zone] { keeps_withdrawals(old @edge, @edge) }
-  claim every method except [set_admitted, remove_zone] {
+  claim every method except [set_barred, remove_zone, set_format] {
+    keeps_withdrawals(old @edge, @edge)
+  }
+  claim every method except [set_admitted, remove_zone, set_format] {
     every role: Int { keeps_role(role, old @edge, @edge) }
   }
-  claim every method except [add_zone, remove_zone, set_mark, set_admitted, set_barred] {
-    keeps_zones(old @edge, @edge)
-  }
+  claim every method except [
+    add_zone,
+    remove_zone,
+    set_mark,
+    set_admitted,
+    set_barred,
+    set_format,
+  ] { keeps_zones(old @edge, @edge) }
   claim every method except [set_format] { @format == old @format }
   claim every method except [rename_role] {
     every id, was in old @roles { not @roles.has(id) or @roles.get(id) == was }
@@ -76,7 +84,7 @@ pub type Fair {
     note_updates,
     forget_printing,
   ] { identical(@worn, old @worn) }
-  claim every method except [add_zone, note_listed, doubt_lists, forget_printing] {
+  claim every method except [add_zone, set_format, note_listed, doubt_lists, forget_printing] {
     identical(@last_lists, old @last_lists)
   }
   claim every method except [forget_printing] {
@@ -275,17 +283,19 @@ pub fn Fair.set_barred(edit self, spot: Spot, id: Int, is_barred: Bool) {
   if @people.has(id) { @edge.set_barred(spot, id, is_barred) }
 }
 
-pub fn Fair.fits(self, format: Format) -> Bool {
-  @edge.slots[format.spots..].all(slot => slot is not :open(_))
-}
+// Gives the moves that it made. A size that she can't choose changes nothing.
+pub fn Fair.set_format(edit self, format: Format) -> ignorable List<Move> {
+  moves = sizing.moves(@edge, format) else return []
+  for move in moves {
+    @edge.move_zone(move.from, move.to)
 
-pub fn Fair.set_format(edit self, format: Format) {
-  claim identical(@edge, old @edge)
-  claim if every spot in format.spots..spot_count { @edge.slots[spot] is not :open(_) } {
-    @format == format
+    // A gate keeps its own refuse list, and doesn't take on that of a zone that has gone.
+    @last_lists.swap_remove(move.to)
+    if @last_lists.swap_remove(move.from) is some(list) { @last_lists[move.to] = list }
   }
 
-  if @fits(format) { @format = format }
+  @format = format
+  moves
 }
 
 pub fn Fair.add_role(edit self, name: Str) -> ignorable Int {

@@ -6,6 +6,7 @@ import ../preview { Preview }
 import ../rules/edge { Spot }
 import ../rules/names
 import ../rules/pass { Format }
+import ../rules/sizing
 import ./zone_dialog { ZoneDialog }
 
 pub view Zones() {
@@ -78,7 +79,7 @@ view Formats() {
         <button
           class="two-lines"
           aria-pressed={format == desk.fair.format}
-          disabled={not desk.fair.fits(format)}
+          disabled={sizing.obstacle(desk.fair.edge, format) is not none}
           on.click={desk.change(fair => fair.set_format(format))}
         >
           "{format.spots} spots " <small>{format.stated_size()}</small>
@@ -86,7 +87,7 @@ view Formats() {
       }
     </Choices>
     <small>
-      "A wider pass adds spots on the right, and moves no tab. A narrower one has to reach your last zone."
+      "A wider pass adds spots on the right, and moves no tab. A narrower one moves the zones past its last spot into its spare spots, unless their tabs have been printed."
     </small>
   </div>
 }
