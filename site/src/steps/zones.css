@@ -13,3 +13,4 @@
 .spot span { display: grid; overflow-wrap: anywhere }
 .spot.vacant { border-style: dashed; background: none; opacity: 1 }
 .spot.vacant > :global(svg) { margin-inline: 0.4rem }
+.obstacle { margin: 0; font-weight: 700; overflow-wrap: anywhere }

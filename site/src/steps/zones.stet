@@ -6,7 +6,7 @@ import ../preview { Preview }
 import ../rules/edge { Spot }
 import ../rules/names
 import ../rules/pass { Format }
-import ../rules/sizing
+import ../rules/sizing { Obstacle }
 import ./zone_dialog { ZoneDialog }
 
 pub view Zones() {
@@ -86,8 +86,21 @@ view Formats() {
         </button>
       }
     </Choices>
+    for format in Format.all {
+      if sizing.obstacle(desk.fair.edge, format) is some(obstacle) {
+        <p class="obstacle">{explanation(obstacle, format)}</p>
+      }
+    }
     <small>
       "A wider pass adds spots on the right, and moves no tab. A narrower one moves the zones past its last spot into its spare spots, unless their tabs have been printed."
     </small>
   </div>
+}
+
+fn explanation(obstacle: Obstacle, format: Format) -> Text {
+  match obstacle {
+    :too_many_zones(count) => "{count} zones won’t fit on {format.spots} spots."
+    :printed_zones(gates) => "{format.spots} spots would move printed tabs, which may still be worn: {gates.map(gate => gate.mark.name).join(", ")}."
+    :retired_spots(spots) => "{format.spots} spots would put a zone in a retired spot, whose tabs may still be worn: {spots.map(spot => "spot {spot + 1}").join(", ")}."
+  }
 }

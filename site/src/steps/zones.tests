@@ -1,5 +1,7 @@
 import test_tabs { css, open_tab, role }
-import ../helpers { go_to, name_zone, previewed, remove_zone, spot_tile, tab_words }
+import ../helpers {
+  go_to, name_zone, previewed, print_waiting, remove_zone, reprint, spot_tile, tab_words,
+}
 
 with test_tabs
 
@@ -114,4 +116,39 @@ test "the fair's name is kept though she never leaves its field" {
   tab.type("Name of the fair", "Elm Show")
   tab.reload()
   expect tab.value("Name of the fair") == "Elm Show"
+}
+
+const five_spots = "5 spots 75 × 85 mm"
+const eight_spots = "8 spots 120 × 85 mm"
+
+test "a size with too few spots is dimmed, and says how many zones won't fit" {
+  tab = open_tab("/")
+  expect tab.is_disabled(five_spots)
+  expect tab.texts(css(".obstacle")) == ["7 zones won’t fit on 5 spots."]
+  remove_zone(tab, 5)
+  expect tab.is_disabled(five_spots)
+  expect tab.texts(css(".obstacle")) == ["6 zones won’t fit on 5 spots."]
+  remove_zone(tab, 2)
+  expect tab.is_enabled(five_spots) and tab.count(css(".obstacle")) == 0
+}
+
+test "a size that would move a printed tab is dimmed until a new season" {
+  tab = open_tab("/")
+  for number in [2, 5] { remove_zone(tab, number) }
+  print_waiting(tab)
+  go_to(tab, "Zones")
+  expect tab.is_disabled(five_spots)
+  expect tab.texts(css(".obstacle"))
+    == ["5 spots would move printed tabs, which may still be worn: Cash Office, Night Camp."]
+  for button in ["Fair", "Begin a new season", "Yes, forget them"] { tab.click(button) }
+  expect tab.is_enabled(five_spots)
+}
+
+test "a size that would fill a retired spot is dimmed" {
+  tab = open_tab("/")
+  reprint(tab, "Kofi Brennan", "Performer")
+  for number in [2, 5] { remove_zone(tab, number) }
+  expect tab.is_disabled(five_spots)
+  expect tab.texts(css(".obstacle"))
+    == ["5 spots would put a zone in a retired spot, whose tabs may still be worn: spot 5."]
 }
