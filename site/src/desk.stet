@@ -3,21 +3,29 @@ import storage
 import extra/undo
 import ./rules/chores
 import ./rules/fair { Fair }
+import ./rules/pass { Format }
 import ./rules/refusals
 import ./rules/sample { sample_fair }
+import ./rules/sizing { Move }
 
-var history = undo.History<Fair>.new(max_steps: 100)
+// What Undo goes back to.
+data Version { fair: Fair, moves: List<Move> }
+
+var history = undo.History<Version>.new(max_steps: 100)
 var last_retitled: Fair? = none
 
 // This is the key of a view whose vars only make sense until `start_over`.
 pub var fresh_starts = 0
+
+// The zones that the last choice of size moved, and that are still where it put them.
+pub var moves: List<Move> = []
 
 live saved = storage.slot(
   "fair",
   sample_fair(),
   area: :unsent,
   shows_notice: false,
-  on.outside_change: @history.clear(),
+  on.outside_change: forget_changes(),
 )
 
 pub live fair: Fair = @saved.value
@@ -36,6 +44,11 @@ pub live trouble: Text? = if @saved.has_failed {
   none
 }
 
+fn forget_changes() {
+  @history.clear()
+  @moves = []
+}
+
 // A tab that was asleep may have missed what another one saved.
 pub fn newest() -> Fair {
   @saved.read_again()
@@ -47,8 +60,17 @@ pub fn change(make_change: fn(edit Fair)) {
   var next = newest()
   make_change(edit next)
   if next == @fair { return }
-  @history.record(@fair)
+  @history.record(Version { fair: @fair, moves: @moves })
+  @moves.retain(move => next.edge.zone(move.to)?.mark.name == move.name)
   @saved.set(next)
+}
+
+pub fn set_format(format: Format) {
+  // The second half of a double tap mustn't clear the moves of the first.
+  if newest().format == format { return }
+  var made = List<Move>()
+  change(fair => made = fair.set_format(format))
+  @moves = made
 }
 
 // Saves the fair's name as it's typed. A run of keystrokes is one step to undo.
@@ -56,7 +78,7 @@ pub fn set_title(title: Str) {
   var next = newest()
   if next.title == title { return }
   is_same_run = @last_retitled == next and @can_undo and not @can_redo
-  if not is_same_run { @history.record(next) }
+  if not is_same_run { @history.record(Version { fair: next, moves: @moves }) }
   next.title = title
   @saved.set(next)
   @last_retitled = next
@@ -71,18 +93,24 @@ pub fn change_for_good(make_change: fn(edit Fair)) {
 // Makes a change that replaces the record of what's been printed.
 pub fn start_over(make_change: fn(edit Fair)) {
   change(make_change)
+  @moves = []
   @fresh_starts += 1
 }
 
 // Taking back the opening of a copy doesn't free the numbers that the copy had given out.
 pub fn undo_change() {
-  var next = newest()
+  var next = Version { fair: newest(), moves: @moves }
   if not @history.undo(edit next) { return }
-  next.skip_numbers_of(@fair)
-  @saved.set(next)
+  next.fair.skip_numbers_of(@fair)
+  restore(next)
 }
 
 pub fn redo_change() {
-  var next = newest()
-  if @history.redo(edit next) { @saved.set(next) }
+  var next = Version { fair: newest(), moves: @moves }
+  if @history.redo(edit next) { restore(next) }
+}
+
+fn restore(version: Version) {
+  @moves = version.moves
+  @saved.set(version.fair)
 }

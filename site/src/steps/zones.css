@@ -14,3 +14,4 @@
 .spot.vacant { border-style: dashed; background: none; opacity: 1 }
 .spot.vacant > :global(svg) { margin-inline: 0.4rem }
 .obstacle { margin: 0; font-weight: 700; overflow-wrap: anywhere }
+.moves { display: grid; margin: 0; overflow-wrap: anywhere }

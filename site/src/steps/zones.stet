@@ -80,12 +80,20 @@ view Formats() {
           class="two-lines"
           aria-pressed={format == desk.fair.format}
           disabled={sizing.obstacle(desk.fair.edge, format) is not none}
-          on.click={desk.change(fair => fair.set_format(format))}
+          on.click={desk.set_format(format)}
         >
           "{format.spots} spots " <small>{format.stated_size()}</small>
         </button>
       }
     </Choices>
+    if not desk.moves.is_empty() {
+      <p class="notice moves" role="status">
+        for move in desk.moves key move.to {
+          <strong>"{move.name} moved from spot {move.from + 1} to spot {move.to + 1}. "</strong>
+        }
+        "If you’ve printed the gate cards, print them again."
+      </p>
+    }
     for format in Format.all {
       if sizing.obstacle(desk.fair.edge, format) is some(obstacle) {
         <p class="obstacle">{explanation(obstacle, format)}</p>
