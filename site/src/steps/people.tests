@@ -1,7 +1,8 @@
 import json
 import test_tabs { BrowserTab, css, in_row }
-import ../helpers { go_to, is_within, name_zone, open_step, paste_people, print_waiting }
+import ../helpers { go_to, is_within, name_zone, open_fair, open_step, paste_people, print_waiting }
 import ../rules/fair { Person }
+import ../rules/marks { Mark }
 import ../rules/sample { sample_fair }
 
 with test_tabs
@@ -104,6 +105,27 @@ test "saving a name keeps the role and the withdrawal that another tab has given
   set_role(second, "June Abernathy", "Vendor")
   first.click("Save")
   expect zones_of(first, "June Moss") == "Main Gate, Food Court"
+}
+
+test "a tap in a person's dialog follows its zone when another tab moves it" {
+  var elsewhere = sample_fair()
+  june = elsewhere.passes()[2].wearer
+  for spot in [1, 6] { elsewhere.set_barred(spot, june, true) }
+  tab = open_fair(elsewhere, "People")
+  for button in ["Edit June Abernathy", "Cash Office", "Stage"] { tab.click(button) }
+
+  // Cash Office takes Show Ring's spot, and Night Camp takes Stage's.
+  for spot in [1, 4] { elsewhere.remove_zone(spot) }
+  elsewhere.set_format(:pocket)
+  elsewhere.set_mark(1, Mark { name: "Vault", symbol: :crown, ink: :orange })
+  is_heard = each(true, false)
+  tab.store(:unsent, "fair", json.encode(elsewhere), is_heard: is_heard)
+  if is_heard {
+    expect tab.texts(css("dialog [aria-pressed=false]")) == ["Vault", "Night Camp"]
+  }
+
+  for button in ["Night Camp", "Save"] { tab.click(button) }
+  expect zones_of(tab, "June Abernathy") == "Main Gate, Barns, Food Court, Night Camp"
 }
 
 const gus_is_held = "Gus Delacroix as Vendor. No longer on the list."

@@ -1,21 +1,30 @@
 import ../controls { Choices, NameDialog, RoleOptions, ZoneToggle, role_problem }
 import ../desk
-import ../rules/edge { Gate }
+import ../rules/edge { Gate, Spot }
 import ../rules/fair { Person }
 import ../rules/names
 
 pub view PersonDialog(id: Int, person: Person, on.close) {
   var draft = person
 
-  // This has an item for each spot.
+  // This has an item for each spot, as the zones were when the dialog opened.
   var barred = desk.fair.edge.slots.map(slot => slot is :open(zone) and zone.barred.has(id))
 
   // Only what she changes is saved, so that it can't give back what another window has taken away.
   var original = person
   var was_barred = @barred
+  var original_gates = desk.fair.edge.gates()
 
   live specimen = desk.fair.specimen(@draft.role)
   live gates: List<Gate> = desk.fair.edge.gates().filter(gate => @specimen.keeps(gate.spot))
+
+  // Another window may have moved a zone by choosing a narrower pass, and then edited it.
+  fn original_spot(gate: Gate) -> Spot {
+    if @original_gates.has(gate) { return gate.spot }
+    same = @original_gates.first_where(was => was.mark.name == gate.mark.name)
+      else @original_gates.first_where(was => was.mark.symbol == gate.mark.symbol)
+    same?.spot else gate.spot
+  }
 
   fn save() {
     desk.change(fair => {
@@ -23,8 +32,9 @@ pub view PersonDialog(id: Int, person: Person, on.close) {
       name = if @draft.name == @original.name { saved.name } else { names.tidy(@draft.name) }
       role = if @draft.role == @original.role { saved.role } else { @draft.role }
       fair.set_person(id, Person { name, role })
-      for spot, is_barred in @barred {
-        if is_barred != @was_barred[spot] { fair.set_barred(spot, id, is_barred) }
+      for gate in fair.edge.gates() {
+        spot = original_spot(gate)
+        if @barred[spot] != @was_barred[spot] { fair.set_barred(gate.spot, id, @barred[spot]) }
       }
     })
   }
@@ -44,10 +54,11 @@ pub view PersonDialog(id: Int, person: Person, on.close) {
     } else {
       <Choices label="Tap a zone to withdraw it from this person" class="zone-toggles">
         for gate in @gates {
+          spot = original_spot(gate)
           <ZoneToggle
             mark={gate.mark}
-            is_allowed={not @barred[gate.spot]}
-            on.click={@barred[gate.spot] = not @barred[gate.spot]}
+            is_allowed={not @barred[spot]}
+            on.click={@barred[spot] = not @barred[spot]}
           />
         }
       </Choices>
