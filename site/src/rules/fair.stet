@@ -7,7 +7,7 @@ import ./layout { Layout }
 import ./marks { Mark }
 import ./pass { Format, Pass, is_update }
 import ./refusals { Entry, LastList }
-import ./sizing { Move }
+import ./sizing { Move, can_choose, destination, fills_gaps }
 
 pub data Person { name: Text, role: Int }
 
@@ -285,8 +285,64 @@ pub fn Fair.set_barred(edit self, spot: Spot, id: Int, is_barred: Bool) {
 
 // Gives the moves that it made. A size that she can't choose changes nothing.
 pub fn Fair.set_format(edit self, format: Format) -> ignorable List<Move> {
+  claim if can_choose(old @edge, format) {
+    @format == format and fills_gaps(result, old @edge, format)
+  } else {
+    result.is_empty() and identical(self, old self)
+  }
+
+  // No zone is lost. Each has a spot of its own on the pass, with its mark, roles, withdrawals and
+  // last refuse list, and lets in just the same people.
+  claim every was in 0..spot_count {
+    if old @edge.slots[was] is :open(_) {
+      now = destination(result, was)
+      now < @format.spots
+        and identical(@edge.slots[now], old @edge.slots[was])
+        and @last_lists.get(now) == (old @last_lists).get(was)
+        and (every id: Int { is_allowed(self, id, now) == is_allowed(old self, id, was) })
+        and every other in 0..was {
+          if old @edge.slots[other] is :open(_) { destination(result, other) != now }
+        }
+    }
+  }
+
+  // No other spot has a zone, so nobody gains one.
+  claim every now in 0..spot_count {
+    if @edge.slots[now] is :open(_) {
+      any was in 0..spot_count {
+        old @edge.slots[was] is :open(_) and destination(result, was) == now
+      }
+    }
+  }
+
+  // If every zone fits already, only the size changes.
+  claim if every spot in format.spots..spot_count { old @edge.slots[spot] is not :open(_) } {
+    identical(self, Fair { ..old self, format })
+  }
+
+  // A tab that has been printed opens just the gate that it did, and no zone takes a retired spot.
+  claim every spot in 0..spot_count {
+    if old @edge.slots[spot].is_printed() or any paper in @worn { paper.keeps(spot) } {
+      identical(@edge.slots[spot], old @edge.slots[spot])
+    }
+  }
+
   moves = sizing.moves(@edge, format) else return []
-  for move in moves {
+  for done, move in moves {
+    invariant identical(self, Fair { ..old self, edge: @edge, last_lists: @last_lists })
+    invariant every made in moves[..done] {
+      identical(@edge.slots[made.to], old @edge.slots[made.from])
+        and @edge.slots[made.from] is :spare
+        and @last_lists.get(made.to) == (old @last_lists).get(made.from)
+    }
+
+    invariant every spot in 0..spot_count {
+      if every made in moves[..done] { made.from != spot and made.to != spot } {
+        identical(@edge.slots[spot], old @edge.slots[spot])
+          and @last_lists.get(spot) == (old @last_lists).get(spot)
+      }
+    }
+
     @edge.move_zone(move.from, move.to)
 
     // A gate keeps its own refuse list, and doesn't take on that of a zone that has gone.

@@ -34,7 +34,7 @@ test "a printed zone stays put until a new season, even if its pass was scrapped
   paper = copy fair.worn[0]
   if each(true, false) { fair.note_scrapped(paper) }
   before = copy fair
-  expect obstacle(fair.edge, :pocket) == :printed_zones(fair.edge.gates()[4..])
+  expect obstacle(fair.edge, :pocket) == :printed_zones([6])
   expect fair.set_format(:pocket).is_empty() and fair == before
   fair.forget_printing()
   expect fair.set_format(:pocket).size == 2

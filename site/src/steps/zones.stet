@@ -108,7 +108,13 @@ view Formats() {
 fn explanation(obstacle: Obstacle, format: Format) -> Text {
   match obstacle {
     :too_many_zones(count) => "{count} zones won’t fit on {format.spots} spots."
-    :printed_zones(gates) => "{format.spots} spots would move printed tabs, which may still be worn: {gates.map(gate => gate.mark.name).join(", ")}."
-    :retired_spots(spots) => "{format.spots} spots would put a zone in a retired spot, whose tabs may still be worn: {spots.map(spot => "spot {spot + 1}").join(", ")}."
+    :printed_zones(spots) => {
+      zones = spots.filter_map(spot => desk.fair.edge.zone(spot)?.mark.name).join(", ")
+      "{format.spots} spots would move printed tabs, which may still be worn: {zones}."
+    }
+    :retired_spots(spots) => {
+      places = spots.map(spot => "spot {spot + 1}").join(", ")
+      "{format.spots} spots would put a zone in a retired spot, whose tabs may still be worn: {places}."
+    }
   }
 }
