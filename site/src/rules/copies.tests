@@ -111,3 +111,19 @@ test "forgetting keeps every copy of a lost unnumbered pass" {
   here.note_lost(paper)
   expect opened(here, each(sample_fair(), printed(sample_fair())), false).lost().size == 2
 }
+
+test "a copy from before a move lets no moved tab through another gate, or pass for the old one" {
+  var here = sample_fair()
+  for spot in [1, 4] { here.remove_zone(spot) }
+  with_gaps = copy here
+  here.set_format(:pocket)
+  here = printed(here)
+  expect strays(opened(here, sample_fair(), true)).size == 8
+
+  // Only the two performers have no tab that moved.
+  var fair = opened(here, with_gaps, true)
+  expect fair.passes().count(due => chores.needs_printing(fair, due)) == 8
+  expect fair.set_format(:pocket).is_empty() and fair.format == :lanyard
+  expect chores.list(printed(fair)).map(chore => chore.remedy)
+    == List.filled(8, chores.Remedy.collect_replaced)
+}
