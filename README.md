@@ -43,7 +43,7 @@ rightly, and draws what they return, is only tested.
 - Proved: changing where a role may go affects nobody outside it, and changing a person affects
   nobody else. Renaming a zone, resizing, printing, snipping and a new season change nobody's access.
 - Proved: a withdrawal outlasts every change to a fair, apart from giving that zone back or removing
-  it. A new role may go nowhere.
+  it. It goes with its zone if that moves. A new role may go nowhere.
 - Tested: the sheets draw the cut line, and mark the other spots with scissors and no symbol. Saving
   a person keeps their withdrawals, even one that's outside their role or from another window.
 
@@ -60,10 +60,21 @@ rightly, and draws what they return, is only tested.
 **Choosing a size changes nobody's access, and leaves every zone a spot of its own on the pass.** The
 zones past its last spot move into its spare spots, leftmost to leftmost, with their roles and
 withdrawals. No other zone moves, so a wider size moves none. It's one step to undo.
+- Proved: afterward each zone has a different spot on the pass, with its name, symbol, color, roles,
+  withdrawals and last refuse list, and lets in just the same people. No other spot has a zone.
+- Proved: the moves are in that order. If every zone fits already, only the size changes, and no other
+  change to a fair moves a zone.
+- Tested: the message of what moved and when it goes, Undo and Redo, and that the previews, sheets,
+  cards and Snip list show the new spots. The moves also agree with a slow model, on random fairs.
 
 **Choosing a size leaves the passes that are out as good as they were.** So a zone whose tab has been
 printed never moves, and none moves into a retired spot. A size that would need either stays dimmed
 until a new season, even if it has as many spots as there are zones. The step says why.
+- Proved: every spot that's been printed, or where a recorded pass has a tab, stays just as it was.
+- Proved: she can choose a size just when it has a spare spot for each zone past its last, and none of
+  those has been printed. With nothing printed, that's any with as many spots as she has zones. Any
+  other size changes nothing.
+- Tested: the dimmed buttons and their reasons, and that a print in another window counts.
 
 **Passes print at their stated size, with no cut crossing a name.**
 - Proved: a sheet's places are the size of the pass, fit on it, and are 3 mm or more apart.
@@ -181,6 +192,10 @@ Nothing has been tried on a real printer or tablet, or in a browser other than C
   any that were given out after it was saved come round again. So do those of a print that the page
   says it couldn't save, if you reload without saving a copy and opening it.
 - A pass that was scrapped, collected or handed in comes back if you open a copy that still has it.
+- Gate cards aren't recorded, so the message of a move only reminds you to print them again. Do that
+  too if you undo a move, or open a copy that has the zones in other spots. Tabs and refuse lists go
+  by spot, so a tab that was printed on the other side of a move no longer opens its own gate. Its
+  wearer is then waiting for a new pass.
 - A fair that was saved before past names were kept only knows the names on its list and on its
   recorded passes.
 - What's typed in a dialog, including a pasted list, is lost if the page is reloaded before it's saved.
@@ -202,9 +217,9 @@ Nothing has been tried on a real printer or tablet, or in a browser other than C
 - A refuse list is in a 7 mm font. A long name or role wraps at its spaces and hyphens, and only goes
   below 6.4 mm (18 points) if it won't fit on three lines.
 - Renaming a zone doesn't call for a new refuse list. A new zone starts with no list printed.
-- With two windows open, saving a person saves only what was changed in that dialog. A zone's dialog
-  won't save if the other window has changed its spot or taken its symbol, and no dialog gives anyone
-  a role that has been removed.
+- With two windows open, saving a person saves only what was changed in that dialog, and follows a
+  zone that has moved. A zone's dialog won't save if the other window has changed its spot or taken
+  its symbol, and no dialog gives anyone a role that has been removed.
 - A letter can have up to 8 accents.
 - Someone needs a new pass when they gain a zone, or when their name, their role or the look of one
   of their zones changes. A new layout, size or fair's name leaves the old passes good.
