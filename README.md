@@ -62,8 +62,7 @@ zones past its last spot move into its spare spots, leftmost to leftmost, with t
 withdrawals. No other zone moves, so a wider size moves none. It's one step to undo.
 - Proved: afterward each zone has a different spot on the pass, with its name, symbol, color, roles,
   withdrawals and last refuse list, and lets in just the same people. No other spot has a zone.
-- Proved: the moves are in that order. If every zone fits already, only the size changes, and no other
-  change to a fair moves a zone.
+- Proved: the moves are in that order. If every zone fits already, only the size changes.
 - Tested: the message of what moved and when it goes, Undo and Redo, and that the previews, sheets,
   cards and Snip list show the new spots. The moves also agree with a slow model, on random fairs.
 
