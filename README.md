@@ -33,8 +33,15 @@ Your work is kept in the browser. **Fair** saves it to a file, opens one, or beg
 
 ## The rules that it keeps
 
-All but one of the proofs are about the plain functions in site/src/rules. That the page calls them
-rightly, and draws what they return, is only tested.
+These gaps are shared by the rules below. REVIEWS.md has the known bugs.
+- All but one of the proofs are about the plain functions in site/src/rules. That the page calls them
+  for the right person or zone, and draws what they return, is only tested.
+- A *change* is an edit to the fair that's open. Undo, opening a copy and starting afresh replace the
+  whole fair, so they can give access back or move a zone. Opening a copy has its own rule below, and
+  the other two are only tested.
+- A tab *opens* the gate whose spot it's in, whatever its symbol or its words. If you open a copy that
+  has a zone in another spot, that zone's worn tabs no longer count as opening its gate. They aren't
+  listed to snip or refuse there, though its old card would still let them in.
 
 **A pass keeps a tab exactly when its wearer is allowed in that zone.**
 - Proved: everyone has one pass, which has a zone's tab just when their role may enter and it hasn't
@@ -43,7 +50,7 @@ rightly, and draws what they return, is only tested.
 - Proved: changing where a role may go affects nobody outside it, and changing a person affects
   nobody else. Renaming a zone, resizing, printing, snipping and a new season change nobody's access.
 - Proved: a withdrawal outlasts every change to a fair, apart from giving that zone back or removing
-  it. It goes with its zone if that moves. A new role may go nowhere.
+  it. It goes with its zone if that moves. A new role starts with no zones.
 - Tested: the sheets draw the cut line, and mark the other spots with scissors and no symbol. Saving
   a person keeps their withdrawals, even one that's outside their role or from another window.
 
@@ -58,21 +65,21 @@ rightly, and draws what they return, is only tested.
   first, and asks again if another window changes it meanwhile.
 
 **Choosing a size changes nobody's access, and leaves every zone a spot of its own on the pass.** The
-zones past its last spot move into its spare spots, leftmost to leftmost, with their roles and
-withdrawals. No other zone moves, so a wider size moves none. It's one step to undo.
+zones that no longer fit move into the spare spots. The leftmost of them takes the leftmost spot, and
+so on. No other zone moves, so a wider size moves none. It's one step to undo.
 - Proved: afterward each zone has a different spot on the pass, with its name, symbol, color, roles,
   withdrawals and last refuse list, and lets in just the same people. No other spot has a zone.
 - Proved: the moves are in that order. If every zone fits already, only the size changes.
 - Tested: the message of what moved and when it goes, Undo and Redo, and that the previews, sheets,
   cards and Snip list show the new spots. The moves also agree with a slow model, on random fairs.
 
-**Choosing a size leaves the passes that are out as good as they were.** So a zone whose tab has been
-printed never moves, and none moves into a retired spot. A size that would need either stays dimmed
-until a new season, even if it has as many spots as there are zones. The step says why.
-- Proved: every spot that's been printed, or where a recorded pass has a tab, stays just as it was.
-- Proved: she can choose a size just when it has a spare spot for each zone past its last, and none of
-  those has been printed. With nothing printed, that's any with as many spots as she has zones. Any
-  other size changes nothing.
+**Choosing a size leaves the passes that are out as good as they were.** So it never moves a zone whose
+tab has been printed on a pass, or fills a retired spot. A size that would have to stays dimmed until a
+new season, and the step says why. Gate cards don't hold a zone in place, so reprint them after a move.
+- Proved: every spot where a pass has been printed with a tab this season stays just as it was.
+- Proved: you can choose a size just when it has a spare spot for each zone that would move, and none
+  of those zones has been printed on a pass. Before any pass is printed, that's any size with enough
+  spots for your zones. Any other size changes nothing.
 - Tested: the dimmed buttons and their reasons, and that a print in another window counts.
 
 **Passes print at their stated size, with no cut crossing a name.**
@@ -81,9 +88,9 @@ until a new season, even if it has as many spots as there are zones. The step sa
   the hole. The boxes of a zone's name and symbol are 1 mm or more inside its tab, and no cut enters
   those of the fair's name.
 - Proved: the lines have every letter of the wearer's name, the role and any zone's name that's
-  shown, in order, at the size that their boxes are made for. A name or a role is no smaller than
-  would fit on one line with room for its accents. For any that can be typed, that's a 0.9 mm font
-  or more. One of unaccented English letters and spaces gives up no room at all to accents.
+  shown, in order, at a size that suits their boxes.
+- Proved: a name or a role is no smaller than would fit on one line, with room for any accents. The
+  longest that can be typed may be as small as a 0.9 mm font, so check long ones in step 5.
 - Proved: what sticks out of those boxes, such as a pile of accents, stays between the cuts above and
   below it, though it may come close to them.
 - Those proofs go by a table of letter widths and an allowance for accents, whose amounts are only
@@ -108,9 +115,9 @@ until a new season, even if it has as many spots as there are zones. The step sa
   **No, scrap them** forgets only the copies from the last print.
 
 **On one device, a fair never gives out a number twice.** Passes count from 1, in order on the sheets.
-A second try at a pass keeps its number, and any other reprint gets a new one. Scrapping, collecting,
-Undo and a new season free none. Opening a copy goes on from the higher side, and starting afresh
-begins at 1.
+A *second try*, which is printing again before you've said how the first went, keeps its numbers. Any
+other reprint gets new ones. Scrapping, collecting, Undo and a new season free none. Opening a copy
+goes on from the higher of the two fairs' numbers. Starting afresh begins at 1 (see Limits).
 - Proved: a second try at a pass that's still on the record keeps its number. Every other pass on the
   sheets gets the next one above the highest so far, and recording the print uses those up.
 - Proved: no change lowers that highest number, and no recorded pass has a higher one. Opening a copy
@@ -120,11 +127,12 @@ begins at 1.
 - Tested: Undo, starting afresh, two windows, which print is a second try, and that the sheets and the
   Snip list show the numbers. So is that a number misses all the other words as Chromium draws them.
 
-**A lost pass counts as nobody's.** Its wearer is waiting unless they have another that serves, and
-it's never to snip or collect. It stays on the record until it's handed in. Older passes have no
+**A lost pass counts as nobody's.** Its wearer is due a new one unless they have another good one, and
+it's never listed to snip or collect. It stays on the record until it's handed in. Older passes have no
 number, and stay good. Reporting one reports every unnumbered pass with that name and role.
-- Proved: a lost pass spares nobody a print, and isn't on the Snip list. A report marks just the passes
-  that it should, and handing in takes one copy of a lost pass off the record.
+- Proved: a lost pass doesn't stop its wearer from being due a new one, and isn't on the Snip list.
+- Proved: a report marks just that pass, or just the unnumbered ones with its name and role. Handing
+  in takes one copy of a lost pass off the record.
 - Tested: finding a pass, the list of lost ones, the advice to destroy one, Undo, and that Snip gives
   no all-clear while any is lost.
 
@@ -146,14 +154,17 @@ that. A new season and starting afresh forget the lost passes and the lists.
 the copy doesn't know of, you can keep them, forget them or cancel. Lost ones are always kept. Two
 records with the same number that were printed alike are one pass, which has the snips of both and is
 lost if either says so. Every gate that either side had printed a list for then needs a new one.
-- Proved: keeping adds each of them to the copy's own, and none that the copy already has. Forgetting
-  adds only lost ones. Either way, access is as the copy says, and printed spots stay reserved.
+- Proved: keeping adds each pass that the copy doesn't know of, and doubles none. Forgetting adds only
+  the lost ones. Either way, printed spots stay reserved.
+- Proved: access is as the copy says. So an old copy gives back the zones that you've withdrawn since.
 - Proved: a pass that's lost on either side is still recorded as lost. Each numbered pass has the snips
-  of both sides and no others, and neither side's lists count as up to date.
+  of both sides and no others.
+- Proved: a gate needs a new list if either side had printed one for its spot. A zone that the copy has
+  in another spot can be missed.
 - Proved: every kept pass that opens a gate that it shouldn't is on the Snip list, unless it's lost.
-- Proved: a kept pass counts as its wearer's just when the copy has that person under that name, has
-  no open zone of another name where the pass has a tab, and the pass wasn't a *stray* already. Any
-  other is a stray. It spares nobody a print, and is listed to collect unless it's lost.
+- Proved: a kept pass is a *stray* just when the copy doesn't have its wearer under that name, or has
+  a zone of another name in the spot of one of its tabs, or it was a stray already. A stray counts as
+  nobody's pass, and is listed to collect unless it's lost.
 - Tested: the question, its number and its answers, the reason that each stray is listed with, and
   that a stray outlasts a reload and goes with a tick or a new season.
 
@@ -161,17 +172,17 @@ lost if either says so. Every gate that either side had printed a list for then 
 share one checkbox. Every other line that's held back is shown with its reason, and has its own.
 - Proved: no change makes a fair forget a name, not even a new season. Opening a copy keeps the names
   of both, unless what was here is the untouched sample.
-- Proved: a line is held back just when the fair remembers its name, or that came earlier in the
-  paste. It's then only among the lines to add if you choose it. Adding lines changes nobody who is
-  here, and makes no person or role that isn't on one of them.
+- Proved: a line is held back just when the fair remembers its name, or the name came earlier in the
+  paste. It's then left out unless you choose it. Names match whatever their case or spacing, but any
+  other difference makes a new name, even a curly apostrophe or an invisible mark.
+- Proved: adding lines changes nobody's name or role, and makes no person or role that isn't on one
+  of them.
 - Tested: the reasons, which lines are exact repeats, that each chosen line becomes a person, that
   a fair remembers no other names, and that past names are saved with it and its copies.
 
-A "change" above is one of `Fair`'s methods. Undo, opening a copy and starting afresh replace the
-whole fair. Undo and starting afresh are only tested. A saved fair is checked as it's read, and is
-refused if a zone is off the pass, a worn tab's spot is free, someone has no role, a zone names a role
-or a person that's yet to be added, a pass has a number that's yet to be given out, or the name overlaps
-the role. The lengths of its names aren't checked.
+A saved fair is checked as it's read. It's refused if a zone is off the pass, a worn tab's spot is
+free, someone has no role, a zone names a role or a person that's yet to be added, a pass has a number
+that's yet to be given out, or the name overlaps the role. The lengths of its names aren't checked.
 
 The gate cards are only tested: on every size, a pass laid on a card covers STOP with that gate's tab
 and no other. The card names that tab's symbol, since trimming a pass's side would move its tabs.
@@ -192,9 +203,8 @@ Nothing has been tried on a real printer or tablet, or in a browser other than C
   says it couldn't save, if you reload without saving a copy and opening it.
 - A pass that was scrapped, collected or handed in comes back if you open a copy that still has it.
 - Gate cards aren't recorded, so the message of a move only reminds you to print them again. Do that
-  too if you undo a move, or open a copy that has the zones in other spots. Tabs and refuse lists go
-  by spot, so a tab that was printed on the other side of a move no longer opens its own gate. Its
-  wearer is then waiting for a new pass.
+  too if you undo a move, or open a copy that has the zones in other spots. After such a copy, anyone
+  whose pass has a tab that they need in the wrong spot is waiting for a new pass.
 - A fair that was saved before past names were kept only knows the names on its list and on its
   recorded passes.
 - What's typed in a dialog, including a pasted list, is lost if the page is reloaded before it's saved.
