@@ -73,3 +73,86 @@ README.md names each of these, so they may be deliberate. I saw them all, and ea
 7. **Numbers can be given out twice.** Print, save a copy, and print pass 11 for someone new. Start an
    empty fair and open the copy: the next pass is 11 again. A print in a full browser is also forgotten
    on a reload, after a warning, and its numbers are offered again.
+
+## 2027-01-08, at 4a309bc
+
+A second review of the same code, in Chromium, of what the first left out. I didn't try its bugs again.
+
+- **Unnumbered passes:** both old saved formats, through snips, reports, hand-ins, lists and a copy.
+- **Printing and Undo:** prints that were left unanswered, second tries beside another window, the time
+  on a list, and work in a full browser. 660 random steps with numbered and unnumbered passes agreed
+  with a separate model on the numbers, the count of chores and the refuse lists.
+- **Touch:** quick double taps on dialogs at six tablet sizes changed nothing else. Dragging works, and
+  Paces draws a 12-spot pass to scale at every distance.
+- **Text and scale:** some 25 more pastes, and searches for a lost pass. With 4,000 people printed,
+  and then printed again in a new color, the slowest step took 7.5 seconds.
+
+I didn't try a real printer or tablet, a crash, or another browser.
+
+### Bugs, worst first
+
+Each starts from the sample.
+
+**1. Undoing an edit to the fair's name can give back a zone that she took away.**
+- Input: add ` 2027` to the fair's name. In Roles, tap Cash Office for Performer, and tap it again to
+  put that right. In Zones, add another letter to the name, and tap Undo once.
+- Right: only the name goes back. The last thing that she did was to type, and Performers had no Cash
+  Office before that.
+- Seen: the letter goes, and the Performers have Cash Office again. There's no message, and she's on a
+  step that doesn't show the roles.
+
+**2. "No, scrap them" erases another device's passes, if their copy was opened in another window.**
+- Input: on a laptop, print the passes, answer "Yes, all good", and save a copy. On the tablet, print
+  them too, and don't answer. In a second window there, open the copy and tap Replace. Back in the
+  first, tap "No, scrap them". Withdraw Cash Office from Priya.
+- Right: the laptop's ten passes stay recorded, and pass 7 is to snip. README.md says that scrapping
+  forgets only the copies from the last print, and with one window it keeps these.
+- Seen: all ten are gone, and Undo is cleared. Snip says "No passes are out yet", while Priya wears
+  the Cash Office tab.
+
+**3. Ditto marks for a surname merge two people into one, who gets the second one's role.**
+- Input: paste the three lines `Ann, Lee, Judge`, `Bo, ", Vendor` and `Cy, ", Fair Board`. Tabs in
+  place of the commas merge lines too.
+- Right: each line is a person with their own role, or is left to mend. The dialog says "One person
+  on each line", and a ditto mark in the last column swallows nobody.
+- Seen: Ann Lee is added, and so is `Bo , Vendor Cy,` on the Fair Board, with all seven zones. Nothing
+  is held back or left to mend. With three more lines in front, the preview only says "and 1 more".
+
+**4. A removed person with a Turkish name comes back from a list in capitals.**
+- Input: paste `Ayşe Yılmaz, Fair Board`, and remove her. Paste `AYŞE YILMAZ, Fair Board`. The same
+  goes for `İpek Demir` and `İPEK DEMİR`.
+- Right: she's held back as "No longer on the list". README.md says, as proved, that names match
+  whatever their case. These differ in nothing else, unlike those of the first review's bug 2.
+- Seen: she's added to the Fair Board, with nothing held back.
+
+**5. A look at another step ends a print's question, so she can't scrap it or try it again.**
+- Input: choose Everyone, print, and don't answer. Tap Arrange, Print and Everyone, and print again.
+  Just tapping Everyone again, while it's chosen, does the same.
+- Right: README.md says that printing again before you've answered keeps the numbers, and that you
+  can scrap a print until you choose something else to print. She chose nothing else.
+- Seen: the question is gone. The second print is numbered 11 to 20, and 20 passes are recorded. So
+  if she cancels the print dialog to mend one name in People, only that pass is waiting afterward.
+  The other nine count as worn, though they were never on paper.
+
+**6. A second try can leave passes on the record that she was told to destroy.**
+- Input: choose Everyone, print, and don't answer. In a second window, choose 10 spots. In the first,
+  print again. It says "Destroy the sheets from the earlier try, since only one copy is recorded."
+  Do so, and tap "No, scrap them".
+- Right: no pass is left on paper, so all ten people are waiting for one.
+- Seen: passes 1 to 10 are still recorded, and New and changed says "Nobody is waiting for a pass."
+  If the other window withdraws a zone from Priya instead, she alone is left off the sheets like this.
+
+### For the owner to decide
+
+README.md names each of these, so they may be deliberate. I saw them all, and each could hurt.
+
+1. **Removing a printed zone and adding it again hides its worn tabs.** Print, withdraw Cash Office
+   from Priya, report pass 8 lost, and print the lists. Remove Cash Office, add it in spot 8, and let
+   Vendors in. Priya is off the Snip list and due a new pass with Cash Office. That gate's list is now
+   empty, and nothing asks for a new list or card, though its old card still lets her in.
+2. **A refuse list that wasn't confirmed is never called back.** Print, report pass 8 lost, print the
+   new lists, and go to Snip without answering. Undo the report. No gate needs a new list, though the
+   three that were printed refuse Gus's good pass.
+3. **One lost unnumbered pass can become two.** In a fair from before numbers, save a copy, snip Cash
+   Office off Gus's pass, report it lost, and open the copy. Two are lost, with no choice offered. Once
+   the real one is handed in, Snip still gives no all-clear.
