@@ -123,3 +123,38 @@ pub fn lists_shown(tab: BrowserTab, job: Str) -> List<Text> {
     tab.texts(css(".paper:nth-child({i + 1}) :is(.gate, .refusal) text")).join(", ")
   })
 }
+
+pub fn print_new_lists(tab: BrowserTab) {
+  go_to(tab, "Print")
+  for button in ["New refuse lists", css("button.primary"), "Yes, all good"] { tab.click(button) }
+}
+
+// What's said of gate cards that may show an old spot, which both steps have to agree on.
+pub fn cards_in_doubt(tab: BrowserTab) -> List<Text> {
+  go_to(tab, "Print")
+  notices = tab.texts(css(".cards-in-doubt"))
+  go_to(tab, "Snip")
+  expect tab.texts(css(".cards-in-doubt")) == notices
+  notices
+}
+
+pub fn open_file(tab: BrowserTab, contents: [u8]) {
+  tab.click("Fair")
+  tab.add_file("copy.json", "application/json", contents)
+  tab.type(css("input[type=file]"), "copy.json")
+}
+
+pub fn save_copy(tab: BrowserTab) -> List<u8> {
+  for button in ["Fair", "Save a copy", "Close"] { tab.click(button) }
+  (tab.downloads().last() else panic("nothing was saved")).body
+}
+
+pub fn snip_list(tab: BrowserTab) -> List<Text> {
+  go_to(tab, "Snip")
+  tab.texts(css("article hgroup"))
+}
+
+pub fn waiting(tab: BrowserTab) -> Text {
+  go_to(tab, "Print")
+  tab.texts(css(".name text")).join(", ")
+}

@@ -1,31 +1,11 @@
 import test_tabs { BrowserTab, css, open_tab, role, wait }
 import ./helpers {
-  gates_in_need, go_to, lists_shown, name_zone, on_sheets, paste_people, previewed, print_waiting,
-  remove_zone, report_lost, sheets_count, spot_tile, tick, withdraw,
+  cards_in_doubt, gates_in_need, go_to, lists_shown, name_zone, on_sheets, open_file, paste_people,
+  previewed, print_new_lists, print_waiting, remove_zone, report_lost, save_copy, sheets_count,
+  snip_list, spot_tile, tick, waiting, withdraw,
 }
 
 with test_tabs
-
-fn open_file(tab: BrowserTab, contents: [u8]) {
-  tab.click("Fair")
-  tab.add_file("copy.json", "application/json", contents)
-  tab.type(css("input[type=file]"), "copy.json")
-}
-
-fn save_copy(tab: BrowserTab) -> List<u8> {
-  for button in ["Fair", "Save a copy", "Close"] { tab.click(button) }
-  (tab.downloads().last() else panic("nothing was saved")).body
-}
-
-fn snip_list(tab: BrowserTab) -> List<Text> {
-  go_to(tab, "Snip")
-  tab.texts(css("article hgroup"))
-}
-
-fn waiting(tab: BrowserTab) -> Text {
-  go_to(tab, "Print")
-  tab.texts(css(".name text")).join(", ")
-}
 
 // Prints everyone's pass, with the judges' Pie Tent tab in what was Cash Office's spot.
 fn print_with_pie_tent(tab: BrowserTab) {
@@ -56,6 +36,31 @@ test "after an old copy is opened, a tab in another zone's spot is collected" {
     expect waiting(tab)
       == "Marisol Okafor, Walt Lindqvist, June Abernathy, Priya Raman, Gus Delacroix"
   }
+}
+
+test "after a copy from before a move is opened, a moved tab still counts at its own zone's gate" {
+  set_time_limit(120s)
+  tab = open_tab("/")
+  for number in [2, 5] { remove_zone(tab, number) }
+  saved = save_copy(tab)
+  tab.click("5 spots 75 × 85 mm")
+  print_waiting(tab)
+  report_lost(tab, "8")
+  print_new_lists(tab)
+  open_file(tab, saved)
+  tab.click("Keep them")
+  withdraw(tab, "Cash Office", "Priya Raman")
+  expect snip_list(tab) == ["Priya Raman Snip off Cash Office."]
+  expect tab.texts(css(".pass-number")) == ["No. 7"]
+  expect tab.attribute(css(".loose .tab > rect:nth-child(2)"), "x") == "150"  // That's spot 2.
+  gus = "8, Gus Delacroix, Vendor"
+  expect lists_shown(tab, "New refuse lists")
+    == ["Main Gate, {gus}", "Food Court, {gus}", "Cash Office, {gus}"]
+  advice = "Replace its gate card if it shows the old spot."
+  expect cards_in_doubt(tab) == [
+    "Cash Office is in spot 6, but a pass has its tab in spot 2. {advice}",
+    "Night Camp is in spot 7, but a pass has its tab in spot 5. {advice}",
+  ]
 }
 
 test "she can cancel opening an old copy, or forget the passes that it doesn't know of" {

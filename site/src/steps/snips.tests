@@ -1,5 +1,8 @@
 import test_tabs { css, wait }
-import ../helpers { go_to, open_step, print_waiting, tab_words }
+import ../helpers {
+  cards_in_doubt, gates_in_need, go_to, lists_shown, name_zone, open_step, print_new_lists,
+  print_waiting, remove_zone, report_lost, snip_list, spot_tile, tab_words, tick, waiting, withdraw,
+}
 
 with test_tabs
 
@@ -58,4 +61,53 @@ test "a quick Undo takes back the tick, and not the withdrawal" {
   for button in ["Snipped: Priya Raman, 7", "Undo"] { tab.click(button) }
   wait(1s)
   expect tab.texts(css("article h3")) == ["Priya Raman", "Gus Delacroix"]
+}
+
+test "a zone that comes back in another spot still has its worn tabs snipped and refused" {
+  set_time_limit(120s)
+  tab = open_step("Print")
+  print_waiting(tab)
+  withdraw(tab, "Cash Office", "Priya Raman")
+  report_lost(tab, "8")
+  print_new_lists(tab)
+  remove_zone(tab, 6)
+  expect snip_list(tab).is_empty() and cards_in_doubt(tab).is_empty()
+
+  name_zone(tab, 8, "Cash Office")
+  priya = "Priya Raman Snip off Cash Office."
+  expect snip_list(tab) == ["June Abernathy Snip off Cash Office.", priya]
+  expect tab.texts(css(".pass-number")) == ["No. 3", "No. 7"]
+  expect gates_in_need(tab) == "Cash Office."
+  expect lists_shown(tab, "New refuse lists") == ["Cash Office, 8, Gus Delacroix, Vendor"]
+  expect cards_in_doubt(tab) == [
+    "Cash Office is in spot 8, but a pass has its tab in spot 6. Replace its gate card if it shows the old spot.",
+  ]
+
+  go_to(tab, "Roles")
+  tab.click("Fair Board in Cash Office")
+  expect snip_list(tab) == [priya] and waiting(tab) == "June Abernathy, Gus Delacroix"
+  print_waiting(tab)
+  expect snip_list(tab)
+    == ["June Abernathy Collect this old pass as you hand over the new one.", priya]
+  for button in [
+    "Collected: June Abernathy, 3",
+    "Snipped: Priya Raman, 7",
+    "Handed in: Gus Delacroix, 8",
+  ] {
+    expect cards_in_doubt(tab).size == 1
+    tick(tab, button)
+  }
+
+  expect cards_in_doubt(tab).is_empty()
+}
+
+test "a printed zone's dialog says that removing it forgets its withdrawals" {
+  tab = open_step("Zones")
+  for is_printed in [false, true] {
+    if is_printed { print_waiting(tab) }
+    go_to(tab, "Zones")
+    tab.click(spot_tile(6))
+    expect tab.has_text(css("dialog"), "Removing it forgets its withdrawals") == is_printed
+    tab.click("Cancel")
+  }
 }
