@@ -1,6 +1,7 @@
 // What has to be done to bring the passes on paper into line with the fair as it is now.
 import ./edge { Spot, spot_count }
 import ./fair { Fair, is_allowed, keeps_access }
+import ./openings { opens }
 import ./pass { Mismatch, Pass }
 
 pub type Remedy = snip(List<Spot>) | collect_unlisted | collect_replaced | collect_stray(Mismatch)
@@ -8,13 +9,13 @@ pub type Remedy = snip(List<Spot>) | collect_unlisted | collect_replaced | colle
 // One chore covers every copy of its pass.
 pub data Chore { paper: Pass, remedy: Remedy }
 
-// Whether a pass would get its wearer through a gate that's closed to them. Every gate is closed to
+// Whether a tab would get its wearer through a gate that's closed to them. Every gate is closed to
 // a stray. A lost pass is out of the scissors' reach, and is left to the refuse lists.
 pub spec fn wrongly_opens(fair: Fair, paper: Pass, spot: Spot) -> Bool {
-  paper.keeps(spot)
-    and not paper.is_lost
-    and fair.edge.slots[spot] is :open(_)
-    and (paper.is_stray() or not is_allowed(fair, paper.wearer, spot))
+  not paper.is_lost and any gate in 0..spot_count {
+    opens(fair.edge, paper, spot, gate)
+      and (paper.is_stray() or not is_allowed(fair, paper.wearer, gate))
+  }
 }
 
 spec fn opens_enough(fair: Fair, paper: Pass) -> Bool {

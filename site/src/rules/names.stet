@@ -14,7 +14,10 @@ pub const most_accents = 8
 // Puts a name on one line, with single spaces.
 pub fn tidy(typed: Str) -> Text { unicode.words(typed).join(" ") }
 
-pub fn are_alike(a: Str, b: Str) -> Bool { unicode.name_key(a) == unicode.name_key(b) }
+// This is the same for names that differ only in their case or their spacing.
+pub fn key(name: Str) -> Text { unicode.name_key(tidy(name)) }
+
+pub fn are_alike(a: Str, b: Str) -> Bool { key(a) == key(b) }
 
 // Whether a text has only unaccented English letters and spaces.
 pub spec fn is_plain(text: Str) -> Bool { text.chars.all(c => c is ' ' | 'A'..='Z' | 'a'..='z') }

@@ -1,6 +1,7 @@
 // Which lost passes each gate has to refuse, and which gates need a new list of them.
-import ./edge { Gate, Spot, spot_count }
+import ./edge { Edge, Gate, Spot, spot_count }
 import ./fair { Fair }
+import ./openings { opens }
 import ./pass { Number, Pass }
 
 // One line of a refuse list.
@@ -11,17 +12,17 @@ pub type LastList = printed(List<Entry>) | unknown
 
 pub data RefuseList { gate: Gate, entries: List<Entry> }
 
-// Whether a pass is lost, has a tab in this spot, and is what this line describes.
-spec fn calls_for(paper: Pass, spot: Spot, entry: Entry) -> Bool {
+// Whether a pass is lost, opens this gate, and is what this line describes.
+spec fn calls_for(edge: Edge, paper: Pass, gate: Spot, entry: Entry) -> Bool {
   paper.is_lost
-    and paper.tabs[spot] is not none
+    and (any spot in 0..spot_count { opens(edge, paper, spot, gate) })
     and (paper.number, paper.name, paper.role) == (entry.number, entry.name, entry.role)
 }
 
 pub fn entries(fair: Fair, spot: Spot) -> List<Entry> {
-  // It has exactly the lost passes with a tab there. Unnumbered ones that are alike share a line.
+  // It has exactly the lost passes that open it. Unnumbered ones that are alike share a line.
   claim every entry: Entry {
-    passes = fair.worn.count(paper => calls_for(paper, spot, entry))
+    passes = fair.worn.count(paper => calls_for(fair.edge, paper, spot, entry))
     result.count(it => it == entry) == if entry.number is none { min(passes, 1) } else { passes }
   }
 
@@ -71,8 +72,8 @@ pub fn needed(fair: Fair) -> List<RefuseList> {
 }
 
 // She's told of every gate that a lost pass could get through.
-pub proof fn no_lost_pass_gets_by(fair: Fair, paper: Pass, gate: Gate) {
-  require fair.worn.has(paper) and paper.is_lost and paper.keeps(gate.spot)
+pub proof fn no_lost_pass_gets_by(fair: Fair, paper: Pass, spot: Spot, gate: Gate) {
+  require fair.worn.has(paper) and paper.is_lost and opens(fair.edge, paper, spot, gate.spot)
   require fair.edge.gates().has(gate)
 
   spec entry = Entry { number: paper.number, name: paper.name, role: paper.role }
