@@ -39,9 +39,9 @@ These gaps are shared by the rules below. REVIEWS.md has the known bugs.
 - A *change* is an edit to the fair that's open. Undo, opening a copy and starting afresh replace the
   whole fair, so they can give access back or move a zone. Opening a copy has its own rule below, and
   the other two are only tested.
-- A tab *opens* the gate whose spot it's in, whatever its symbol or its words. If you open a copy that
-  has a zone in another spot, that zone's worn tabs no longer count as opening its gate. They aren't
-  listed to snip or refuse there, though its old card would still let them in.
+- A tab *opens* the gate whose spot it's in. It also opens any zone that has the name on the tab,
+  whatever its case or extra spaces, since that gate's card may still show the old spot. The proofs
+  take that rule as given. It's tested against a slow model, as zones move, go and come back.
 
 **A pass keeps a tab exactly when its wearer is allowed in that zone.**
 - Proved: everyone has one pass, which has a zone's tab just when their role may enter and it hasn't
@@ -103,9 +103,10 @@ new season, and the step says why. Gate cards don't hold a zone in place, so rep
 
 **Snipping only takes access away.**
 - Proved: every recorded pass that opens a gate that's closed to its wearer is on the list to snip
-  or collect, unless it's lost. A snip names all of the wrong tabs and no others, and adds none. A pass
-  is only listed to collect if it's a stray (below), or its wearer has left or has another that opens
-  all their gates and isn't lost.
+  or collect, unless it's lost. A snip names just the tabs that open any such gate, and adds none. A
+  pass is only listed to collect if it's a stray (below), or its wearer has left or has another that
+  isn't lost, with a tab in the spot of each of their zones.
+- Proved: someone who is allowed in, but has the tab in an old spot, still waits for a new pass.
 - Proved: recording, scrapping, snipping, collecting or handing in a pass leaves every other recorded
   pass alone. The only other changes that touch the record are a report, taking in a copy's snips and
   reports, and a new season.
@@ -113,6 +114,8 @@ new season, and the step says why. Gate cards don't hold a zone in place, so rep
   snipping loses none.
 - Tested: once the printing and the list are done, the recorded passes open exactly the right gates.
   **No, scrap them** forgets only the copies from the last print.
+- Tested: while a recorded pass has a zone's tab in another spot, even a lost one, Snip and Print name
+  that zone, and say to replace its gate card if it shows the old spot.
 
 **On one device, a fair never gives out a number twice.** Passes count from 1, in order on the sheets.
 A *second try*, which is printing again before you've said how the first went, keeps its numbers. Any
@@ -136,13 +139,13 @@ number, and stay good. Reporting one reports every unnumbered pass with that nam
 - Tested: finding a pass, the list of lost ones, the advice to destroy one, Undo, and that Snip gives
   no all-clear while any is lost.
 
-**A gate's refuse list has exactly the lost passes with a tab there, and you're told whenever its last
+**A gate's refuse list has exactly the lost passes that open it, and you're told whenever its last
 printed list differs.** Lists only count as printed once you confirm it, and Undo can't go back past
 that. A new season and starting afresh forget the lost passes and the lists.
-- Proved: each open zone has a list, with a line for each numbered lost pass that has a tab in its
-  spot, in order of number. Then come the unnumbered ones, with one line for each name and role.
-- Proved: a gate needs a new list unless its last one had just those lines. So every lost pass with a
-  tab at an open gate is on that gate's last list, or on a new one that it needs.
+- Proved: each open zone has a list, with a line for each numbered lost pass that opens its gate, in
+  order of number. Then come the unnumbered ones, with one line for each name and role.
+- Proved: a gate needs a new list unless its last one had just those lines. So every lost pass that
+  opens a gate is on that gate's last list, or on a new one that it needs.
 - Proved: a list's pages have each line once, in order, with all of its letters. Their boxes are
   inside their row and column, and no row overlaps another or runs off its page.
 - Tested: both steps name the gates, and a yes records the lists as they were when they printed. So are
@@ -160,7 +163,7 @@ lost if either says so. Every gate that either side had printed a list for then 
 - Proved: a pass that's lost on either side is still recorded as lost. Each numbered pass has the snips
   of both sides and no others.
 - Proved: a gate needs a new list if either side had printed one for its spot. A zone that the copy has
-  in another spot can be missed.
+  in another spot may only be asked for one if a lost pass opens it.
 - Proved: every kept pass that opens a gate that it shouldn't is on the Snip list, unless it's lost.
 - Proved: a kept pass is a *stray* just when the copy doesn't have its wearer under that name, or has
   a zone of another name in the spot of one of its tabs, or it was a stray already. A stray counts as
@@ -193,6 +196,9 @@ Nothing has been tried on a real printer or tablet, or in a browser other than C
 
 ## Limits
 
+- A zone that comes back under another name is a new zone. The old one's tabs don't count as opening
+  it, so they aren't listed to snip or refuse, and nothing says to replace the old gate card.
+- Removing a zone forgets its withdrawals, so make them again if you add it back.
 - Two devices can give different passes one number. Those stay separate when a copy is opened, so a
   gate has to go by the name and the role too. If two devices each printed the same pass with the same
   number, or with none, the two count as one.
@@ -203,8 +209,8 @@ Nothing has been tried on a real printer or tablet, or in a browser other than C
   says it couldn't save, if you reload without saving a copy and opening it.
 - A pass that was scrapped, collected or handed in comes back if you open a copy that still has it.
 - Gate cards aren't recorded, so the message of a move only reminds you to print them again. Do that
-  too if you undo a move, or open a copy that has the zones in other spots. After such a copy, anyone
-  whose pass has a tab that they need in the wrong spot is waiting for a new pass.
+  too if you undo a move, or open a copy that has the zones in other spots. You're only told of those
+  while a recorded pass has a tab in the old spot.
 - A fair that was saved before past names were kept only knows the names on its list and on its
   recorded passes.
 - What's typed in a dialog, including a pasted list, is lost if the page is reloaded before it's saved.
@@ -225,7 +231,8 @@ Nothing has been tried on a real printer or tablet, or in a browser other than C
   only gets one on a sheet.
 - A refuse list is in a 7 mm font. A long name or role wraps at its spaces and hyphens, and only goes
   below 6.4 mm (18 points) if it won't fit on three lines.
-- Renaming a zone doesn't call for a new refuse list. A new zone starts with no list printed.
+- Renaming a zone doesn't call for a new refuse list, unless that changes which lost passes open it.
+  A new zone starts with no list printed.
 - With two windows open, saving a person saves only what was changed in that dialog, and follows a
   zone that has moved. A zone's dialog won't save if the other window has changed its spot or taken
   its symbol, and no dialog gives anyone a role that has been removed.

@@ -4,6 +4,7 @@ import widgets/dialog
 import ./desk
 import ./drawings/shapes { Swatch }
 import ./rules/marks { Mark }
+import ./rules/openings
 
 pub view Heading(title: Str, children: view()) {
   <hgroup><h2>{title}</h2><p>children()</p></hgroup>
@@ -15,6 +16,20 @@ pub view ListsNeeded() {
   if not gates.is_empty() {
     <p class="notice problem lists-needed" role="status">
       "{gates.size.with_noun("gate needs", "gates need")} a new refuse list: {gates.join(", ")}."
+    </p>
+  }
+}
+
+pub view CardsInDoubt() {
+  // Thousands of passes share a few sets of tabs, so one of each will do.
+  live kinds = Map.of(desk.fair.worn, paper => (paper.tabs, paper)).values()
+
+  for gate in desk.fair.edge.gates() {
+    old_spots = openings.old_spots(desk.fair.edge, @kinds, gate.spot)
+    if old_spots.is_empty() { continue }
+    places = old_spots.map(spot => "spot {spot + 1}").join(" or ")
+    <p class="notice problem cards-in-doubt" role="status">
+      "{gate.mark.name} is in spot {gate.spot + 1}, but a pass has its tab in {places}. Replace its gate card if it shows the old spot."
     </p>
   }
 }

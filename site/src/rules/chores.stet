@@ -1,5 +1,5 @@
 // What has to be done to bring the passes on paper into line with the fair as it is now.
-import ./edge { Spot, spot_count }
+import ./edge { Edge, Spot, spot_count }
 import ./fair { Fair, is_allowed, keeps_access }
 import ./openings { opens }
 import ./pass { Mismatch, Pass }
@@ -92,12 +92,26 @@ fn remedy_for(fair: Fair, paper: Pass) -> Remedy? {
   if not serves_as(paper, due) and not needs_printing(fair, due) { return :collect_replaced }
   var extra = List<Spot>()
   for spot in 0..spot_count {
-    if paper.keeps(spot) and not due.keeps(spot) and fair.edge.zone(spot) is not none {
-      extra.push(spot)
+    invariant every other in 0..spot_count {
+      extra.has(other) == (other < spot and wrongly_opens(fair, paper, other))
     }
+
+    if opens_more_than(due, fair.edge, paper, spot) { extra.push(spot) }
   }
 
   if extra.is_empty() { none } else { :snip(extra) }
+}
+
+// Whether a pass's tab opens any gate that the due pass has no tab for.
+fn opens_more_than(due: Pass, edge: Edge, paper: Pass, spot: Spot) -> Bool {
+  claim result
+    == any gate in 0..spot_count { not due.keeps(gate) and opens(edge, paper, spot, gate) }
+
+  for gate in 0..spot_count {
+    if not due.keeps(gate) and opens(edge, paper, spot, gate) { return true }
+  }
+
+  false
 }
 
 pub fn needs_printing(fair: Fair, due: Pass) -> Bool {

@@ -1,4 +1,5 @@
 import ./fair { Person }
+import ./marks { Mark }
 import ./numbering
 import ./sample { sample_fair }
 import ./symbol_choice
@@ -107,7 +108,10 @@ test "once the chores are done, the paper opens exactly the right gates" (events
   var fair = printed_fair()
   for event in events {
     match event {
-      :add(spot) => fair.add_zone(spot, symbol_choice.suggested_mark(fair, spot))
+      :add(spot) => {
+        mark = symbol_choice.suggested_mark(fair, spot)
+        fair.add_zone(spot, Mark { ..mark, name: "Zone {spot}" })
+      }
       :remove(spot) => fair.remove_zone(spot)
       :admit(spot, role, is_admitted) => fair.set_admitted(spot, role, is_admitted)
       :bar(spot, id, is_barred) => fair.set_barred(spot, id, is_barred)

@@ -2,6 +2,7 @@
 import ./chores
 import ./edge { Spot, spot_count }
 import ./fair { Fair, is_allowed, keeps_access, keeps_names }
+import ./openings { opens }
 import ./pass { Mismatch, Pass, is_update }
 import ./refusals { LastList }
 import ./sample { sample_fair }
@@ -9,11 +10,14 @@ import ./sample { sample_fair }
 // Whether a tab lets someone through a gate that it wasn't printed for, or that this fair doesn't
 // open to the person who is named on it.
 spec fn is_intruding(fair: Fair, paper: Pass, spot: Spot) -> Bool {
-  paper.tabs[spot] is some(tab)
-    and fair.edge.slots[spot] is :open(zone)
-    and not (tab.name == zone.mark.name
-      and fair.people.get(paper.wearer)?.name == paper.name
-      and is_allowed(fair, paper.wearer, spot))
+  is_theirs = fair.people.get(paper.wearer)?.name == paper.name
+  (paper.tabs[spot] is some(tab)
+      and fair.edge.slots[spot] is :open(zone)
+      and tab.name != zone.mark.name)
+    or any gate in 0..spot_count {
+      opens(fair.edge, paper, spot, gate)
+        and not (is_theirs and is_allowed(fair, paper.wearer, gate))
+    }
 }
 
 // How many of these were printed just like one pass, whatever has become of them.

@@ -210,7 +210,7 @@ pub fn Fair.add_zone(edit self, spot: Spot, mark: Mark) {
     }
   }
 
-  // No pass that's already being worn opens the new zone.
+  // No pass that's already being worn has a tab in the new zone's spot.
   claim if not identical(@edge.slots[spot], old @edge.slots[spot]) {
     every paper in @worn { not paper.keeps(spot) }
   }
@@ -320,7 +320,7 @@ pub fn Fair.set_format(edit self, format: Format) -> ignorable List<Move> {
     identical(self, Fair { ..old self, format })
   }
 
-  // A tab that has been printed opens just the gate that it did, and no zone takes a retired spot.
+  // No zone leaves or takes a spot where a tab has been printed.
   claim every spot in 0..spot_count {
     if old @edge.slots[spot].is_printed() or any paper in @worn { paper.keeps(spot) } {
       identical(@edge.slots[spot], old @edge.slots[spot])

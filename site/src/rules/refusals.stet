@@ -35,7 +35,7 @@ pub fn entries(fair: Fair, spot: Spot) -> List<Entry> {
 
   var found = List<Entry>()
   for paper in fair.worn {
-    if not (paper.is_lost and paper.keeps(spot)) { continue }
+    if not (paper.is_lost and openings.gets_through(fair.edge, paper, spot)) { continue }
     entry = Entry { number: paper.number, name: paper.name, role: paper.role }
     if entry.number is not none or not found.has(entry) { found.push(entry) }
   }

@@ -3,7 +3,7 @@ import locale
 import text_search
 import widgets/combobox
 import ../drawings/gate_card { GateCard }
-import ../controls { Heading, ListsNeeded }
+import ../controls { CardsInDoubt, Heading, ListsNeeded }
 import ../desk
 import ../drawings/refuse_list { RefusePages }
 import ../drawings/sheet { CuttingSheet }
@@ -130,6 +130,7 @@ pub view Printing() {
       </button>
     </header>
     <ListsNeeded/>
+    <CardsInDoubt/>
     <div class="choices" role="group" aria-label="What to print">
       for choice in Job.all {
         <button

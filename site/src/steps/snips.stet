@@ -1,7 +1,7 @@
 import icons { Icon }
 import json
 import text_search
-import ../controls { Heading, ListsNeeded }
+import ../controls { CardsInDoubt, Heading, ListsNeeded }
 import ../desk
 import ../drawings/pass_art { PassPicture, Tab }
 import ../rules/chores { Chore }
@@ -53,6 +53,7 @@ pub view Snips() {
       "When someone loses a zone after their pass is printed, it shows up here with the tab to snip."
     </Heading>
     <ListsNeeded/>
+    <CardsInDoubt/>
     if @listed.is_empty() { <NothingToSnip/> }
     if @listed.size > most_shown or not @search.is_empty() {
       <label>

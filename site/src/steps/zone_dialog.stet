@@ -46,7 +46,7 @@ pub view ZoneDialog(spot: Spot, on.close) {
   >
     if @zone?.is_printed == true {
       <p class="notice">
-        "This tab has been printed, so any change means reprinting its passes and its card. For a different place, remove this zone and add another."
+        "This tab has been printed, so any change means reprinting its passes and its card. For a different place, remove this zone and add another. Removing it forgets its withdrawals."
       </p>
     }
     <Choices label="Symbol" class="swatches">
