@@ -45,6 +45,31 @@ test "an old list doesn't bring back someone who was removed" {
   expect tab.texts(css("dialog .primary")) == ["Add 0 people"]
 }
 
+test "another apostrophe or an invisible mark doesn't bring back someone who was removed" {
+  tab = open_step("People")
+  paste_people(tab, "Sean O'Neil, Fair Board")
+  tab.click("Add 1 person")
+  paste_people(tab, "Sean O’Neil, Fair Board")
+  expect tab.is_visible("Also add 1 repeated name") and tab.is_disabled("Add 0 people")
+  for button in ["Close", "Edit Sean O'Neil", "Remove"] { tab.click(button) }
+  tab.reload()
+  paste_people(tab, "Sean Neil, Fair Board")
+  expect tab.count(css(".held")) == 0 and tab.is_enabled("Add 1 person")
+  for name in [
+    "Sean O’Neil",
+    "Sean O‘Neil",
+    "Sean OʼNeil",
+    "\u{200e}Sean O'Neil",
+    "\u{202a}Sean O'Neil\u{202c}",
+    "Se\u{200b}an O'Neil",
+    "Se\u{ad}an O'Neil",
+  ] {
+    tab.type(css("textarea"), "{name}, Fair Board")
+    expect tab.has_text(css(".held label"), "as Fair Board. No longer on the list.")
+    expect tab.is_disabled("Add 0 people")
+  }
+}
+
 test "a zone that's withdrawn from one person stays so when their role changes" {
   tab = open_step("People")
   tab.click("Edit Gus Delacroix")
