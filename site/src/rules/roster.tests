@@ -156,3 +156,76 @@ test "by itself, a paste adds just the names that the fair has never had" (event
     }
   }
 }
+
+table Apostrophe | typed: Str {
+  straight       | "'"
+  left           | "‘"
+  right          | "’"
+  modifier       | "ʼ"
+}
+
+table Invisible    | typed: Str {
+  soft_hyphen      | "\u{ad}"
+  zero_width_space | "\u{200b}"
+  joiner           | "\u{200d}"
+  left_to_right    | "\u{200e}"
+  embedding        | "\u{202a}"
+  end_of_embedding | "\u{202c}"
+  word_joiner      | "\u{2060}"
+  isolate          | "\u{2066}"
+  variation        | "\u{fe0f}"
+  byte_order_mark  | "\u{feff}"
+}
+
+// These are different people, though they differ by little.
+table Neighbor  | written: Str {
+  apostrophe    | "Rene\u{301} O'Neil"
+  no_apostrophe | "Rene\u{301} ONeil"
+  spaced        | "Rene\u{301} O Neil"
+  no_accent     | "Rene O'Neil"
+}
+
+// One of the ways to type a name that all read the same.
+data Spelling { apostrophe: Apostrophe, marks: [(u8, Invisible?); 3], is_shouted: Bool }
+
+fn Spelling.of_name(self, who: Neighbor) -> Text {
+  var pieces = who.written.replace("'", @apostrophe.typed).chars.map(c => "{c}")
+  for (at, mark) in @marks {
+    pieces.insert(Int(at) % (pieces.size + 1), mark?.typed else "")
+  }
+
+  if @is_shouted { unicode.upper(pieces.join("")) } else { pieces.join("") }
+}
+
+type Whereabouts = listed | removed | earlier_line
+
+test "however two names are typed, a paste takes them as one just when they read the same" (
+  first: Neighbor,
+  before: Spelling,
+  now: Spelling,
+  whereabouts: Whereabouts,
+) {
+  var fair = Fair(), earlier = ""
+  role = fair.add_role("Vet")
+  if whereabouts is :earlier_line {
+    earlier = "{before.of_name(first)}, Vet\n"
+  } else {
+    enroll(edit fair, read("{before.of_name(first)}, Vet", fair, none).entries)
+    if whereabouts is :removed { fair.remove_person(role + 1) }
+  }
+
+  for second in Neighbor.all {
+    typed = now.of_name(second)
+    entry = read("{earlier}{typed}, Vet", fair, none).entries.last() else panic("it was left out")
+    expect entry.is_repeat == (second == first and whereabouts is not :removed)
+    expect entry.hold
+      == if second == first and whereabouts is :removed {
+        some(Hold.no_longer_listed)
+      } else {
+        none
+      }
+
+    // The name is kept as it was typed. A byte order mark is part of a file, and not of a name.
+    expect entry.name == typed.replace("\u{feff}", "")
+  }
+}
