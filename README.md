@@ -176,8 +176,14 @@ share one checkbox. Every other line that's held back is shown with its reason, 
 - Proved: no change makes a fair forget a name, not even a new season. Opening a copy keeps the names
   of both, unless what was here is the untouched sample.
 - Proved: a line is held back just when the fair remembers its name, or the name came earlier in the
-  paste. It's then left out unless you choose it. Names match whatever their case or spacing, but any
-  other difference makes a new name, even a curly apostrophe or an invisible mark.
+  paste. It's then left out unless you choose it. Which names count as the same is only tested.
+- Tested: people's names match whatever their case, extra spaces or invisible marks, and however an
+  accent was typed. The apostrophes ', ‘, ’ and ʼ count as one. That covers names that were saved
+  earlier, and names still print as they were typed.
+- Any other difference makes a new name: a missing or added accent, apostrophe, hyphen, period or
+  space (O'Neil, ONeil and O Neil), another mark for an apostrophe (´ or `), a letter from another
+  alphabet that looks the same, an initial, or the words in another order. So does a Turkish name in
+  capitals, where ı and İ are concerned (Ayşe Yılmaz and AYŞE YILMAZ).
 - Proved: adding lines changes nobody's name or role, and makes no person or role that isn't on one
   of them.
 - Tested: the reasons, which lines are exact repeats, that each chosen line becomes a person, that
@@ -248,7 +254,7 @@ Nothing has been tried on a real printer or tablet, or in a browser other than C
   either side, so is every one with its name and role.
 - A copy is taken to be another version of the fair that's here, so anyone who isn't in it counts as
   no longer on the list. To move to an unrelated fair, start an empty one before you open its copy.
-- Pasted names are compared without their case or extra spaces. Undo takes back a past name too.
+- Pasted roles are only compared without their case or extra spaces. Undo takes back a past name too.
 - If a held line is pasted twice, the second is only offered as a repeat once you've chosen the first.
   Your ticks are cleared when you add.
 

@@ -42,9 +42,9 @@ pub fn read(pasted: Str, fair: Fair, shared_role: Str?) -> Roster {
 // Whether a line is held back just when the fair has or has had its name, or that came earlier.
 spec fn is_screened(entries: [Entry], fair: Fair) -> Bool {
   every i, entry in entries {
-    key = unicode.name_key(entry.name)
-    is_known = any name in fair.names_ever() { unicode.name_key(name) == key }
-    came_earlier = any other in entries[..i] { unicode.name_key(other.name) == key }
+    key = names.person_key(entry.name)
+    is_known = any name in fair.names_ever() { names.person_key(name) == key }
+    came_earlier = any other in entries[..i] { names.person_key(other.name) == key }
     (entry.is_repeat or entry.hold is not none) == (is_known or came_earlier)
   }
 }
@@ -53,17 +53,17 @@ fn screen(rows: [(Text, Text)], fair: Fair) -> List<Entry> {
   claim result.map(entry => (entry.name, entry.role)) == rows
   claim is_screened(result, fair)
 
-  known = Set.of(fair.names_ever().map(name => unicode.name_key(name)))
+  known = Set.of(fair.names_ever().map(name => names.person_key(name)))
   listed = roles_by_name(fair)
   var entries = List<Entry>(), earlier = Set<Text>(), holds = Map<(Text, Text), Hold?>()
   for (name, role) in rows {
     invariant every key: Text {
-      earlier.has(key) == any entry in entries { unicode.name_key(entry.name) == key }
+      earlier.has(key) == any entry in entries { names.person_key(entry.name) == key }
     }
 
     invariant is_screened(entries, fair)
 
-    key = unicode.name_key(name)
+    key = names.person_key(name)
     var entry = Entry { name, role, is_repeat: false, hold: none }
     if known.has(key) or earlier.has(key) {
       if holds.get(entry.identity()) is some(hold) {
@@ -88,7 +88,7 @@ fn screen(rows: [(Text, Text)], fair: Fair) -> List<Entry> {
 fn roles_by_name(fair: Fair) -> Map<Text, List<Text>> {
   var found = Map<Text, List<Text>>()
   for pass in fair.passes() {
-    found.get_or_insert(unicode.name_key(pass.name), []).push_unique(pass.role)
+    found.get_or_insert(names.person_key(pass.name), []).push_unique(pass.role)
   }
 
   found
@@ -114,11 +114,12 @@ pub fn Entry.is_cleared(self, extras: Extras) -> Bool {
   @hold is none or extras.held.has(@identity())
 }
 
-pub fn Entry.identity(self) -> (Text, Text) { (unicode.name_key(@name), unicode.name_key(@role)) }
+pub fn Entry.identity(self) -> (Text, Text) { (names.person_key(@name), unicode.name_key(@role)) }
 
 // Splits a list at its line breaks, apart from those inside a quoted cell.
 fn lines_of(pasted: Str) -> List<Text> {
-  text = pasted.replace("\r\n", "\n")
+  // A byte order mark is invisible, but would be tidied into a space in the middle of a name.
+  text = pasted.replace("\u{feff}", "").replace("\r\n", "\n")
   pieces = unicode.split_where(text, c => c is '\n'..='\r' | '\u{85}' | '\u{2028}' | '\u{2029}')
   var lines = List<Text>(), at = 0
   while at < pieces.size {
