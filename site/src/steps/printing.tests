@@ -1,8 +1,9 @@
 import json
-import test_tabs { BoundingBox, BrowserTab, css, wait }
+import test_tabs { BoundingBox, BrowserTab, css, open_tab, wait }
 import ../helpers {
-  go_to, is_within, on_sheets, reprint, sheets_count, open_fair, open_step, paste_people,
-  pixels_per_mm, print_waiting, remove_zone, spot_tile, tab_words,
+  go_to, is_within, on_sheets, reprint, sheets_count, open_fair, open_step, paste_people, open_file,
+  pixels_per_mm, print_waiting, remove_zone, report_lost, save_copy, snip_list, spot_tile,
+  tab_words, waiting,
 }
 import ../rules/fair { Person }
 import ../rules/marks { Symbol }
@@ -109,6 +110,89 @@ test "a second try says to destroy the first, and counts as one copy" {
   tab.click("Yes, all good")
   go_to(tab, "Snip")
   expect tab.is_visible("Of 10 printed passes, none opens a gate that it shouldn’t.")
+}
+
+const question = "Did they print, with the bar 127 mm (5 in) long?"
+
+fn rename(tab: BrowserTab, name: Str, new_name: Str) {
+  go_to(tab, "People")
+  tab.click("Edit {name}")
+  tab.type("Name", new_name)
+  tab.click("Save")
+}
+
+fn cancel_a_print_to_mend_a_name() -> BrowserTab {
+  tab = open_step("Print")
+  tab.click("Print 3 sheets")
+  rename(tab, "Bo Yi", "Bo Yee")
+  go_to(tab, "Print")
+  expect tab.is_visible(question)
+  tab
+}
+
+fn has_no_passes_out(tab: BrowserTab) -> Bool {
+  go_to(tab, "Snip")
+  tab.is_visible("No passes are out yet.")
+}
+
+test "a print can still be scrapped after a name is mended" {
+  tab = cancel_a_print_to_mend_a_name()
+  tab.click("No, scrap them")
+  expect has_no_passes_out(tab) and sheets_count(tab, 11, 20)
+}
+
+test "a second try after a name is mended has everyone, and the answer covers both tries" {
+  tab = cancel_a_print_to_mend_a_name()
+  tab.click("Print 3 sheets")
+  expect tab.texts(css(".serial text")).join(" ") == "1 2 3 11 5 6 7 8 9 10"
+  expect on_sheets(tab)[3] == "11 Bo Yee"
+  if each(true, false) {
+    tab.click("Yes, all good")
+    expect waiting(tab) == ""
+    expect snip_list(tab) == ["Bo Yi Collect this old pass as you hand over the new one."]
+    expect tab.texts(css(".pass-number")) == ["No. 4"]
+  } else {
+    tab.click("No, scrap them")
+    expect has_no_passes_out(tab) and sheets_count(tab, 12, 21)
+  }
+}
+
+test "Print reopens on the choice that's in question, and scrapping spares a lost pass" {
+  tab = open_step("Print")
+  for button in ["Everyone", "Print 3 sheets", "Everyone"] { tab.click(button) }
+  for step in ["Arrange", "Print"] { go_to(tab, step) }
+  expect tab.texts(css(".choices [aria-pressed=true]")) == ["Everyone"]
+  expect tab.is_visible(question) and sheets_count(tab, 1, 10)
+  report_lost(tab, "8")
+  go_to(tab, "Print")
+  tab.click("No, scrap them")
+  go_to(tab, "Snip")
+  tab.type("Find a pass by name or number", "a")
+  expect tab.texts(css(".finder tbody strong")) == ["8", "Gus Delacroix", "Lost"]
+
+  // With no question left, it's back to the passes that are waiting.
+  expect sheets_count(tab, 11, 20)
+  expect tab.texts(css(".choices [aria-pressed=true]")) == ["New and changed"]
+}
+
+test "Print reopens on the people who were picked, as they're now named" {
+  tab = open_step("Print")
+  tab.click("Pick people")
+  pick(tab, "Bo Yi", "Exhibitor")
+  tab.click("Print 1 sheet")
+  rename(tab, "Bo Yi", "Bo Yee")
+  expect on_sheets(tab) == ["2 Bo Yee"] and tab.is_visible(question)
+  expect tab.has_text(css(".chip"), "Bo Yee (Exhibitor)")
+}
+
+test "scrapping can't forget another device's passes, once another window has opened its copy" {
+  (laptop, first, second) = (open_tab("/", browser: "laptop"), open_step("Print"), open_tab("/"))
+  print_waiting(laptop)
+  first.click("Print 3 sheets")
+  open_file(second, save_copy(laptop))
+  second.click("Replace")
+  expect not first.is_visible(question)
+  expect vendors_to_snip(first) == ["Priya Raman", "Gus Delacroix"]
 }
 
 test "on a tablet, the two answers are side by side after a second try" {
