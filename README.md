@@ -113,13 +113,23 @@ new season, and the step says why. Gate cards don't hold a zone in place, so rep
 - Proved: recording a print adds a copy of each of its passes, scrapping one takes away one copy, and
   snipping loses none.
 - Tested: once the printing and the list are done, the recorded passes open exactly the right gates.
-  **No, scrap them** forgets only the copies from the last print.
 - Tested: while a recorded pass has a zone's tab in another spot, even a lost one, Snip and Print name
   that zone, and say to replace its gate card if it shows the old spot.
 
+**No, scrap them forgets only passes from the print that's in question.** The question outlasts other
+steps, edits and a tap on the choice that's already chosen, and Print reopens on that choice meanwhile.
+A *second try* is printing again before you've answered. A yes leaves every try's passes recorded. So
+does choosing something else to print, a reload, or opening a copy and keeping them, which each end the
+question. A new season and starting afresh end it too.
+- Proved: the tries note just the passes that they put on the record. Scrapping forgets those and no
+  others, and never one that has since been snipped or reported lost.
+- Tested: when the question stays and when it ends, even if another window replaces the fair, and that
+  a second try has everyone from the first who is still listed. The question, the sheets and the record
+  agree with a slow model, through random prints, edits and reports in two windows.
+
 **On one device, a fair never gives out a number twice.** Passes count from 1, in order on the sheets.
-A *second try*, which is printing again before you've said how the first went, keeps its numbers. Any
-other reprint gets new ones. Scrapping, collecting, Undo and a new season free none. Opening a copy
+A second try keeps the numbers of the passes that haven't changed, and any other reprint gets new
+ones. Scrapping, collecting, Undo and a new season free none. Opening a copy
 goes on from the higher of the two fairs' numbers. Starting afresh begins at 1 (see Limits).
 - Proved: a second try at a pass that's still on the record keeps its number. Every other pass on the
   sheets gets the next one above the highest so far, and recording the print uses those up.
@@ -225,10 +235,11 @@ Nothing has been tried on a real printer or tablet, or in a browser other than C
 
 - A new zone admits nobody, and a new role may go nowhere.
 - A browser never says whether it printed. So passes count as worn once the print dialog opens,
-  unless you answer **No, scrap them** before choosing something else to print. Their spots stay
-  reserved either way. Printing again before you've answered is another try at the same copies, so
-  the question then says to destroy the earlier sheets. A print that the browser announces within
-  2 seconds of the button's is taken to be the same try.
+  unless you answer **No, scrap them**. Their spots stay reserved either way. After a second try, the
+  question says to destroy the earlier sheets. A pass that changed between tries, even in its size, is
+  recorded both ways after a yes. A print that the browser announces within 2 seconds of the button's
+  is taken to be the same try.
+- The question about refuse lists ends when you leave Print, and their gates then still need them.
 - Copies of an unnumbered pass share an entry on the Snip list, and one tick covers them. Once they're
   lost, they're handed in one at a time, and their line stays on a refuse list until the last is back.
   They're only reported together if the name and the role are spelled just the same.

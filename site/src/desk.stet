@@ -28,6 +28,10 @@ live saved = storage.slot(
   on.outside_change: forget_changes(),
 )
 
+// This goes up at each `start_over`, in any window. The fair itself may look just as it did.
+live saved_edition = storage.slot("edition", 0, area: :unsent, shows_notice: false)
+
+pub live edition: Int = @saved_edition.value
 pub live fair: Fair = @saved.value
 pub live passes = @fair.passes()
 pub live chore_list = chores.list(@fair)
@@ -52,6 +56,7 @@ fn forget_changes() {
 // A tab that was asleep may have missed what another one saved.
 pub fn newest() -> Fair {
   @saved.read_again()
+  @saved_edition.read_again()
   @fair
 }
 
@@ -92,6 +97,7 @@ pub fn change_for_good(make_change: fn(edit Fair)) {
 
 // Makes a change that replaces the record of what's been printed.
 pub fn start_over(make_change: fn(edit Fair)) {
+  @saved_edition.change(it => it += 1)
   change(make_change)
   @moves = []
   @fresh_starts += 1

@@ -13,6 +13,7 @@ import ../rules/numbering
 import ../rules/pass { Pass }
 import ../rules/refusals { RefuseList }
 import ../rules/sheets
+import ../rules/tries { Tries }
 
 const most_suggestions = 30
 
@@ -25,29 +26,35 @@ table Job   | label: Str         | when_empty: Str {
   all_lists | "All refuse lists" | "Name some zones in step 1 first."
 }
 
-pub view Printing() {
-  var job = Job.waiting
-  var picked: List<combobox.Option> = []
+// A print of passes, and what she had chosen for it. Its people stay on the sheets until she says
+// how it went, since a tablet may still be printing from the page. If she chooses something else to
+// print instead, its passes stay worn.
+data Sent { job: Job, picked: List<Int>, tries: Tries, has_earlier_try: Bool, edition: Int }
 
-  // These were in the last print. They stay on the sheets until she says how that went, since a
-  // tablet may still be printing from the page. If she chooses other passes instead, they stay
-  // worn.
-  var just_sent: List<Pass>? = none
-  var has_earlier_try = false
+// This outlasts the step, so that she can go and mend something before she answers.
+var last_sent: Sent? = none
+
+// Once the record has been replaced, a pass that looks like one of these may be another print's.
+live unanswered: Sent? = if @last_sent?.edition == desk.edition { @last_sent } else { none }
+live tries: Tries = @unanswered?.tries else Tries()
+
+pub view Printing() {
+  var job: Job = @unanswered?.job else :waiting
+  var picked: List<Int> = @unanswered?.picked else []
 
   // These are the lists of the last print, as they were then. They only count once she confirms it.
   var lists_sent: List<RefuseList> = []
   var time_on_lists = Clock.now()
 
-  live tried: List<Pass> = @just_sent else []
+  live tried = Set.of(@tries.papers.map(paper => paper.wearer))
   live wanted = desk.passes.filter(due => match @job {
-    :waiting => chores.needs_printing(desk.fair, due) or @tried.any(paper => paper.is_print_of(due))
+    :waiting => @tried.has(due.wearer) or chores.needs_printing(desk.fair, due)
     :everyone => true
-    :picked => @picked.any(option => option.value == "{due.wearer}")
+    :picked => @picked.has(due.wearer)
     :cards | :new_lists | :all_lists => false
   })
 
-  live batch = numbering.numbered(desk.fair, @wanted, @tried)
+  live batch = numbering.numbered(desk.fair, @wanted, @tries.papers)
   live lists: List<RefuseList> = match @job {
     :new_lists => desk.needed_lists
     :all_lists => refusals.all(desk.fair)
@@ -65,15 +72,22 @@ pub view Printing() {
   fn note_printed(is_new_try: Bool) {
     if @job is :new_lists | :all_lists { return send_lists() }
     if @batch.is_empty() { return }
-    @has_earlier_try = @just_sent is not none and (is_new_try or @has_earlier_try)
 
     // If this tab has slept, the sheets are drawn again before they print. They then have whoever
     // she saw on them, and whoever is wanted now.
     var wearers = Set.of(@wanted.map(due => due.wearer))
     desk.change_for_good(fair => {
       wearers.extend(@wanted.map(due => due.wearer))
-      on_sheets = fair.passes().filter(due => wearers.has(due.wearer))
-      @just_sent = numbering.issue(edit fair, on_sheets, tried: @tried)
+      var sent = Sent {
+        job: @job,
+        picked: @picked,
+        tries: @tries,
+        has_earlier_try: @unanswered is some(last) and (is_new_try or last.has_earlier_try),
+        edition: desk.edition,
+      }
+
+      sent.tries.add(edit fair, wearers)
+      @last_sent = sent
     })
   }
 
@@ -101,8 +115,13 @@ pub view Printing() {
   }
 
   fn take_back() {
-    sent = @just_sent.take() else return
-    desk.change_for_good(fair => for paper in sent { fair.note_scrapped(paper) })
+    desk.change_for_good(fair => @tries.scrap(edit fair))
+    @last_sent = none
+  }
+
+  fn choose(job: Job, picked: List<Int>) {
+    if (job, picked) == (@job, @picked) { return }
+    (@job, @picked, @last_sent, @lists_sent) = (job, picked, none, [])
   }
 
   // The browser's own Print command counts too.
@@ -133,22 +152,19 @@ pub view Printing() {
     <CardsInDoubt/>
     <div class="choices" role="group" aria-label="What to print">
       for choice in Job.all {
-        <button
-          aria-pressed={choice == @job}
-          on.click={(@job, @just_sent, @lists_sent) = (choice, none, [])}
-        >
+        <button aria-pressed={choice == @job} on.click={choose(choice, @picked)}>
           {choice.label}
         </button>
       }
     </div>
     if @job is :picked {
-      <PeoplePicker picked={@picked} on.change={(@picked, @just_sent) = (value, none)}/>
+      <PeoplePicker picked={@picked} on.change={choose(:picked, value)}/>
     }
-    if @just_sent is not none {
+    if @unanswered is some(sent) {
       <Outcome
         question="Did they print, with the bar 127 mm (5 in) long?"
-        has_earlier_try={@has_earlier_try}
-        on.success={@just_sent = none}
+        has_earlier_try={sent.has_earlier_try}
+        on.success={@last_sent = none}
         on.failure={take_back()}
       />
     }
@@ -230,18 +246,22 @@ view GateCards() {
   }
 }
 
-view PeoplePicker(picked: [combobox.Option], on.change: List<combobox.Option>) {
+fn option_for(due: Pass) -> combobox.Option {
+  combobox.Option { value: "{due.wearer}", label: "{due.name} ({due.role})" }
+}
+
+view PeoplePicker(picked: [Int], on.change: List<Int>) {
   var search = ""
-  live matches = desk.passes
-    .map(due => combobox.Option { value: "{due.wearer}", label: "{due.name} ({due.role})" })
-    .filter(option => text_search.contains(option.label, @search))
+  live chosen = picked.filter_map(id => desk.fair.pass_for(id)).map(option_for)
+  live matches =
+    desk.passes.map(option_for).filter(option => text_search.contains(option.label, @search))
 
   <combobox.MultiSelect
     aria-label="Whose passes"
     placeholder="Type a name"
-    chosen={picked}
+    chosen={@chosen}
     options={@matches[..min(@matches.size, most_suggestions)]}
     on.search={@search = value}
-    on.change={on.change(value)}
+    on.change={on.change(value.filter_map(option => option.value.to_int()))}
   />
 }

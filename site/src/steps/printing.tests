@@ -196,6 +196,27 @@ test "scrapping can't forget another device's passes, once another window has op
   expect vendors_to_snip(first) == ["Priya Raman", "Gus Delacroix"]
 }
 
+test "replacing the fair ends the question, even if the browser has no room to say so" {
+  tab = open_step("Print")
+  tab.click("Print 3 sheets")
+  tab.set_storage_full(true)
+  open_file(tab, save_copy(tab))
+  tab.click("Replace")
+  expect not tab.is_visible(question)
+  tab.click("Everyone")
+  tab.click("Print 3 sheets")
+  tab.click("No, scrap them")
+  expect vendors_to_snip(tab) == ["Priya Raman", "Gus Delacroix"]
+}
+
+test "a tab that slept through the opening of a copy can't scrap that copy's passes" {
+  tab = open_step("Print")
+  tab.click("Print 3 sheets")
+  tab.store(:unsent, "edition", "1", is_heard: false)
+  tab.click("No, scrap them")
+  expect vendors_to_snip(tab) == ["Priya Raman", "Gus Delacroix"]
+}
+
 test "on a tablet, the two answers are side by side after a second try" {
   tab = open_step("Print")
   tab.resize(1180, 820)
@@ -216,8 +237,8 @@ test "however she prints, she's told to destroy sheets just when there was an ea
   set_time_limit(120s)
   (first, second) = (each(Way.all), each(Way.all))
   tab = open_step("Print")
-  for fresh_start in ["Everyone", "No, scrap them", "Yes, all good", "Everyone"] {
-    tab.click(fresh_start)
+  for fresh_start in ["Everyone", "No, scrap them", "Yes, all good", "Gate cards"] {
+    for button in [fresh_start, "Everyone"] { tab.click(button) }
     for earlier_tries, way in [first, second, first] {
       print_by(tab, way)
       expect tab.has_text(css("[role=status]"), "Destroy") == (earlier_tries > 0)
