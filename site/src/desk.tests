@@ -1,6 +1,6 @@
 import json
 import test_tabs { BrowserTab, wait }
-import ./helpers { open_fair }
+import ./helpers { go_to, open_fair, spot_tile }
 
 with test_tabs
 
@@ -43,4 +43,18 @@ test "whatever she does is saved at once, and is one step to undo" {
   expect saved_fair(tab) == before and tab.is_disabled("Undo")
   tab.click("Redo")
   expect saved_fair(tab) == after
+}
+
+test "Undo takes back the last letter, and not the taps that came before it" {
+  tab = open_fair(sample_fair(), "Zones")
+  tab.type("Name of the fair", "Tansy County Fair 2027")
+  go_to(tab, "Roles")
+  for _ in 0..2 { tab.click("Performer in Cash Office") }
+  go_to(tab, "Zones")
+  tab.type("Name of the fair", "Tansy County Fair 2027x")
+  for (title, wearers) in [(" 2027", 3), (" 2027", 5), (" 2027", 3), ("", 3)] {
+    tab.click("Undo")
+    expect tab.value("Name of the fair") == "Tansy County Fair{title}"
+    expect tab.texts(spot_tile(6)) == ["6 Cash Office {wearers} people"]
+  }
 }
