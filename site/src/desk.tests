@@ -1,6 +1,7 @@
 import json
-import test_tabs { BrowserTab, wait }
+import test_tabs { BrowserTab, css, wait }
 import ./helpers { go_to, open_fair, spot_tile }
+import ./rules/marks { Mark }
 
 with test_tabs
 
@@ -57,4 +58,53 @@ test "Undo takes back the last letter, and not the taps that came before it" {
     expect tab.value("Name of the fair") == "Tansy County Fair{title}"
     expect tab.texts(spot_tile(6)) == ["6 Cash Office {wearers} people"]
   }
+}
+
+// Each of these but the typing is canceled out by doing it again.
+type Deed = type_letter | tap_zone | tap_size | undo | redo
+
+test "Undo takes back just her last change, and Redo brings it back" (deeds: [Deed; 10]) {
+  set_time_limit(120s)
+  var start = Fair()
+  start.add_role("Vet")
+  start.add_zone(0, Mark { name: "Barns", symbol: :barn, ink: :red })
+  tab = open_fair(start, "Zones")
+
+  // This is the fair after each step, and how many of those steps haven't been undone.
+  var versions: List<Fair?> = [start], done = 0, last: Deed? = none
+  for deed in deeds {
+    match deed {
+      :type_letter => tab.type("Name of the fair", tab.value("Name of the fair") + "x")
+      :tap_zone => {
+        go_to(tab, "Roles")
+        tab.click("Vet in Barns")
+        go_to(tab, "Zones")
+      }
+      :tap_size => tab.click(
+        css(
+          "[aria-pressed=false]",
+          showing: if tab.count(css(".spot")) == 8 { "10 spots" } else { "8 spots" },
+        )
+      )
+      :undo => if done > 0 { tab.click("Undo") } else { continue }
+      :redo => if done + 1 < versions.size { tab.click("Redo") } else { continue }
+    }
+
+    if deed is :undo | :redo {
+      done += if deed is :undo { -1 } else { 1 }
+      expect saved_fair(tab) == versions[done]
+    } else {
+      if not (deed is :type_letter and last == deed) { done += 1 }
+      versions = versions[..done] + [saved_fair(tab)]
+    }
+
+    last = deed
+  }
+
+  for step in reverse 0..done {
+    tab.click("Undo")
+    expect saved_fair(tab) == versions[step]
+  }
+
+  expect tab.is_disabled("Undo")
 }
