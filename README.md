@@ -199,6 +199,11 @@ share one checkbox. Every other line that's held back is shown with its reason, 
 - Tested: the reasons, which lines are exact repeats, that each chosen line becomes a person, that
   a fair remembers no other names, and that past names are saved with it and its copies.
 
+**Undo takes back only your last change.** Typing in the fair's name is one change, while no other
+comes between.
+- Tested: edits on the Zones, Roles, Arrange and Snip steps, and random runs of typing, taps, Undo and
+  Redo.
+
 A saved fair is checked as it's read. It's refused if a zone is off the pass, a worn tab's spot is
 free, someone has no role, a zone names a role or a person that's yet to be added, a pass has a number
 that's yet to be given out, or the name overlaps the role. The lengths of its names aren't checked.

@@ -12,7 +12,9 @@ import ./rules/sizing { Move }
 data Version { fair: Fair, moves: List<Move> }
 
 var history = undo.History<Version>.new(max_steps: 100)
-var last_retitled: Fair? = none
+
+// Whether this window's last save was a keystroke in the fair's name.
+var is_typing = false
 
 // This is the key of a view whose vars only make sense until `start_over`.
 pub var fresh_starts = 0
@@ -67,7 +69,12 @@ pub fn change(make_change: fn(edit Fair)) {
   if next == @fair { return }
   @history.record(Version { fair: @fair, moves: @moves })
   @moves.retain(move => next.edge.zone(move.to)?.mark.name == move.name)
+  save(next)
+}
+
+fn save(next: Fair, is_typing: Bool = false) {
   @saved.set(next)
+  @is_typing = is_typing
 }
 
 pub fn set_format(format: Format) {
@@ -78,15 +85,14 @@ pub fn set_format(format: Format) {
   @moves = made
 }
 
-// Saves the fair's name as it's typed. A run of keystrokes is one step to undo.
+// Saves the fair's name as it's typed. A run of keystrokes is one step to undo, while no other
+// change comes between.
 pub fn set_title(title: Str) {
   var next = newest()
   if next.title == title { return }
-  is_same_run = @last_retitled == next and @can_undo and not @can_redo
-  if not is_same_run { @history.record(Version { fair: next, moves: @moves }) }
+  if not (@is_typing and @can_undo) { @history.record(Version { fair: next, moves: @moves }) }
   next.title = title
-  @saved.set(next)
-  @last_retitled = next
+  save(next, is_typing: true)
 }
 
 // Undo can't go back past a print, or it would free a spot whose tab is being worn.
@@ -118,5 +124,5 @@ pub fn redo_change() {
 
 fn restore(version: Version) {
   @moves = version.moves
-  @saved.set(version.fair)
+  save(version.fair)
 }

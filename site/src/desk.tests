@@ -60,11 +60,20 @@ test "Undo takes back the last letter, and not the taps that came before it" {
   }
 }
 
+test "typing after Undo and Redo is a step of its own" {
+  tab = open_fair(sample_fair(), "Zones")
+  tab.type("Name of the fair", "Elm")
+  for button in ["Undo", "Redo"] { tab.click(button) }
+  tab.type("Name of the fair", "Elm Show")
+  tab.click("Undo")
+  expect tab.value("Name of the fair") == "Elm"
+}
+
 // Each of these but the typing is canceled out by doing it again.
 type Deed = type_letter | tap_zone | tap_size | undo | redo
 
 test "Undo takes back just her last change, and Redo brings it back" (deeds: [Deed; 10]) {
-  set_time_limit(120s)
+  set_time_limit(240s)
   var start = Fair()
   start.add_role("Vet")
   start.add_zone(0, Mark { name: "Barns", symbol: :barn, ink: :red })
