@@ -1,6 +1,6 @@
 import json
-import test_tabs { css, role }
-import ./helpers { open_fair, spot_tile }
+import test_tabs { BrowserTab, css, open_tab, role }
+import ./helpers { go_to, open_fair, open_file, paste_people, save_copy, spot_tile }
 import ./rules/fair { Fair }
 import ./rules/sample { sample_fair }
 
@@ -49,4 +49,49 @@ test "no dialog closes as if it had moved people to a role that has gone" {
   tab.store(:unsent, "fair", json.encode(fair))
   tab.click("Save")
   expect tab.texts(role(:alert)) == ["Another window has removed that role. Tap Cancel to see it."]
+}
+
+fn add_vendor(tab: BrowserTab, name: Str) {
+  paste_people(tab, "{name}, Vendor")
+  tab.click("Add 1 person")
+}
+
+fn add_role(tab: BrowserTab, name: Str) {
+  go_to(tab, "Roles")
+  tab.click("Add a role")
+  tab.type("Name", name)
+  tab.click("Save")
+}
+
+test "a person's dialog leaves alone whoever a copy has put in their place" {
+  (first, second) = (open_tab("/"), open_tab("/"))
+  add_vendor(first, "Bob Stone")
+  saved = save_copy(first)
+  first.click("Undo")
+  add_vendor(first, "Ada Finch")
+  first.click("Edit Ada Finch")
+  open_file(second, saved)
+  second.click("Replace")
+  first.type(css("dialog select"), "Fair Board")
+  first.click(each("Save", "Remove"))
+  go_to(second, "People")
+  expect second.texts(css("tbody tr:last-child :is(td, th)"))[..2] == ["Bob Stone", "Vendor"]
+  expect first.texts(role(:alert))
+    == ["Another window has renamed or replaced this person. Tap Cancel to see the list."]
+}
+
+test "a role's dialog leaves alone the role that a copy has put in its place" {
+  (first, second) = (open_tab("/"), open_tab("/"))
+  add_role(first, "Steward")
+  saved = save_copy(first)
+  first.click("Undo")
+  add_role(first, "Treasurer")
+  first.click("Edit Treasurer")
+  open_file(second, saved)
+  second.click("Replace")
+  first.click(each("Save", "Remove"))
+  go_to(second, "Roles")
+  expect second.texts(css("article h3")).last() == "Steward"
+  expect first.texts(role(:alert))
+    == ["Another window has renamed or replaced this role. Tap Cancel to see it."]
 }
