@@ -1,7 +1,7 @@
 import json
 import test_tabs { BrowserTab, css, open_tab, role }
 import ./helpers { go_to, open_fair, open_file, paste_people, save_copy, spot_tile }
-import ./rules/fair { Fair }
+import ./rules/fair { Fair, Person }
 import ./rules/sample { sample_fair }
 
 with test_tabs
@@ -94,4 +94,82 @@ test "a role's dialog leaves alone the role that a copy has put in its place" {
   expect second.texts(css("article h3")).last() == "Steward"
   expect first.texts(role(:alert))
     == ["Another window has renamed or replaced this role. Tap Cancel to see it."]
+}
+
+// Each way that a dialog acts on a person, a role or a zone. The last two give a role to others.
+table Errand    | step: Str | button: Str        | deed: Str {
+  save_person   | "People"  | "Edit Ada Finch"   | "Save"
+  remove_person | "People"  | "Edit Ada Finch"   | "Remove"
+  save_role     | "Roles"   | "Edit Treasurer"   | "Save"
+  remove_role   | "Roles"   | "Edit Treasurer"   | "Remove"
+  save_zone     | "Zones"   | "8 Vault 0 people" | "Save"
+  remove_zone   | "Zones"   | "8 Vault 0 people" | "Remove"
+  give_role     | "People"  | "Edit Bo Yi"       | "Save"
+  merge_role    | "Roles"   | "Edit Judge"       | "Save"
+}
+
+// What another window has done to all three.
+type Fate = spared | renamed | replaced | removed
+
+fn sample_with(person: Str, role_name: Str, zone: Str) -> Fair {
+  var fair = sample_fair()
+  fair.add_role(role_name)
+  fair.add_person(Person { name: person, role: 0 })
+  fair.add_zone(7, Mark { ..pie_tent, name: zone })
+  fair
+}
+
+fn after(fate: Fate) -> Fair {
+  (treasurer, ada) = (15, 16)
+  var fair = sample_with("Ada Finch", "Treasurer", "Vault")
+  match fate {
+    :spared => {
+      fair.title = "Elm Show"
+      fair.set_admitted(0, treasurer, true)
+      fair.set_barred(0, ada, true)
+    }
+    :renamed => {
+      fair.set_person(ada, Person { name: "Ada Moss", role: 0 })
+      fair.rename_role(treasurer, "Bursar")
+      fair.set_mark(7, pie_tent)
+    }
+    :replaced => fair = sample_with("Bob Stone", "Steward", "Pie Tent")
+    :removed => fair = sample_fair()
+  }
+
+  fair
+}
+
+test "a dialog acts just while what it's about is still there, and otherwise says why" {
+  (errand, fate, is_heard) = (each(Errand.all), each(Fate.all), each(true, false))
+  tab = open_fair(sample_with("Ada Finch", "Treasurer", "Vault"), errand.step)
+  tab.click(errand.button)
+  if errand is :give_role | :merge_role {
+    tab.type(css("dialog select"), "Treasurer")
+  } else {
+    tab.type("Name", "Changed")
+  }
+
+  elsewhere = json.encode(after(fate))
+  tab.store(:unsent, "fair", elsewhere, is_heard: is_heard)
+
+  // A zone's dialog takes its Remove button away.
+  if errand is not :remove_zone or tab.is_visible("Remove") { tab.click(errand.deed) }
+  if fate is :spared {
+    expect tab.stored(:unsent, "fair") != elsewhere and tab.count(css("dialog")) == 0
+  } else {
+    expect tab.stored(:unsent, "fair") == elsewhere
+    expect tab.has_text(css("dialog [role=alert]"), "Another window has")
+  }
+}
+
+test "a person's dialog still saves once another window has renamed the role that they keep" {
+  var fair = sample_fair()
+  tab = open_fair(fair, "People")
+  tab.click("Edit Marisol Okafor")
+  tab.type("Name", "Mari Okafor")
+  fair.rename_role(0, "Umpire")
+  tab.store(:unsent, "fair", json.encode(fair))
+  tab.click("Save")
+  expect tab.texts(css("tbody tr:first-child :is(td, th)"))[..2] == ["Mari Okafor", "Umpire"]
 }
