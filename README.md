@@ -204,6 +204,11 @@ comes between.
 - Tested: edits on the Zones, Roles, Arrange and Snip steps, and random runs of typing, taps, Undo and
   Redo.
 
+**A dialog changes only what you opened it for.** Once another window has renamed, replaced or removed
+its person, role or zone, it neither saves nor removes, and says why. Nor does it move anyone to a role
+that has met that fate.
+- Tested: each of those, whether or not this window has heard of the change yet.
+
 A saved fair is checked as it's read. It's refused if a zone is off the pass, a worn tab's spot is
 free, someone has no role, a zone names a role or a person that's yet to be added, a pass has a number
 that's yet to be given out, or the name overlaps the role. The lengths of its names aren't checked.
@@ -257,7 +262,7 @@ Nothing has been tried on a real printer or tablet, or in a browser other than C
   A new zone starts with no list printed.
 - With two windows open, saving a person saves only what was changed in that dialog, and follows a
   zone that has moved. A zone's dialog won't save if the other window has changed its spot or taken
-  its symbol, and no dialog gives anyone a role that has been removed.
+  its symbol. A person or a role that's in the same place under the same name counts as the same.
 - A letter can have up to 8 accents.
 - Someone needs a new pass when they gain a zone, or when their name, their role or the look of one
   of their zones changes. A new layout, size or fair's name leaves the old passes good.

@@ -42,11 +42,14 @@ pub view Choices(label: Str, children: view(), ...div) {
   </fieldset>
 }
 
-// A dialog that names something. `problem` is shown once a save has been tried, and blocks it.
+// A dialog that names something. `conflict` says what another window has done to that thing, and
+// blocks both saving and removing it. `problem` is shown once a save has been tried, and blocks it.
+// Both are asked again at each tap, since a tab that was asleep may have missed a change.
 pub view NameDialog(
   title: Str,
   edit name: Text,
-  problem: Str?,
+  conflict: fn() -> Text?,
+  problem: fn() -> Text?,
   can_remove: Bool,
   children: view(),
   on.save,
@@ -54,11 +57,20 @@ pub view NameDialog(
   on.close,
 ) {
   var has_tried = false
+  live objection: Text? = conflict() else if @has_tried { problem() } else { none }
 
   fn submit() {
     @has_tried = true
-    if problem is not none { return Window.focus("name") }
+    _ = desk.newest()
+    if @objection is not none { return Window.focus("name") }
     on.save()
+    on.close()
+  }
+
+  fn remove() {
+    _ = desk.newest()
+    if conflict() is not none { return Window.focus("name") }
+    on.remove()
     on.close()
   }
 
@@ -66,22 +78,13 @@ pub view NameDialog(
     <form on.submit={submit()}>
       <h2>{title}</h2>
       <label>"Name" <input id="name" autocomplete="off" value={edit @name}/></label>
-      if @has_tried and problem is some(words) {
+      if @objection is some(words) {
         <p class="notice problem" role="alert">{words}</p>
       }
       children()
       <footer>
         if can_remove {
-          <button
-            type="button"
-            class="remove"
-            on.click={
-              on.remove()
-              on.close()
-            }
-          >
-            "Remove"
-          </button>
+          <button type="button" class="remove" on.click={remove()}>"Remove"</button>
         }
         <button type="button" on.click={on.close()}>"Cancel"</button>
         <button class="primary">"Save"</button>
@@ -99,10 +102,14 @@ pub view ZoneToggle(mark: Mark, is_allowed: Bool, ...button) {
   </button>
 }
 
-// Says why a role that was chosen from `RoleOptions` can no longer be given to anyone.
-pub fn role_problem(chosen: Int?) -> Text? {
-  if desk.fair.roles.has(try chosen) { return none }
-  "Another window has removed that role. Tap Cancel to see it."
+// Says why a role that was chosen from `RoleOptions` can no longer be given to anyone. `offered`
+// has the roles that she could move them to when the dialog opened.
+pub fn role_problem(chosen: Int?, offered: Map<Int, Text>) -> Text? {
+  role = try chosen
+  name = desk.fair.roles.get(role)
+    else return "Another window has removed that role. Tap Cancel to see it."
+  if name == try offered.get(role) { return none }
+  "Another window has renamed or replaced that role. Tap Cancel to see it."
 }
 
 pub view RoleOptions(except: Int? = none) {

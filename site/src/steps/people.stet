@@ -4,6 +4,7 @@ import extra/data_table
 import ../controls { Heading }
 import ../desk
 import ../drawings/shapes { Swatch }
+import ../rules/fair { Person }
 import ./paste_dialog { PasteDialog }
 import ./person_dialog { PersonDialog }
 
@@ -12,7 +13,7 @@ pub Row is fields.Fields
 
 pub view People() {
   var is_pasting = false
-  var editing: Int? = none
+  var editing: (Int, Person)? = none
 
   live rows = desk.passes.map(pass => Row { id: pass.wearer, name: pass.name, role: pass.role })
   live columns = [
@@ -43,7 +44,10 @@ pub view People() {
           "name" => <strong>{row.name}</strong>
           "role" => "{row.role}"
           "tabs" => <TabStrip id={row.id}/>
-          else => <button aria-label="Edit {row.name}" on.click={@editing = row.id}>
+          else => <button
+            aria-label="Edit {row.name}"
+            on.click={@editing = desk.fair.people.get(row.id).map(person => (row.id, person))}
+          >
             <Icon name={icons.pencil}/>"Edit"
           </button>
         }
@@ -52,7 +56,7 @@ pub view People() {
     <data_table.Footer table={@table}/>
   </section>
   if @is_pasting { <PasteDialog on.close={@is_pasting = false}/> }
-  if @editing is some(id) and desk.fair.people.get(id) is some(person) {
+  if @editing is some((id, person)) {
     <PersonDialog key={id} id={id} person={person} on.close={@editing = none}/>
   }
 }

@@ -4,6 +4,7 @@ import ../rules/edge { Gate, Spot }
 import ../rules/fair { Person }
 import ../rules/names
 
+// `person` is as they were when the dialog opened.
 pub view PersonDialog(id: Int, person: Person, on.close) {
   var draft = person
 
@@ -11,9 +12,16 @@ pub view PersonDialog(id: Int, person: Person, on.close) {
   var barred = desk.fair.edge.slots.map(slot => slot is :open(zone) and zone.barred.has(id))
 
   // Only what she changes is saved, so that it can't give back what another window has taken away.
-  var original = person
   var was_barred = @barred
   var original_gates = desk.fair.edge.gates()
+  var other_roles = desk.fair.roles.filter((role, _) => role != person.role)
+
+  // A copy from another device may have someone else under this id.
+  live conflict: Text? = match desk.fair.people.get(id) {
+    none => "Another window has removed this person. Tap Cancel to see the list."
+    some(now) if now.name == person.name => none
+    some(_) => "Another window has renamed or replaced this person. Tap Cancel to see the list."
+  }
 
   live specimen = desk.fair.specimen(@draft.role)
   live gates: List<Gate> = desk.fair.edge.gates().filter(gate => @specimen.keeps(gate.spot))
@@ -29,8 +37,8 @@ pub view PersonDialog(id: Int, person: Person, on.close) {
   fn save() {
     desk.change(fair => {
       saved = fair.people.get(id) else return
-      name = if @draft.name == @original.name { saved.name } else { names.tidy(@draft.name) }
-      role = if @draft.role == @original.role { saved.role } else { @draft.role }
+      name = if @draft.name == person.name { saved.name } else { names.tidy(@draft.name) }
+      role = if @draft.role == person.role { saved.role } else { @draft.role }
       fair.set_person(id, Person { name, role })
       for gate in fair.edge.gates() {
         spot = original_spot(gate)
@@ -42,7 +50,8 @@ pub view PersonDialog(id: Int, person: Person, on.close) {
   <NameDialog
     title="Edit person"
     name={edit @draft.name}
-    problem={role_problem(@draft.role) else names.problem(@draft.name, :person)}
+    conflict={() => @conflict}
+    problem={() => role_problem(@draft.role, @other_roles) else names.problem(@draft.name, :person)}
     can_remove={true}
     on.save={save()}
     on.remove={desk.change(fair => fair.remove_person(id))}

@@ -6,6 +6,7 @@ import ../rules/names
 
 pub view Roles() {
   var is_adding = false
+  var editing: Int? = none
 
   <section class="work">
     <header>
@@ -21,13 +22,13 @@ pub view Roles() {
         "There are no roles yet. Add one here, or paste in your people with their roles."
       </p>
     }
-    for role, name in desk.fair.roles key role { <RoleCard role={role} name={name}/> }
+    for role, name in desk.fair.roles key role { <RoleCard role={role} name={name} on.edit={@editing = role}/> }
   </section>
   if @is_adding { <RoleDialog role={none} on.close={@is_adding = false}/> }
+  if @editing is some(role) { <RoleDialog key={role} role={role} on.close={@editing = none}/> }
 }
 
-view RoleCard(role: Int, name: Str) {
-  var is_editing = false
+view RoleCard(role: Int, name: Str, on.edit) {
   live specimen = desk.fair.specimen(role)
   live gates = desk.fair.edge.gates()
 
@@ -40,7 +41,7 @@ view RoleCard(role: Int, name: Str) {
         <hgroup>
           <h3>{name}</h3><p>{desk.fair.headcount(role).with_noun("person", "people")}</p>
         </hgroup>
-        <button aria-label="Edit {name}" on.click={@is_editing = true}>
+        <button aria-label="Edit {name}" on.click={on.edit()}>
           <Icon name={icons.pencil}/>"Edit"
         </button>
       </header>
@@ -58,13 +59,21 @@ view RoleCard(role: Int, name: Str) {
       </div>
     </div>
   </article>
-  if @is_editing { <RoleDialog role={role} on.close={@is_editing = false}/> }
 }
 
 // Changes a role, or adds one if `role` is none.
 view RoleDialog(role: Int?, on.close) {
   var name: Text = if role is some(id) { desk.fair.roles.get(id) else "" } else { "" }
   var heir: Int? = none
+  var original_roles = desk.fair.roles
+
+  // A copy from another device may have another role under this id.
+  fn conflict() -> Text? {
+    id = try role
+    now = desk.fair.roles.get(id) else return "Another window has removed this role. Tap Cancel to see it."
+    if now == @original_roles.get(id) { return none }
+    "Another window has renamed or replaced this role. Tap Cancel to see it."
+  }
 
   live taken = desk.fair.roles.filter((id, _) => id != role).values()
   live is_in_use = role is some(id) and desk.fair.headcount(id) > 0
@@ -80,7 +89,8 @@ view RoleDialog(role: Int?, on.close) {
   <NameDialog
     title={if role is none { "New role" } else { "Edit role" }}
     name={edit @name}
-    problem={role_problem(@heir) else names.problem(@name, :role, taken: @taken)}
+    conflict={() => conflict()}
+    problem={() => role_problem(@heir, @original_roles) else names.problem(@name, :role, taken: @taken)}
     can_remove={role is not none and not @is_in_use}
     on.save={save()}
     on.remove={if role is some(id) { desk.change(fair => fair.remove_role(id)) }}

@@ -18,9 +18,9 @@ pub view ZoneDialog(spot: Spot, on.close) {
     or desk.fair.edge.slots[spot] is :retired(_)
     or spot >= desk.fair.format.spots
 
-  live problem: Text? = if @is_stale {
-    "Another window has changed this spot. Tap Cancel to see it."
-  } else if not @symbols.has(@draft.symbol) {
+  live conflict: Text? = if @is_stale { "Another window has changed this spot. Tap Cancel to see it." } else { none }
+
+  live problem: Text? = if not @symbols.has(@draft.symbol) {
     "Another window has taken that symbol. Choose another."
   } else {
     names.problem(@draft.name, :zone, taken: @taken)
@@ -38,7 +38,8 @@ pub view ZoneDialog(spot: Spot, on.close) {
   <NameDialog
     title="Zone in spot {spot + 1}"
     name={edit @draft.name}
-    problem={@problem}
+    conflict={() => @conflict}
+    problem={() => @problem}
     can_remove={@zone is not none and not @is_stale}
     on.save={save()}
     on.remove={desk.change(fair => fair.remove_zone(spot))}
