@@ -89,6 +89,7 @@ test "a role's dialog leaves alone the role that a copy has put in its place" {
   first.click("Edit Treasurer")
   open_file(second, saved)
   second.click("Replace")
+  expect first.is_visible(role(:alert))
   first.click(each("Save", "Remove"))
   go_to(second, "Roles")
   expect second.texts(css("article h3")).last() == "Steward"

@@ -19,8 +19,8 @@ pub fn key(name: Str) -> Text { unicode.name_key(tidy(name)) }
 
 pub fn are_alike(a: Str, b: Str) -> Bool { key(a) == key(b) }
 
-// This also takes all apostrophes as one, and leaves out invisible marks, since a list of people has
-// been through other keyboards and programs.
+// This also takes all apostrophes as one, and leaves out invisible marks, since a list of people
+// has been through other keyboards and programs.
 pub fn person_key(name: Str) -> Text {
   visible = unicode.split_where(name, unicode.is_default_ignorable).join("")
   key(visible).replace("‘", "'").replace("’", "'").replace("ʼ", "'")

@@ -22,10 +22,14 @@ pub view Roles() {
         "There are no roles yet. Add one here, or paste in your people with their roles."
       </p>
     }
-    for role, name in desk.fair.roles key role { <RoleCard role={role} name={name} on.edit={@editing = role}/> }
+    for role, name in desk.fair.roles key role {
+      <RoleCard role={role} name={name} on.edit={@editing = role}/>
+    }
   </section>
   if @is_adding { <RoleDialog role={none} on.close={@is_adding = false}/> }
-  if @editing is some(role) { <RoleDialog key={role} role={role} on.close={@editing = none}/> }
+  if @editing is some(role) {
+    <RoleDialog key={role} role={role} on.close={@editing = none}/>
+  }
 }
 
 view RoleCard(role: Int, name: Str, on.edit) {
@@ -70,7 +74,8 @@ view RoleDialog(role: Int?, on.close) {
   // A copy from another device may have another role under this id.
   fn conflict() -> Text? {
     id = try role
-    now = desk.fair.roles.get(id) else return "Another window has removed this role. Tap Cancel to see it."
+    now = desk.fair.roles.get(id)
+      else return "Another window has removed this role. Tap Cancel to see it."
     if now == @original_roles.get(id) { return none }
     "Another window has renamed or replaced this role. Tap Cancel to see it."
   }
@@ -89,8 +94,10 @@ view RoleDialog(role: Int?, on.close) {
   <NameDialog
     title={if role is none { "New role" } else { "Edit role" }}
     name={edit @name}
-    conflict={() => conflict()}
-    problem={() => role_problem(@heir, @original_roles) else names.problem(@name, :role, taken: @taken)}
+    conflict={conflict}
+    problem={
+      () => role_problem(@heir, @original_roles) else names.problem(@name, :role, taken: @taken)
+    }
     can_remove={role is not none and not @is_in_use}
     on.save={save()}
     on.remove={if role is some(id) { desk.change(fair => fair.remove_role(id)) }}

@@ -18,7 +18,11 @@ pub view ZoneDialog(spot: Spot, on.close) {
     or desk.fair.edge.slots[spot] is :retired(_)
     or spot >= desk.fair.format.spots
 
-  live conflict: Text? = if @is_stale { "Another window has changed this spot. Tap Cancel to see it." } else { none }
+  live conflict: Text? = if @is_stale {
+    "Another window has changed this spot. Tap Cancel to see it."
+  } else {
+    none
+  }
 
   live problem: Text? = if not @symbols.has(@draft.symbol) {
     "Another window has taken that symbol. Choose another."
