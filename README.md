@@ -33,7 +33,7 @@ Your work is kept in the browser. **Fair** saves it to a file, opens one, or beg
 
 ## The rules that it keeps
 
-These gaps are shared by the rules below. REVIEWS.md has the known bugs.
+These gaps are shared by the rules below. The known faults are under Limits.
 - All but one of the proofs are about the plain functions in site/src/rules. That the page calls them
   for the right person or zone, and draws what they return, is only tested.
 - A *change* is an edit to the fair that's open. Undo, opening a copy and starting afresh replace the
@@ -106,7 +106,7 @@ new season, and the step says why. Gate cards don't hold a zone in place, so rep
   or collect, unless it's lost. A snip names just the tabs that open any such gate, and adds none. A
   pass is only listed to collect if it's a stray (below), or its wearer has left or has another that
   isn't lost, with a tab in the spot of each of their zones.
-- Proved: someone who is allowed in, but has the tab in an old spot, still waits for a new pass.
+- Proved: someone who is allowed in, but only has the tab in an old spot, still waits for a new pass.
 - Proved: recording, scrapping, snipping, collecting or handing in a pass leaves every other recorded
   pass alone. The only other changes that touch the record are a report, taking in a copy's snips and
   reports, and a new season.
@@ -222,23 +222,49 @@ Nothing has been tried on a real printer or tablet, or in a browser other than C
 
 ## Limits
 
+Zones and gate cards:
 - A zone that comes back under another name is a new zone. The old one's tabs don't count as opening
   it, so they aren't listed to snip or refuse, and nothing says to replace the old gate card.
 - Removing a zone forgets its withdrawals, so make them again if you add it back.
+- Gate cards aren't recorded, so the message of a move only reminds you to print them again. Do that
+  too if you undo a move, or open a copy that has the zones in other spots, since an old card may then
+  show another zone's spot. You're only told of that while a recorded pass has a tab in the old spot.
+- A print that was scrapped still holds its zones in place. So a test print can rule out a narrower
+  pass until a new season, though Snip says that no passes are out.
+
+Printing:
+- A reload ends a print's question, so a print that you canceled then counts as worn. Print it again
+  from **Everyone** or **Pick people**.
+- A refuse list that you printed but didn't confirm is never called back. If you then undo the report,
+  it refuses a good pass, and no gate is said to need a new one.
+
+Pasting:
+- Ditto marks in a column before the last can be read as quotes. That merges the lines between two of
+  them into one person, who has the last one's role, and nothing is held back. Write the words out.
+- A Turkish name in capitals can be taken for a new one, as can any other difference that's given above.
+- A fair that was saved before past names were kept only knows the names on its list and on its
+  recorded passes.
+
+Copies and other devices:
+- An old copy gives back the zones and the people that you've removed since, and its question doesn't
+  say so.
+- A pass that was scrapped, collected or handed in comes back if you open a copy that still has it. Its
+  wearer may then have no pass, and not be waiting for one.
 - Two devices can give different passes one number. Those stay separate when a copy is opened, so a
   gate has to go by the name and the role too. If two devices each printed the same pass with the same
-  number, or with none, the two count as one.
+  number, or with none, the two count as one, so a withdrawal asks for just one of them to be snipped.
 - Opening a copy matches unnumbered passes by what's on them now. So one that was snipped on only one
-  side, here or in the copy, is counted twice if it's kept.
+  side, here or in the copy, is counted twice if it's kept. If it's lost, it's always kept, and both
+  have to be handed in before Snip gives the all-clear.
 - Starting afresh forgets the numbers. If you then open an old copy, they go on from that copy's, and
   any that were given out after it was saved come round again. So do those of a print that the page
   says it couldn't save, if you reload without saving a copy and opening it.
-- A pass that was scrapped, collected or handed in comes back if you open a copy that still has it.
-- Gate cards aren't recorded, so the message of a move only reminds you to print them again. Do that
-  too if you undo a move, or open a copy that has the zones in other spots. You're only told of those
-  while a recorded pass has a tab in the old spot.
-- A fair that was saved before past names were kept only knows the names on its list and on its
-  recorded passes.
+
+Dialogs and other windows:
+- If another window removes a zone and adds one with the same symbol, a person's dialog that was open
+  can show the new zone as withdrawn, though saving doesn't withdraw it. Close it and open it again.
+- In a window that has missed another's move of the zones, a tap on the Roles step changes whichever
+  zone is now in that spot. That has only been seen in a test, since Chromium catches up as it wakes.
 - What's typed in a dialog, including a pasted list, is lost if the page is reloaded before it's saved.
 
 ## Where the brief was silent
