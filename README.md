@@ -301,6 +301,7 @@ Dialogs and other windows:
   either side, so is every one with its name and role.
 - A copy is taken to be another version of the fair that's here, so anyone who isn't in it counts as
   no longer on the list. To move to an unrelated fair, start an empty one before you open its copy.
+- A pasted line whose name is "Name" or whose role is "Role", in any case, is skipped as a heading.
 - Pasted roles are only compared without their case or extra spaces. Undo takes back a past name too.
 - If a held line is pasted twice, the second is only offered as a repeat once you've chosen the first.
   Your ticks are cleared when you add.

@@ -13,6 +13,12 @@ test "lists come from spreadsheets, CSV files and mail" {
   expect entries(`Al "Red" Cole ; Vet`) == [`Al "Red" Cole/Vet`]
 }
 
+test "a line whose name is Name or whose role is Role is skipped as a heading, wherever it is" {
+  roster = read("Ann, Vet\nNAME, Vet\nBo, role\nName Smith, Role Model", Fair(), none)
+  expect roster.entries.map(entry => entry.name) == ["Ann", "Name Smith"]
+  expect roster.rejects.is_empty()
+}
+
 test "a quoted cell can hold a line break or a semicolon, and can follow a space" {
   expect entries("\"Ada\nFinch\"\tJudge\nBo\t\"Fair\nBoard\"")
     == ["Ada Finch/Judge", "Bo/Fair Board"]
