@@ -2,6 +2,7 @@ import json
 import test_tabs { BrowserTab, css, open_tab, role }
 import ./helpers { go_to, open_fair, open_file, paste_people, save_copy, spot_tile }
 import ./rules/fair { Fair, Person }
+import ./rules/fixtures { first_new_id, judge }
 import ./rules/sample { sample_fair }
 
 with test_tabs
@@ -115,13 +116,13 @@ type Fate = spared | renamed | replaced | removed
 fn sample_with(person: Str, role_name: Str, zone: Str) -> Fair {
   var fair = sample_fair()
   fair.add_role(role_name)
-  fair.add_person(Person { name: person, role: 0 })
+  fair.add_person(Person { name: person, role: judge })
   fair.add_zone(7, Mark { ..pie_tent, name: zone })
   fair
 }
 
 fn after(fate: Fate) -> Fair {
-  (treasurer, ada) = (15, 16)
+  (treasurer, ada) = (first_new_id, first_new_id + 1)
   var fair = sample_with("Ada Finch", "Treasurer", "Vault")
   match fate {
     :spared => {
@@ -130,7 +131,7 @@ fn after(fate: Fate) -> Fair {
       fair.set_barred(0, ada, true)
     }
     :renamed => {
-      fair.set_person(ada, Person { name: "Ada Moss", role: 0 })
+      fair.set_person(ada, Person { name: "Ada Moss", role: judge })
       fair.rename_role(treasurer, "Bursar")
       fair.set_mark(7, pie_tent)
     }
@@ -169,7 +170,7 @@ test "a person's dialog still saves once another window has renamed the role tha
   tab = open_fair(fair, "People")
   tab.click("Edit Marisol Okafor")
   tab.type("Name", "Mari Okafor")
-  fair.rename_role(0, "Umpire")
+  fair.rename_role(judge, "Umpire")
   tab.store(:unsent, "fair", json.encode(fair))
   tab.click("Save")
   expect tab.texts(css("tbody tr:first-child :is(td, th)"))[..2] == ["Mari Okafor", "Umpire"]

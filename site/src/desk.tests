@@ -1,6 +1,7 @@
 import json
 import test_tabs { BrowserTab, css, wait }
 import ./helpers { go_to, open_fair, spot_tile }
+import ./rules/fixtures { marisol, printed_unnumbered, walt }
 import ./rules/marks { Mark }
 
 with test_tabs
@@ -21,11 +22,9 @@ test "whatever she does is saved at once, and is one step to undo" {
     ("Snip", "Collected: Walt Lindqvist"),
   )
 
-  var before = sample_fair()
-  printed = before.passes()
-  before.note_batch(printed)
-  before.set_barred(0, printed[0].wearer, true)
-  before.remove_person(printed[1].wearer)
+  var before = printed_unnumbered(sample_fair())
+  before.set_barred(0, marisol, true)
+  before.remove_person(walt)
 
   tab = open_fair(before, step)
   if control == "Name of the fair" {

@@ -4,6 +4,7 @@ import ./helpers {
   previewed, print_new_lists, print_waiting, remove_zone, report_lost, save_copy, sheets_count,
   snip_list, spot_tile, tick, waiting, withdraw,
 }
+import ./rules/fixtures { printed_unnumbered }
 
 with test_tabs
 
@@ -294,7 +295,7 @@ test "a yes only ever wipes the fair that she was asked about" {
   (wipe, is_heard) = (each(Wipe.all), each(true, false))
   var elsewhere = sample_fair()
   if each(true, false) {
-    elsewhere.note_batch(elsewhere.passes())
+    elsewhere = printed_unnumbered(elsewhere)
   } else {
     elsewhere.remove_zone(0)
   }

@@ -1,13 +1,12 @@
 import test_tabs { css, open_blank_tab, wait }
 import ../helpers { go_to, is_within, open_fair }
 import ../rules/fair { Person }
+import ../rules/fixtures { vendor }
 import ../rules/marks { Symbol }
 import ../rules/numbering
 import ../rules/sample { sample_fair }
 
 with test_tabs
-
-const vendor = 9
 
 test "an empty list says so, under its zone's name and symbol and the time that it's printed" {
   tab = open_blank_tab()

@@ -1,45 +1,30 @@
 import ./fair { Person }
+import ./fixtures { first_new_id, judge, marisol, printed_unnumbered }
 import ./marks { Mark }
 import ./numbering
 import ./sample { sample_fair }
 import ./symbol_choice
-
-// These are ids in the sample.
-const judge = 0
-const marisol = 1
-
-fn print_waiting(edit fair: Fair) {
-  for due in fair.passes() {
-    if needs_printing(fair, due) { fair.note_printed(due) }
-  }
-}
-
-fn printed_fair() -> Fair {
-  var fair = sample_fair()
-  print_waiting(edit fair)
-  fair
-}
 
 fn waiting(fair: Fair) -> Int { fair.passes().count(due => needs_printing(fair, due)) }
 
 fn remedies(fair: Fair) -> List<Remedy> { list(fair).map(chore => chore.remedy) }
 
 test "losing a zone takes scissors, and no printer" {
-  var fair = printed_fair()
+  var fair = printed_unnumbered(sample_fair())
   fair.set_admitted(2, judge, false)
   expect remedies(fair) == [:snip([2]), :snip([2])] and waiting(fair) == 0
 }
 
 test "gaining a zone takes a new pass, and then the old one is collected" {
-  var fair = printed_fair()
+  var fair = printed_unnumbered(sample_fair())
   fair.set_admitted(3, judge, true)
   expect remedies(fair).is_empty() and waiting(fair) == 2
-  print_waiting(edit fair)
+  fair = printed_unnumbered(fair)
   expect remedies(fair) == [:collect_replaced, :collect_replaced]
 }
 
 test "a new name takes a new pass, and someone who leaves gives theirs back" {
-  var fair = printed_fair()
+  var fair = printed_unnumbered(sample_fair())
   fair.set_person(marisol, Person { name: "Mari Okafor", role: judge })
   expect waiting(fair) == 1
   fair.remove_person(marisol)
@@ -47,15 +32,15 @@ test "a new name takes a new pass, and someone who leaves gives theirs back" {
 }
 
 test "a removed zone's tabs open nothing, so they can stay" {
-  var fair = printed_fair()
+  var fair = printed_unnumbered(sample_fair())
   fair.remove_zone(0)
   expect remedies(fair).is_empty() and waiting(fair) == 0
 }
 
 test "someone with two passes has each of them dealt with in turn" {
-  var fair = printed_fair()
+  var fair = printed_unnumbered(sample_fair())
   fair.set_admitted(3, judge, true)
-  print_waiting(edit fair)
+  fair = printed_unnumbered(fair)
   fair.remove_person(marisol)
   chore = list(fair)[0]
   chore.finish(edit fair)
@@ -65,9 +50,9 @@ test "someone with two passes has each of them dealt with in turn" {
 }
 
 test "a pass that's snipped down to another's tabs is still a second pass" {
-  var fair = printed_fair()
+  var fair = printed_unnumbered(sample_fair())
   fair.set_admitted(3, judge, true)
-  print_waiting(edit fair)
+  fair = printed_unnumbered(fair)
   fair.set_admitted(3, judge, false)
   for chore in list(fair) { chore.finish(edit fair) }
   fair.remove_person(marisol)
@@ -85,7 +70,7 @@ test "a lost pass is nobody's, and is never to snip or collect" {
 }
 
 test "an old pass isn't collected once its replacement is lost" {
-  var fair = printed_fair()
+  var fair = printed_unnumbered(sample_fair())
   fair.set_person(marisol, Person { name: "Mari Okafor", role: judge })
   due = fair.passes()[0]
   replacement = numbering.issue(edit fair, [due])[0]
@@ -94,7 +79,7 @@ test "an old pass isn't collected once its replacement is lost" {
   expect remedies(fair).is_empty() and waiting(fair) == 1
 }
 
-type Id = Int where 0 <= it < 15
+type Id = Int where 0 <= it < first_new_id
 
 type Event =
   | add(Spot)
@@ -105,7 +90,7 @@ type Event =
   | print
 
 test "once the chores are done, the paper opens exactly the right gates" (events: List<Event>) {
-  var fair = printed_fair()
+  var fair = printed_unnumbered(sample_fair())
   for event in events {
     match event {
       :add(spot) => {
@@ -116,11 +101,11 @@ test "once the chores are done, the paper opens exactly the right gates" (events
       :admit(spot, role, is_admitted) => fair.set_admitted(spot, role, is_admitted)
       :bar(spot, id, is_barred) => fair.set_barred(spot, id, is_barred)
       :leave(id) => fair.remove_person(id)
-      :print => print_waiting(edit fair)
+      :print => fair = printed_unnumbered(fair)
     }
   }
 
-  print_waiting(edit fair)
+  fair = printed_unnumbered(fair)
   for chore in list(fair) { chore.finish(edit fair) }
   expect list(fair).is_empty() and waiting(fair) == 0
   for paper in fair.worn {

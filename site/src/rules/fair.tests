@@ -1,10 +1,5 @@
+import ./fixtures { first_new_id, judge, marisol, vendor, walt }
 import ./sample { sample_fair }
-
-// These are ids in the sample.
-const judge = 0
-const marisol = 1
-const walt = 2
-const vendor = 9
 
 fn zones_of(fair: Fair, id: Int) -> Text {
   (fair.pass_for(id) else panic("no such person")).zones_text()
@@ -48,7 +43,8 @@ test "a fair reads back as it was saved, unless it breaks a rule" {
 
 test "a file can't let in a role that has yet to be added" {
   saved = json.encode(sample_fair())
-  expect json.try_decode<Fair>(saved.replace(`"roles":[3,9]`, `"roles":[3,9,15]`)) is none
+  forged = saved.replace(`"roles":[3,9]`, `"roles":[3,9,` + "{first_new_id}]")
+  expect json.try_decode<Fair>(forged) is none
 }
 
 // This was saved before past names and strays were. Gus has left, and his pass is still out.

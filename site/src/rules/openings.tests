@@ -1,8 +1,8 @@
 import ./chores
 import ./copies
 import ./fair { Fair, Person }
+import ./fixtures { printed }
 import ./marks { Mark }
-import ./numbering
 import ./pass { Format }
 import ./refusals
 
@@ -58,10 +58,7 @@ fn happen(edit fair: Fair, edit saved: Fair, event: Event) {
     :withdraw(place, who) => for gate in fair.edge.gates() {
       if place_of(gate.mark) == place { fair.set_barred(gate.spot, who, true) }
     }
-    :print => {
-      due = fair.passes().filter(it => chores.needs_printing(fair, it))
-      numbering.issue(edit fair, due)
-    }
+    :print => fair = printed(fair)
     :lose(pick) => if not fair.worn.is_empty() {
       fair.note_lost(copy fair.worn[Int(pick) % fair.worn.size])
     }

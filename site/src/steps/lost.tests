@@ -5,16 +5,10 @@ import ../helpers {
   reprint, tick, withdraw,
 }
 import ../rules/fair { Fair, Person }
-import ../rules/numbering
+import ../rules/fixtures { printed }
 import ../rules/sample { sample_fair }
 
 with test_tabs
-
-fn printed(take fair: Fair) -> Fair {
-  due = fair.passes()
-  numbering.issue(edit fair, due)
-  fair
-}
 
 fn numbers_in(tab: BrowserTab, part: Str) -> List<Text> {
   tab.texts(css("{part} tbody tr > :first-child"))

@@ -2,6 +2,7 @@ import json
 import test_tabs { BrowserTab, css, in_row }
 import ../helpers { go_to, is_within, name_zone, open_fair, open_step, paste_people, print_waiting }
 import ../rules/fair { Person }
+import ../rules/fixtures { first_new_id, judge }
 import ../rules/marks { Mark }
 import ../rules/sample { sample_fair }
 
@@ -216,8 +217,8 @@ test "a tab that slept through a removal doesn't bring that person back" {
   tab = open_step("People")
   paste_people(tab, "Ada Finch, Judge")
   var elsewhere = sample_fair()
-  elsewhere.add_person(Person { name: "Ada Finch", role: 0 })
-  elsewhere.remove_person(15)
+  elsewhere.add_person(Person { name: "Ada Finch", role: judge })
+  elsewhere.remove_person(first_new_id)
   tab.store(:unsent, "fair", json.encode(elsewhere), is_heard: false)
   tab.click("Add 1 person")
   expect tab.stored(:unsent, "fair") == json.encode(elsewhere)

@@ -2,11 +2,12 @@ import json
 import random
 import test_tabs { BoundingBox, BrowserTab, css, open_tab, wait }
 import ../helpers {
-  go_to, is_within, on_sheets, reprint, sheets_count, open_fair, open_step, paste_people, open_file,
-  pixels_per_mm, print_waiting, remove_zone, report_lost, save_copy, snip_list, spot_tile,
+  go_to, is_within, on_sheets, open_fair, open_file, open_step, paste_people, pixels_per_mm,
+  print_waiting, remove_zone, report_lost, reprint, save_copy, sheets_count, snip_list, spot_tile,
   tab_words, waiting,
 }
 import ../rules/fair { Fair, Person }
+import ../rules/fixtures { judge, printed, printed_unnumbered }
 import ../rules/marks { Symbol }
 import ../rules/sample { sample_fair }
 
@@ -51,9 +52,8 @@ fn is_on_face(words: BoundingBox, cut: BoundingBox) -> Bool {
 
 test "as a browser draws them, awkward names stay clear of the cuts" {
   // These are vowel signs, which have no width of their own. Only a saved fair can have so many.
-  var fair = sample_fair()
-  fair.note_batch(fair.passes())
-  fair.add_person(Person { name: "\u{941}".repeat(40), role: 0 })
+  var fair = printed_unnumbered(sample_fair())
+  fair.add_person(Person { name: "\u{941}".repeat(40), role: judge })
   tab = open_fair(fair, "Print")
   awkward = [
     "W".repeat(70),
@@ -319,8 +319,7 @@ test "the copies of an unnumbered pass share one entry on the Snip list" {
 }
 
 fn sleep_through_a_print(tab: BrowserTab) {
-  var elsewhere = sample_fair()
-  for paper in elsewhere.passes() { elsewhere.note_printed(paper) }
+  elsewhere = printed_unnumbered(sample_fair())
   tab.store(:unsent, "fair", json.encode(elsewhere), is_heard: false)
 }
 
@@ -341,9 +340,8 @@ test "a tab that slept through a print can't scrap it" {
 
 test "a tab that slept through a print doesn't print its numbers again" {
   tab = open_step("Print")
-  var elsewhere = sample_fair()
-  numbering.issue(edit elsewhere, sample_fair().passes())
-  elsewhere.add_person(Person { name: "Ann Lee", role: 0 })
+  var elsewhere = printed(sample_fair())
+  elsewhere.add_person(Person { name: "Ann Lee", role: judge })
   tab.store(:unsent, "fair", json.encode(elsewhere), is_heard: false)
   print_by(tab, each(Way.all))
   expect sheets_count(tab, 11, 21)

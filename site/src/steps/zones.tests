@@ -4,6 +4,7 @@ import ../helpers {
   gates_in_need, go_to, name_zone, on_sheets, open_fair, previewed, print_waiting, remove_zone,
   report_lost, reprint, spot_tile, tab_words, withdraw,
 }
+import ../rules/fixtures { printed_unnumbered }
 import ../rules/sample { sample_fair }
 
 with test_tabs
@@ -297,8 +298,7 @@ test "a tab that slept through a print can't move the zones that were printed" {
   var elsewhere = sample_fair()
   for spot in [1, 4] { elsewhere.remove_zone(spot) }
   tab = open_fair(elsewhere, "Zones")
-  papers = elsewhere.passes()
-  elsewhere.note_batch(papers)
+  elsewhere = printed_unnumbered(elsewhere)
   tab.store(:unsent, "fair", json.encode(elsewhere), is_heard: false)
   tab.click(five_spots)
   expect tab.stored(:unsent, "fair") == json.encode(elsewhere)
