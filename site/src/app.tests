@@ -1,5 +1,5 @@
 import test_tabs { css, open_tab }
-import ./helpers { go_to, name_zone, paste_people, previewed, print_waiting, tab_words }
+import ./helpers { add_person, go_to, name_zone, previewed, print_waiting, tab_words }
 
 with test_tabs
 
@@ -17,8 +17,7 @@ test "every step fits the screen with the longest names, and its buttons are big
   tab = open_tab("/")
   tab.click("12 spots 180 × 85 mm")
   name_zone(tab, 12, "W".repeat(28))
-  paste_people(tab, "{"W".repeat(70)}, {"M".repeat(32)}")
-  tab.click("Add 1 person")
+  add_person(tab, "{"W".repeat(70)}, {"M".repeat(32)}")
   for width in [390, 768, 1024] {
     tab.resize(width, 900)
     for step in Step.all {

@@ -1,6 +1,8 @@
-import json
 import test_tabs { BrowserTab, css, open_tab, role }
-import ./helpers { go_to, open_fair, open_file, paste_people, save_copy, spot_tile }
+import ./helpers {
+  add_person, add_role, go_to, has_saved, open_fair, open_file, save_copy, save_elsewhere,
+  spot_tile,
+}
 import ./rules/fair { Fair, Person }
 import ./rules/fixtures { first_new_id, judge }
 import ./rules/sample { sample_fair }
@@ -29,12 +31,12 @@ test "a zone's dialog can save or remove just while its spot has the zone that i
   tab = open_fair(sample_fair(), "Zones")
   tab.click(spot_tile(spot + 1))
   tab.type("Name", "Vault")
-  tab.store(:unsent, "fair", json.encode(elsewhere))
+  save_elsewhere(tab, elsewhere)
   tab.click("Save")
   if elsewhere == sample_fair() {
     expect tab.has_text(spot_tile(spot + 1), "Vault")
   } else {
-    expect tab.stored(:unsent, "fair") == json.encode(elsewhere)
+    expect has_saved(tab, elsewhere)
     expect tab.has_text(role(:alert), "Another window") and not tab.is_visible("Remove")
   }
 }
@@ -47,29 +49,17 @@ test "no dialog closes as if it had moved people to a role that has gone" {
   tab.click(button)
   tab.type(css("dialog select"), "Guest")
   fair.remove_role(guest)
-  tab.store(:unsent, "fair", json.encode(fair))
+  save_elsewhere(tab, fair)
   tab.click("Save")
   expect tab.texts(role(:alert)) == ["Another window has removed that role. Tap Cancel to see it."]
 }
 
-fn add_vendor(tab: BrowserTab, name: Str) {
-  paste_people(tab, "{name}, Vendor")
-  tab.click("Add 1 person")
-}
-
-fn add_role(tab: BrowserTab, name: Str) {
-  go_to(tab, "Roles")
-  tab.click("Add a role")
-  tab.type("Name", name)
-  tab.click("Save")
-}
-
 test "a person's dialog leaves alone whoever a copy has put in their place" {
   (first, second) = (open_tab("/"), open_tab("/"))
-  add_vendor(first, "Bob Stone")
+  add_person(first, "Bob Stone, Vendor")
   saved = save_copy(first)
   first.click("Undo")
-  add_vendor(first, "Ada Finch")
+  add_person(first, "Ada Finch, Vendor")
   first.click("Edit Ada Finch")
   open_file(second, saved)
   second.click("Replace")
@@ -152,15 +142,15 @@ test "a dialog acts just while what it's about is still there, and otherwise say
     tab.type("Name", "Changed")
   }
 
-  elsewhere = json.encode(after(fate))
-  tab.store(:unsent, "fair", elsewhere, is_heard: is_heard)
+  elsewhere = after(fate)
+  save_elsewhere(tab, elsewhere, is_heard: is_heard)
 
   // A zone's dialog takes its Remove button away.
   if errand is not :remove_zone or tab.is_visible("Remove") { tab.click(errand.deed) }
   if fate is :spared {
-    expect tab.stored(:unsent, "fair") != elsewhere and tab.count(css("dialog")) == 0
+    expect not has_saved(tab, elsewhere) and tab.count(css("dialog")) == 0
   } else {
-    expect tab.stored(:unsent, "fair") == elsewhere
+    expect has_saved(tab, elsewhere)
     expect tab.has_text(css("dialog [role=alert]"), "Another window has")
   }
 }
@@ -171,7 +161,7 @@ test "a person's dialog still saves once another window has renamed the role tha
   tab.click("Edit Marisol Okafor")
   tab.type("Name", "Mari Okafor")
   fair.rename_role(judge, "Umpire")
-  tab.store(:unsent, "fair", json.encode(fair))
+  save_elsewhere(tab, fair)
   tab.click("Save")
   expect tab.texts(css("tbody tr:first-child :is(td, th)"))[..2] == ["Mari Okafor", "Umpire"]
 }

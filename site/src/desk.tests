@@ -1,12 +1,9 @@
-import json
 import test_tabs { BrowserTab, css, wait }
-import ./helpers { go_to, open_fair, spot_tile }
+import ./helpers { go_to, open_fair, saved_fair, spot_tile }
 import ./rules/fixtures { marisol, printed_unnumbered, walt }
 import ./rules/marks { Mark }
 
 with test_tabs
-
-fn saved_fair(tab: BrowserTab) -> Fair? { json.try_decode<Fair>(try tab.stored(:unsent, "fair")) }
 
 test "whatever she does is saved at once, and is one step to undo" {
   (step, control) = each(

@@ -1,7 +1,8 @@
 import test_tabs { BrowserTab, css, open_tab, role, wait }
 import ./helpers {
-  cards_in_doubt, gates_in_need, go_to, lists_shown, name_zone, on_sheets, open_file, paste_people,
-  previewed, print_new_lists, print_waiting, remove_zone, report_lost, save_copy, sheets_count,
+  add_person, begin_season, cards_in_doubt, gates_in_need, go_to, has_saved, lists_shown,
+  load_sample, name_zone, on_sheets, open_file, paste_people, previewed, print_new_lists,
+  print_waiting, remove_person, remove_zone, report_lost, save_copy, save_elsewhere, sheets_count,
   snip_list, spot_tile, tick, waiting, withdraw,
 }
 import ./rules/fixtures { printed_unnumbered }
@@ -84,8 +85,7 @@ test "she can cancel opening an old copy, or forget the passes that it doesn't k
 test "the pass of someone who isn't in the copy is to collect, until a tick or a new season" {
   tab = open_tab("/")
   saved = save_copy(tab)
-  paste_people(tab, "Ada Finch, Judge")
-  tab.click("Add 1 person")
+  add_person(tab, "Ada Finch, Judge")
   print_waiting(tab)
   open_file(tab, saved)
   expect tab.has_text(css("dialog.confirm"), "It doesn’t know of 11 printed passes.")
@@ -93,26 +93,23 @@ test "the pass of someone who isn't in the copy is to collect, until a tick or a
   chore =
     "Ada Finch Collect this pass. The copy that you opened didn’t have this person under this name."
   expect waiting(tab) == "" and snip_list(tab) == [chore]
-  paste_people(tab, "Ben Ott, Judge")
-  tab.click("Add 1 person")
+  add_person(tab, "Ben Ott, Judge")
   tab.reload()
   expect waiting(tab) == "Ben Ott" and snip_list(tab) == [chore]
   if each(true, false) {
-    tab.click("Collected: Ada Finch, 11")
-    wait(1s)
+    tick(tab, "Collected: Ada Finch, 11")
     expect tab.is_visible("Of 10 printed passes, none opens a gate that it shouldn’t.")
   } else {
-    for button in ["Fair", "Begin a new season", "Yes, forget them"] { tab.click(button) }
+    begin_season(tab)
     expect tab.is_visible("No passes are out yet.")
   }
 }
 
 test "a kept pass is snipped as usual, and opening the copy again doesn't double it" {
   tab = open_tab("/")
-  go_to(tab, "People")
-  for button in ["Edit Gus Delacroix", "Cash Office", "Save"] { tab.click(button) }
+  withdraw(tab, "Cash Office", "Gus Delacroix")
   saved = save_copy(tab)
-  for button in ["Edit Gus Delacroix", "Cash Office", "Save"] { tab.click(button) }
+  withdraw(tab, "Cash Office", "Gus Delacroix")
   print_waiting(tab)
   for _ in 0..2 {
     open_file(tab, saved)
@@ -120,8 +117,7 @@ test "a kept pass is snipped as usual, and opening the copy again doesn't double
   }
 
   expect snip_list(tab) == ["Gus Delacroix Snip off Cash Office."]
-  tab.click("Snipped: Gus Delacroix, 8")
-  wait(1s)
+  tick(tab, "Snipped: Gus Delacroix, 8")
   expect tab.is_visible("Of 10 printed passes, none opens a gate that it shouldn’t.")
 }
 
@@ -136,12 +132,12 @@ test "starting afresh warns of the printed passes, and then forgets them" {
 
 test "an old copy can't free a spot that has been printed since" {
   tab = open_tab("/")
-  for button in ["Fair", "Save a copy", "Close"] { tab.click(button) }
+  saved = save_copy(tab)
   name_zone(tab, 8, "Pie Tent")
   go_to(tab, "Roles")
   tab.click("Judge in Pie Tent")
   print_waiting(tab)
-  open_file(tab, tab.downloads()[0].body)
+  open_file(tab, saved)
   expect tab.has_text(css("dialog.confirm"), "It doesn’t know of 10 printed passes.")
   tab.click(each("Keep them", "Forget them"))
   go_to(tab, "Zones")
@@ -151,8 +147,9 @@ test "an old copy can't free a spot that has been printed since" {
 test "opening an old copy warns of the reprints that it doesn't know of" {
   tab = open_tab("/")
   print_waiting(tab)
-  for button in ["Fair", "Save a copy", "Close", "Everyone", "Print 3 sheets"] { tab.click(button) }
-  open_file(tab, tab.downloads()[0].body)
+  saved = save_copy(tab)
+  for button in ["Everyone", "Print 3 sheets"] { tab.click(button) }
+  open_file(tab, saved)
   expect tab.has_text(css("dialog.confirm"), "It doesn’t know of 10 printed passes.")
 }
 
@@ -174,7 +171,8 @@ test "numbers go on from the higher side when a copy is opened, even if that's u
 test "undoing a fresh start goes on from the old fair's numbers" {
   tab = open_tab("/")
   print_waiting(tab)
-  for button in ["Fair", "Load the sample", "Replace", "Undo", "Everyone"] { tab.click(button) }
+  load_sample(tab)
+  for button in ["Undo", "Everyone"] { tab.click(button) }
   expect sheets_count(tab, 11, 20)
   tab.click("Redo")
   expect sheets_count(tab, 1, 10)
@@ -240,7 +238,7 @@ test "a new season frees the retired spots, and everyone needs a pass" {
   tab = open_tab("/")
   print_waiting(tab)
   remove_zone(tab, 1)
-  for button in ["Fair", "Begin a new season", "Yes, forget them"] { tab.click(button) }
+  begin_season(tab)
   expect tab.is_enabled(spot_tile(1))
   go_to(tab, "Print")
   expect tab.count(css(".uncut-pass")) == 10
@@ -248,9 +246,9 @@ test "a new season frees the retired spots, and everyone needs a pass" {
 
 test "nothing forgets the worn passes if she cancels" {
   tab = open_tab("/")
-  for button in ["Fair", "Save a copy", "Close"] { tab.click(button) }
+  saved = save_copy(tab)
   print_waiting(tab)
-  open_file(tab, tab.downloads()[0].body)
+  open_file(tab, saved)
   tab.click("Cancel")
   for button in ["Start an empty fair", "Load the sample", "Begin a new season"] {
     tab.click(button)
@@ -264,8 +262,7 @@ test "nothing forgets the worn passes if she cancels" {
 
 test "a yes doesn't cover the passes that another tab printed while she was being asked" {
   (first, second) = (open_tab("/"), open_tab("/"))
-  for button in ["Fair", "Save a copy", "Close"] { first.click(button) }
-  open_file(first, first.downloads()[0].body)
+  open_file(first, save_copy(first))
   name_zone(second, 8, "Pie Tent")
   go_to(second, "Roles")
   second.click("Judge in Pie Tent")
@@ -302,9 +299,9 @@ test "a yes only ever wipes the fair that she was asked about" {
 
   tab = open_tab("/")
   ask_to(tab, wipe)
-  tab.store(:unsent, "fair", json.encode(elsewhere), is_heard: is_heard)
+  save_elsewhere(tab, elsewhere, is_heard: is_heard)
   tab.click(css("dialog.confirm .danger"))
-  expect tab.stored(:unsent, "fair") == json.encode(elsewhere)
+  expect has_saved(tab, elsewhere)
   expect tab.has_text(css("dialog.confirm"), "Another window has just changed this fair.")
   tab.click(css("dialog.confirm .danger, dialog.confirm .remove"))
   expect tab.count(css("dialog")) == 0
@@ -316,8 +313,7 @@ test "a print that failed here can't scrap the passes in a copy from another dev
   tablet.click("Print 3 sheets")
   expect tablet.is_visible("No, scrap them")
   print_waiting(laptop)
-  for button in ["Fair", "Save a copy"] { laptop.click(button) }
-  open_file(tablet, laptop.downloads()[0].body)
+  open_file(tablet, save_copy(laptop))
   tablet.click("Replace")
   expect not tablet.is_visible("No, scrap them")
 }
@@ -326,13 +322,9 @@ test "a copy takes the worn passes, the withdrawals and the retired spots to ano
   tab = open_tab("/")
   print_waiting(tab)
   remove_zone(tab, 3)
-  go_to(tab, "People")
-  for button in ["Edit Gus Delacroix", "Cash Office", "Save", "Fair", "Save a copy"] {
-    tab.click(button)
-  }
-
+  withdraw(tab, "Cash Office", "Gus Delacroix")
   phone = open_tab("/", browser: "phone")
-  open_file(phone, tab.downloads()[0].body)
+  open_file(phone, save_copy(tab))
   phone.click("Replace")
   expect phone.texts(spot_tile(3)) == ["3 Retired Barns tabs may still be worn"]
   go_to(phone, "Snip")
@@ -356,8 +348,7 @@ test "a copy takes the lost passes to another device, where their gates need new
 
 test "a copy takes the past names to another device" {
   (tab, phone) = (open_tab("/"), open_tab("/", browser: "phone"))
-  go_to(tab, "People")
-  for button in ["Edit Gus Delacroix", "Remove"] { tab.click(button) }
+  remove_person(tab, "Gus Delacroix")
   open_file(phone, save_copy(tab))
   phone.click("Replace")
   paste_people(phone, "Gus Delacroix, Vendor")

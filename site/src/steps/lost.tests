@@ -1,8 +1,7 @@
-import json
 import test_tabs { BrowserTab, css, wait }
 import ../helpers {
-  gates_in_need, go_to, lists_shown, on_sheets, open_fair, open_step, print_waiting, report_lost,
-  reprint, tick, withdraw,
+  gates_in_need, go_to, lists_shown, on_sheets, open_fair, open_step, print_waiting, remove_person,
+  report_lost, reprint, save_elsewhere, tick, withdraw,
 }
 import ../rules/fair { Fair, Person }
 import ../rules/fixtures { printed }
@@ -70,7 +69,7 @@ test "a tab that slept through a report can't collect that pass off the record" 
   fair.remove_person(paper.wearer)
   tab = open_fair(fair, "Snip")
   fair.note_lost(paper)
-  tab.store(:unsent, "fair", json.encode(fair), is_heard: false)
+  save_elsewhere(tab, fair, is_heard: false)
   tick(tab, "Collected: Gus Delacroix, 8")
   expect numbers_in(tab, ".lost") == ["8"]
 }
@@ -134,8 +133,7 @@ test "the lists go by the tabs as they were printed and since snipped" {
   go_to(tab, "Roles")
   tab.click("Vendor in Stage")
   for number in ["7", "8"] { report_lost(tab, number) }
-  go_to(tab, "People")
-  for button in ["Edit Gus Delacroix", "Remove"] { tab.click(button) }
+  remove_person(tab, "Gus Delacroix")
   expect gates_in_need(tab) == vendor_gates and tab.is_visible("Nothing to snip")
   expect on_sheets(tab) == ["11 Priya Raman"]
   both = "7, Priya Raman, Vendor, {gus}"
@@ -187,7 +185,7 @@ test "a tab that slept through a report prints it, even from the browser's menu"
   tab = open_fair(fair, "Print")
   tab.click("All refuse lists")
   fair.note_lost(copy fair.worn[7])
-  tab.store(:unsent, "fair", json.encode(fair), is_heard: false)
+  save_elsewhere(tab, fair, is_heard: false)
   for is_printing in [true, false] { tab.set_printing(is_printing) }
   expect tab.count(css(".refusal")) == 3
   tab.click("Yes, all good")

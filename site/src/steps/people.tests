@@ -1,6 +1,8 @@
-import json
 import test_tabs { BrowserTab, css, in_row }
-import ../helpers { go_to, is_within, name_zone, open_fair, open_step, paste_people, print_waiting }
+import ../helpers {
+  add_person, begin_season, go_to, has_saved, is_within, name_zone, open_fair, open_step,
+  paste_people, print_waiting, remove_person, rename_person, save_elsewhere, set_role, withdraw,
+}
 import ../rules/fair { Person }
 import ../rules/fixtures { first_new_id, judge }
 import ../rules/marks { Mark }
@@ -41,15 +43,14 @@ test "a namesake can be added on purpose, and Escape doesn't lose the list" {
 
 test "an old list doesn't bring back someone who was removed" {
   tab = open_step("People")
-  for button in ["Edit Gus Delacroix", "Remove"] { tab.click(button) }
+  remove_person(tab, "Gus Delacroix")
   paste_people(tab, "Gus Delacroix, Vendor")
   expect tab.texts(css("dialog .primary")) == ["Add 0 people"]
 }
 
 test "another apostrophe or an invisible mark doesn't bring back someone who was removed" {
   tab = open_step("People")
-  paste_people(tab, "Sean O'Neil, Fair Board")
-  tab.click("Add 1 person")
+  add_person(tab, "Sean O'Neil, Fair Board")
   paste_people(tab, "Sean O’Neil, Fair Board")
   expect tab.is_visible("Also add 1 repeated name") and tab.is_disabled("Add 0 people")
   for button in ["Close", "Edit Sean O'Neil", "Remove"] { tab.click(button) }
@@ -73,36 +74,22 @@ test "another apostrophe or an invisible mark doesn't bring back someone who was
 
 test "a zone that's withdrawn from one person stays so when their role changes" {
   tab = open_step("People")
-  tab.click("Edit Gus Delacroix")
-  tab.click("Cash Office")
-  tab.click("Save")
+  withdraw(tab, "Cash Office", "Gus Delacroix")
   expect zones_of(tab, "Gus Delacroix") == "Main Gate, Food Court"
   expect zones_of(tab, "Priya Raman") == "Main Gate, Food Court, Cash Office"
-  tab.click("Edit Gus Delacroix")
-  tab.type(css("dialog select"), "Fair Board")
-  tab.click("Save")
+  set_role(tab, "Gus Delacroix", "Fair Board")
   expect zones_of(tab, "Gus Delacroix")
     == "Main Gate, Show Ring, Barns, Food Court, Stage, Night Camp"
 }
 
-fn toggle_zone(tab: BrowserTab, name: Str, zone: Str) {
-  for button in ["Edit {name}", zone, "Save"] { tab.click(button) }
-}
-
-fn set_role(tab: BrowserTab, name: Str, role: Str) {
-  tab.click("Edit {name}")
-  tab.type(css("dialog select"), role)
-  tab.click("Save")
-}
-
 test "a withdrawal outlasts a zone's new name, a print and a new season" {
   tab = open_step("People")
-  toggle_zone(tab, "Gus Delacroix", "Cash Office")
+  withdraw(tab, "Cash Office", "Gus Delacroix")
   name_zone(tab, 6, "Vault")
   go_to(tab, "Roles")
   for _ in 0..2 { tab.click("Vendor in Vault") }
   print_waiting(tab)
-  for button in ["Fair", "Begin a new season", "Yes, forget them"] { tab.click(button) }
+  begin_season(tab)
   tab.reload()
   go_to(tab, "People")
   expect zones_of(tab, "Gus Delacroix") == "Main Gate, Food Court"
@@ -111,7 +98,7 @@ test "a withdrawal outlasts a zone's new name, a print and a new season" {
 
 test "a withdrawal outlasts a spell in a role without that zone, until it's tapped again" {
   tab = open_step("People")
-  toggle_zone(tab, "Gus Delacroix", "Cash Office")
+  withdraw(tab, "Cash Office", "Gus Delacroix")
   set_role(tab, "Gus Delacroix", "Performer")
   expect zones_of(tab, "Gus Delacroix") == "Main Gate, Food Court, Stage"
   tab.click("Edit Gus Delacroix")
@@ -119,7 +106,7 @@ test "a withdrawal outlasts a spell in a role without that zone, until it's tapp
   expect tab.texts(css("dialog [aria-pressed=false]")) == ["Cash Office"]
   tab.click("Save")
   expect zones_of(tab, "Gus Delacroix") == "Main Gate, Food Court"
-  toggle_zone(tab, "Gus Delacroix", "Cash Office")
+  withdraw(tab, "Cash Office", "Gus Delacroix")
   expect zones_of(tab, "Gus Delacroix") == "Main Gate, Food Court, Cash Office"
 }
 
@@ -127,7 +114,7 @@ test "saving a name keeps the role and the withdrawal that another tab has given
   (first, second) = (open_step("People"), open_step("People"))
   first.click("Edit June Abernathy")
   first.type("Name", "June Moss")
-  toggle_zone(second, "June Abernathy", "Cash Office")
+  withdraw(second, "Cash Office", "June Abernathy")
   set_role(second, "June Abernathy", "Vendor")
   first.click("Save")
   expect zones_of(first, "June Moss") == "Main Gate, Food Court"
@@ -145,7 +132,7 @@ test "a tap in a person's dialog follows its zone when another tab moves it" {
   elsewhere.set_format(:pocket)
   elsewhere.set_mark(1, Mark { name: "Vault", symbol: :crown, ink: :orange })
   is_heard = each(true, false)
-  tab.store(:unsent, "fair", json.encode(elsewhere), is_heard: is_heard)
+  save_elsewhere(tab, elsewhere, is_heard: is_heard)
   if is_heard {
     expect tab.texts(css("dialog [aria-pressed=false]")) == ["Vault", "Night Camp"]
   }
@@ -158,11 +145,10 @@ const gus_is_held = "Gus Delacroix as Vendor. No longer on the list."
 
 test "a name that the fair has or has had is held back with its reason, until she chooses it" {
   tab = open_step("People")
-  for button in ["Edit Gus Delacroix", "Remove", "Edit Bo Yi"] { tab.click(button) }
-  tab.type("Name", "Bo Yee")
-  tab.click("Save")
+  remove_person(tab, "Gus Delacroix")
+  rename_person(tab, "Bo Yi", "Bo Yee")
   set_role(tab, "June Abernathy", "Vendor")
-  for button in ["Fair", "Begin a new season", "Yes, forget them"] { tab.click(button) }
+  begin_season(tab)
   tab.reload()
   paste_people(tab, """
     Gus Delacroix, Vendor
@@ -199,7 +185,7 @@ test "a name's second line makes no role, and Undo takes back a pasted name" {
 
 test "a tick stays with its line as the list is edited, and only counts once" {
   tab = open_step("People")
-  for button in ["Edit Gus Delacroix", "Remove"] { tab.click(button) }
+  remove_person(tab, "Gus Delacroix")
   paste_people(tab, "Gus Delacroix, Vendor")
   for button in ["Add 1 person", "Add 0 people", "Add 1 person"] {
     tab.click(gus_is_held)
@@ -219,9 +205,9 @@ test "a tab that slept through a removal doesn't bring that person back" {
   var elsewhere = sample_fair()
   elsewhere.add_person(Person { name: "Ada Finch", role: judge })
   elsewhere.remove_person(first_new_id)
-  tab.store(:unsent, "fair", json.encode(elsewhere), is_heard: false)
+  save_elsewhere(tab, elsewhere, is_heard: false)
   tab.click("Add 1 person")
-  expect tab.stored(:unsent, "fair") == json.encode(elsewhere)
+  expect has_saved(tab, elsewhere)
   expect tab.texts(css(".held label")) == ["Ada Finch as Judge. No longer on the list."]
 }
 

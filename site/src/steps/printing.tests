@@ -1,9 +1,9 @@
-import json
 import random
 import test_tabs { BoundingBox, BrowserTab, css, open_tab, wait }
 import ../helpers {
-  go_to, is_within, on_sheets, open_fair, open_file, open_step, paste_people, pixels_per_mm,
-  print_waiting, remove_zone, report_lost, reprint, save_copy, sheets_count, snip_list, spot_tile,
+  add_person, begin_season, go_to, is_within, load_sample, on_sheets, open_fair, open_file,
+  open_step, paste_people, pick, pixels_per_mm, print_waiting, remove_zone, rename_person,
+  report_lost, reprint, save_copy, save_elsewhere, saved_fair, sheets_count, snip_list, spot_tile,
   tab_words, waiting,
 }
 import ../rules/fair { Fair, Person }
@@ -80,8 +80,7 @@ test "after a print, only the passes that change are waiting" {
   expect tab.is_visible("Nobody is waiting for a pass.") and tab.is_disabled("Print 0 sheets")
   go_to(tab, "Roles")
   tab.click("Vendor in Stage")
-  paste_people(tab, "Ann Lee, Vet")
-  tab.click("Add 1 person")
+  add_person(tab, "Ann Lee, Vet")
   go_to(tab, "Print")
   expect tab.texts(css(".name text")) == ["Priya Raman", "Gus Delacroix", "Ann Lee"]
   expect tab.is_visible("1 pass opens no gate at all. Check the roles in step 2.")
@@ -115,17 +114,10 @@ test "a second try says to destroy the first, and counts as one copy" {
 
 const question = "Did they print, with the bar 127 mm (5 in) long?"
 
-fn rename(tab: BrowserTab, name: Str, new_name: Str) {
-  go_to(tab, "People")
-  tab.click("Edit {name}")
-  tab.type("Name", new_name)
-  tab.click("Save")
-}
-
 fn cancel_a_print_to_mend_a_name() -> BrowserTab {
   tab = open_step("Print")
   tab.click("Print 3 sheets")
-  rename(tab, "Bo Yi", "Bo Yee")
+  rename_person(tab, "Bo Yi", "Bo Yee")
   go_to(tab, "Print")
   expect tab.is_visible(question)
   tab
@@ -181,7 +173,7 @@ test "Print reopens on the people who were picked, as they're now named" {
   tab.click("Pick people")
   pick(tab, "Bo Yi", "Exhibitor")
   tab.click("Print 1 sheet")
-  rename(tab, "Bo Yi", "Bo Yee")
+  rename_person(tab, "Bo Yi", "Bo Yee")
   expect on_sheets(tab) == ["2 Bo Yee"] and tab.is_visible(question)
   expect tab.has_text(css(".chip"), "Bo Yee (Exhibitor)")
 }
@@ -246,11 +238,6 @@ test "however she prints, she's told to destroy sheets just when there was an ea
   }
 }
 
-fn pick(tab: BrowserTab, name: Str, role: Str) {
-  tab.type("Whose passes", name)
-  tab.click("{name} ({role})")
-}
-
 // Closes Cash Office to the two vendors, and gives the names on the passes that come up to be
 // snipped.
 fn vendors_to_snip(tab: BrowserTab) -> List<Text> {
@@ -263,8 +250,7 @@ fn vendors_to_snip(tab: BrowserTab) -> List<Text> {
 test "scrapping a reprint doesn't forget the passes that are being worn" {
   tab = open_step("Print")
   print_waiting(tab)
-  paste_people(tab, "Ann Lee, Vendor")
-  tab.click("Add 1 person")
+  add_person(tab, "Ann Lee, Vendor")
   go_to(tab, "Print")
   for button in ["Everyone", "Print 3 sheets", "No, scrap them"] { tab.click(button) }
   expect vendors_to_snip(tab) == ["Priya Raman", "Gus Delacroix"]
@@ -320,7 +306,7 @@ test "the copies of an unnumbered pass share one entry on the Snip list" {
 
 fn sleep_through_a_print(tab: BrowserTab) {
   elsewhere = printed_unnumbered(sample_fair())
-  tab.store(:unsent, "fair", json.encode(elsewhere), is_heard: false)
+  save_elsewhere(tab, elsewhere, is_heard: false)
 }
 
 test "a tab that slept through a print can't undo its way back past it" {
@@ -342,7 +328,7 @@ test "a tab that slept through a print doesn't print its numbers again" {
   tab = open_step("Print")
   var elsewhere = printed(sample_fair())
   elsewhere.add_person(Person { name: "Ann Lee", role: judge })
-  tab.store(:unsent, "fair", json.encode(elsewhere), is_heard: false)
+  save_elsewhere(tab, elsewhere, is_heard: false)
   print_by(tab, each(Way.all))
   expect sheets_count(tab, 11, 21)
   tab.click("Yes, all good")
@@ -360,10 +346,10 @@ test "numbers count from 1, and only a second try or a fresh start uses one agai
   tab.click("No, scrap them")
   expect sheets_count(tab, 11, 20)
   print_waiting(tab)
-  for button in ["Fair", "Begin a new season", "Yes, forget them"] { tab.click(button) }
+  begin_season(tab)
   tab.reload()
   expect sheets_count(tab, 21, 30)
-  for button in ["Fair", "Load the sample", "Replace"] { tab.click(button) }
+  load_sample(tab)
   expect sheets_count(tab, 1, 10)
 }
 
@@ -505,7 +491,7 @@ fn do_deed(tab: BrowserTab, window: BrowserTab, edit model: Model, deed: Deed, w
         "{name} Lee"
       }
 
-      rename(window, name, model.names[who])
+      rename_person(window, name, model.names[who])
     }
     :report => if model.cards.find_last_where(card => card.who == who and not card.is_lost)
         is some(at) {
@@ -520,7 +506,7 @@ fn do_deed(tab: BrowserTab, window: BrowserTab, edit model: Model, deed: Deed, w
     :new_season => {
       model.cards = []
       go_to(window, "Zones")
-      for button in ["Fair", "Begin a new season", "Yes, forget them"] { window.click(button) }
+      begin_season(window)
     }
   }
 
@@ -545,7 +531,7 @@ test "whatever she does between tries, the question and the record agree with a 
       for deed in [Deed.print, drawn] {
         if deed is :print and rng.below(3) == 0 { continue }
         do_deed(tab, if rng.below(3) == 0 { other } else { tab }, edit model, deed, rng.below(2))
-        saved = json.decode<Fair>(tab.stored(:unsent, "fair") else panic("nothing is saved"))
+        saved = saved_fair(tab) else panic("nothing is saved")
         expect saved.worn.map(paper => (paper.number else 0, paper.name, paper.is_lost))
           == model.cards.map(card => (card.number, card.name, card.is_lost))
         expect tab.is_visible(question) == not model.asked.is_empty()

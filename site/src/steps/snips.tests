@@ -1,7 +1,8 @@
 import test_tabs { css, wait }
 import ../helpers {
   cards_in_doubt, gates_in_need, go_to, lists_shown, name_zone, open_step, print_new_lists,
-  print_waiting, remove_zone, report_lost, snip_list, spot_tile, tab_words, tick, waiting, withdraw,
+  print_waiting, remove_person, remove_zone, report_lost, snip_list, spot_tile, tab_words, tick,
+  waiting, withdraw,
 }
 
 with test_tabs
@@ -31,13 +32,9 @@ test "a withdrawn zone is listed until it's snipped, and a double tap ticks off 
 test "the pass of someone who has left is collected" {
   tab = open_step("Print")
   print_waiting(tab)
-  go_to(tab, "People")
-  tab.click("Edit Bo Yi")
-  tab.click("Remove")
+  remove_person(tab, "Bo Yi")
   tab.reload()
-  go_to(tab, "Snip")
-  tab.click("Collected: Bo Yi, 4")
-  wait(1s)
+  tick(tab, "Collected: Bo Yi, 4")
   expect tab.is_visible("Of 9 printed passes, none opens a gate that it shouldn’t.")
 }
 

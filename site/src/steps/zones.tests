@@ -1,8 +1,8 @@
-import json
 import test_tabs { BrowserTab, css, open_tab, role }
 import ../helpers {
-  gates_in_need, go_to, name_zone, on_sheets, open_fair, previewed, print_waiting, remove_zone,
-  report_lost, reprint, spot_tile, tab_words, withdraw,
+  begin_season, gates_in_need, go_to, has_saved, load_sample, name_zone, on_sheets, open_fair,
+  previewed, print_waiting, remove_zone, report_lost, reprint, save_elsewhere, set_role, spot_tile,
+  tab_words, withdraw,
 }
 import ../rules/fixtures { printed_unnumbered }
 import ../rules/sample { sample_fair }
@@ -144,7 +144,7 @@ test "a size that would move a printed tab is dimmed until a new season" {
   expect tab.is_disabled(five_spots)
   expect tab.texts(css(".obstacle"))
     == ["5 spots would move printed tabs, which may still be worn: Cash Office, Night Camp."]
-  for button in ["Fair", "Begin a new season", "Yes, forget them"] { tab.click(button) }
+  begin_season(tab)
   expect tab.is_enabled(five_spots)
 }
 
@@ -204,19 +204,12 @@ test "one tap moves two zones, and the step, the preview, the sheets and the car
     == ["Cash Office", "It’s in spot 2, counting from the left"]
 }
 
-fn set_role_of_gus(tab: BrowserTab, name: Str) {
-  go_to(tab, "People")
-  tab.click("Edit Gus Delacroix")
-  tab.type(css("dialog select"), name)
-  tab.click("Save")
-}
-
 test "a withdrawal moves with its zone, even from someone whose role doesn't have it" {
   tab = open_tab("/")
   withdraw(tab, "Cash Office", "Gus Delacroix")
-  set_role_of_gus(tab, "Performer")
+  set_role(tab, "Gus Delacroix", "Performer")
   narrow_sample(tab)
-  set_role_of_gus(tab, "Vendor")
+  set_role(tab, "Gus Delacroix", "Vendor")
   expect on_sheets(tab)[7] == "8 Gus Delacroix" and tabs_cut(tab, 8) == [1, 4]
   withdraw(tab, "Cash Office", "Gus Delacroix")  // A second tap gives it back.
   expect tabs_cut(tab, 8) == [1, 2, 4]
@@ -287,7 +280,7 @@ test "the message of a move goes with another size, another fair or another wind
   narrow_sample(tab)
   match each("size", "fair", "window") {
     "size" => tab.click(eight_spots)
-    "fair" => for button in ["Fair", "Load the sample", "Replace"] { tab.click(button) }
+    "fair" => load_sample(tab)
     else => remove_zone(open_tab("/"), 2)
   }
 
@@ -299,8 +292,8 @@ test "a tab that slept through a print can't move the zones that were printed" {
   for spot in [1, 4] { elsewhere.remove_zone(spot) }
   tab = open_fair(elsewhere, "Zones")
   elsewhere = printed_unnumbered(elsewhere)
-  tab.store(:unsent, "fair", json.encode(elsewhere), is_heard: false)
+  save_elsewhere(tab, elsewhere, is_heard: false)
   tab.click(five_spots)
-  expect tab.stored(:unsent, "fair") == json.encode(elsewhere)
+  expect has_saved(tab, elsewhere)
   expect tab.is_disabled(five_spots) and tab.count(css(".moves")) == 0
 }
