@@ -1,6 +1,6 @@
 // What the tests of the page do and read again and again. rules/fixtures.tests has their fairs.
 import json
-import test_tabs { BoundingBox, BrowserTab, css, open_tab, wait }
+import test_tabs { BoundingBox, BrowserTab, css, in_row, open_tab, wait }
 import ./rules/fair { Fair }
 
 // Opening the page
@@ -116,6 +116,9 @@ pub fn remove_person(tab: BrowserTab, name: Str) {
   go_to(tab, "People")
   for button in ["Edit {name}", "Remove"] { tab.click(button) }
 }
+
+// The zones that the People step shows for someone.
+pub fn zones_of(tab: BrowserTab, name: Str) -> Text { tab.name_of(in_row(name, css(".tab-strip"))) }
 
 // Printing
 

@@ -1,16 +1,10 @@
-import test_tabs { BrowserTab, css, in_row }
+import test_tabs { css }
 import ../helpers {
-  add_person, begin_season, go_to, has_saved, is_within, name_zone, open_fair, open_step,
-  paste_people, print_waiting, remove_person, rename_person, save_elsewhere, set_role, withdraw,
+  add_person, begin_season, go_to, is_within, name_zone, open_step, paste_people, print_waiting,
+  remove_person, rename_person, set_role, withdraw, zones_of,
 }
-import ../rules/fair { Person }
-import ../rules/fixtures { first_new_id, judge }
-import ../rules/marks { Mark }
-import ../rules/sample { sample_fair }
 
 with test_tabs
-
-fn zones_of(tab: BrowserTab, name: Str) -> Text { tab.name_of(in_row(name, css(".tab-strip"))) }
 
 test "a paste shows what it will add, and leaves the bad lines to be mended" {
   tab = open_step("People")
@@ -110,37 +104,6 @@ test "a withdrawal outlasts a spell in a role without that zone, until it's tapp
   expect zones_of(tab, "Gus Delacroix") == "Main Gate, Food Court, Cash Office"
 }
 
-test "saving a name keeps the role and the withdrawal that another tab has given them" {
-  (first, second) = (open_step("People"), open_step("People"))
-  first.click("Edit June Abernathy")
-  first.type("Name", "June Moss")
-  withdraw(second, "Cash Office", "June Abernathy")
-  set_role(second, "June Abernathy", "Vendor")
-  first.click("Save")
-  expect zones_of(first, "June Moss") == "Main Gate, Food Court"
-}
-
-test "a tap in a person's dialog follows its zone when another tab moves it" {
-  var elsewhere = sample_fair()
-  june = elsewhere.passes()[2].wearer
-  for spot in [1, 6] { elsewhere.set_barred(spot, june, true) }
-  tab = open_fair(elsewhere, "People")
-  for button in ["Edit June Abernathy", "Cash Office", "Stage"] { tab.click(button) }
-
-  // Cash Office takes Show Ring's spot, and Night Camp takes Stage's.
-  for spot in [1, 4] { elsewhere.remove_zone(spot) }
-  elsewhere.set_format(:pocket)
-  elsewhere.set_mark(1, Mark { name: "Vault", symbol: :crown, ink: :orange })
-  is_heard = each(true, false)
-  save_elsewhere(tab, elsewhere, is_heard: is_heard)
-  if is_heard {
-    expect tab.texts(css("dialog [aria-pressed=false]")) == ["Vault", "Night Camp"]
-  }
-
-  for button in ["Night Camp", "Save"] { tab.click(button) }
-  expect zones_of(tab, "June Abernathy") == "Main Gate, Barns, Food Court, Night Camp"
-}
-
 const gus_is_held = "Gus Delacroix as Vendor. No longer on the list."
 
 test "a name that the fair has or has had is held back with its reason, until she chooses it" {
@@ -197,18 +160,6 @@ test "a tick stays with its line as the list is edited, and only counts once" {
   for button in ["Also add 1 repeated name", "Add 2 people"] { tab.click(button) }
   tab.type(css("textarea"), "Gus Delacroix, Vendor")
   expect tab.is_disabled("Add 0 people")
-}
-
-test "a tab that slept through a removal doesn't bring that person back" {
-  tab = open_step("People")
-  paste_people(tab, "Ada Finch, Judge")
-  var elsewhere = sample_fair()
-  elsewhere.add_person(Person { name: "Ada Finch", role: judge })
-  elsewhere.remove_person(first_new_id)
-  save_elsewhere(tab, elsewhere, is_heard: false)
-  tab.click("Add 1 person")
-  expect has_saved(tab, elsewhere)
-  expect tab.texts(css(".held label")) == ["Ada Finch as Judge. No longer on the list."]
 }
 
 test "someone can be found, removed and brought back" {

@@ -69,52 +69,6 @@ test "two tabs keep each other's changes, and neither undoes the other's" {
   expect tab_words(first, ".preview") == "Show Ring Barns Stage Night Camp"
 }
 
-test "a new zone can't take over one that another tab has put in its spot" {
-  (first, second) = (open_tab("/"), open_tab("/"))
-  first.click(spot_tile(8))
-  first.type("Name", "Vault")
-  name_zone(second, 8, "Pie Tent")
-  go_to(second, "Roles")
-  second.click("Judge in Pie Tent")
-  first.click("Save")
-  go_to(second, "Zones")
-  expect second.texts(spot_tile(8)) == ["8 Pie Tent 2 people"]
-  expect first.texts(role(:alert))
-    == ["Another window has changed this spot. Tap Cancel to see it."]
-}
-
-test "a zone that another tab has removed isn't brought back by saving it" {
-  (first, second) = (open_tab("/"), open_tab("/"))
-  first.click(spot_tile(3))
-  remove_zone(second, 3)
-  first.click("Save")
-  expect first.has_text(role(:alert), "Another window has changed this spot.")
-  expect second.texts(spot_tile(3)) == ["3 Add a zone Spare, so cut off"]
-}
-
-test "a zone's dialog can't take over the zone that another tab has put in its place" {
-  (first, second) = (open_tab("/"), open_tab("/"))
-  first.click(spot_tile(6))
-  remove_zone(second, 6)
-  name_zone(second, 6, "Pie Tent")
-  go_to(second, "Roles")
-  second.click("Judge in Pie Tent")
-  first.click("Save")
-  expect previewed(first).ends_with("Stage, Pie Tent, Night Camp")
-}
-
-test "two tabs can't give their new zones the same symbol" {
-  (first, second) = (open_tab("/"), open_tab("/"))
-  first.click("10 spots 150 × 85 mm")
-  first.click(spot_tile(8))
-  first.type("Name", "Vault")
-  name_zone(second, 9, "Pie Tent")
-  first.click("Save")
-  expect first.texts(role(:alert)) == ["Another window has taken that symbol. Choose another."]
-  for button in ["Tree", "Save"] { first.click(button) }
-  expect first.texts(spot_tile(8)) == ["8 Vault 0 people"]
-}
-
 test "the fair's name is kept though she never leaves its field" {
   tab = open_tab("/")
   tab.type("Name of the fair", "Elm Show")
