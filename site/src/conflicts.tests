@@ -2,7 +2,8 @@
 import test_tabs { css, open_tab, role }
 import ./helpers {
   add_person, add_role, go_to, has_saved, name_zone, open_fair, open_file, open_step, paste_people,
-  previewed, remove_zone, save_copy, save_elsewhere, set_role, spot_tile, withdraw, zones_of,
+  previewed, remove_person, remove_zone, save_copy, save_elsewhere, saved_fair, set_role, spot_tile,
+  withdraw, zones_of,
 }
 import ./rules/fair { Fair, Person }
 import ./rules/fixtures { first_new_id, judge }
@@ -80,6 +81,32 @@ test "a dialog acts just while what it's about is still there, and otherwise say
     expect has_saved(tab, elsewhere)
     expect tab.has_text(css("dialog [role=alert]"), "Another window has")
   }
+}
+
+test "a dialog says at once that another window has removed what it's about" {
+  (first, second) = (open_step("People"), open_tab("/"))
+  first.click("Edit Bo Yi")
+  remove_person(second, "Bo Yi")
+  expect first.texts(role(:alert))
+    == ["Another window has removed this person. Tap Cancel to see the list."]
+  expect first.is_visible("Remove")
+  first.click("Cancel")
+
+  add_role(first, "Vet")
+  first.click("Edit Vet")
+  go_to(second, "Roles")
+  for button in ["Edit Vet", "Remove"] { second.click(button) }
+  expect first.texts(role(:alert))
+    == ["Another window has removed this role. Tap Cancel to see it."]
+  expect first.is_visible("Remove")
+  first.click("Cancel")
+
+  go_to(first, "Zones")
+  first.click(spot_tile(3))
+  remove_zone(second, 3)
+  expect first.texts(role(:alert))
+    == ["Another window has changed this spot. Tap Cancel to see it."]
+  expect not first.is_visible("Remove")
 }
 
 // A zone's dialog
@@ -190,6 +217,23 @@ test "no dialog closes as if it had moved people to a role that has gone" {
   save_elsewhere(tab, fair)
   tab.click("Save")
   expect tab.texts(role(:alert)) == ["Another window has removed that role. Tap Cancel to see it."]
+}
+
+test "a dialog won't move people to a role that was renamed, but will to one that was added" {
+  (step, button) = each(("People", "Edit June Abernathy"), ("Roles", "Edit Fair Board"))
+  var fair = sample_fair()
+  tab = open_fair(fair, step)
+  tab.click(button)
+  tab.type(css("dialog select"), "Judge")
+  fair.rename_role(judge, "Umpire")
+  guest = fair.add_role("Guest")
+  save_elsewhere(tab, fair)
+  tab.click("Save")
+  expect tab.texts(role(:alert))
+    == ["Another window has renamed or replaced that role. Tap Cancel to see it."]
+  tab.type(css("dialog select"), "Guest")
+  tab.click("Save")
+  expect saved_fair(tab)?.headcount(guest) == 1
 }
 
 // A person's dialog

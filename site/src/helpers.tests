@@ -128,6 +128,11 @@ pub fn print_waiting(tab: BrowserTab) {
   tab.click("Yes, all good")
 }
 
+// What's chosen to print.
+pub fn chosen_job(tab: BrowserTab) -> Text {
+  tab.texts(css(".choices [aria-pressed=true]")).join(", ")
+}
+
 pub fn pick(tab: BrowserTab, name: Str, role: Str) {
   tab.type("Whose passes", name)
   tab.click("{name} ({role})")

@@ -1,7 +1,7 @@
 import test_tabs { BrowserTab, css, wait }
 import ../helpers {
-  gates_in_need, go_to, lists_shown, on_sheets, open_fair, open_step, print_waiting, remove_person,
-  report_lost, reprint, save_elsewhere, tick, withdraw,
+  chosen_job, gates_in_need, go_to, lists_shown, on_sheets, open_fair, open_step, print_waiting,
+  remove_person, report_lost, reprint, save_elsewhere, tick, withdraw,
 }
 import ../rules/fair { Fair, Person }
 import ../rules/fixtures { printed }
@@ -61,6 +61,20 @@ test "a double tap hands in one pass" {
   tab.double_click("Handed in: Priya Raman, 7")
   wait(1s)
   expect numbers_in(tab, ".lost") == ["8"]
+}
+
+test "the lost passes can be searched once there are more than eight" {
+  tab = open_step("Print")
+  print_waiting(tab)
+  for number in 2..=9 { report_lost(tab, "{number}") }
+  search = "Search the lost passes"
+  expect numbers_in(tab, ".lost").size == 8 and not tab.is_visible(search)
+  report_lost(tab, "10")
+  expect tab.is_visible(search)
+  tab.type(search, "gus")
+  expect numbers_in(tab, ".lost") == ["8"]
+  tab.type(search, "zed")
+  expect tab.has_text(css(".lost"), "None has that name or number.")
 }
 
 test "a tab that slept through a report can't collect that pass off the record" {
@@ -178,6 +192,26 @@ test "a yes only covers what was on the lists when they printed" {
   if each(true, false) { tab.click("Undo") } else { report_lost(open_step("Snip"), "7") }
   tab.click("Yes, all good")
   expect gates_in_need(tab) == vendor_gates
+}
+
+test "the question about lists ends when she leaves Print, and their gates still need them" {
+  tab = open_step("Print")
+  print_waiting(tab)
+  report_lost(tab, "8")
+  go_to(tab, "Print")
+  for button in ["New refuse lists", "Print 3 sheets"] { tab.click(button) }
+  expect tab.texts(css(".outcome strong")) == ["Did every page of the lists print?"]
+  for step in ["Snip", "Print"] { go_to(tab, step) }
+  expect chosen_job(tab) == "New and changed" and tab.count(css(".outcome")) == 0
+  expect gates_in_need(tab) == vendor_gates
+}
+
+test "the question about lists ends with another choice, but not with a tap on the same one" {
+  tab = open_fair(printed(sample_fair()), "Print")
+  for button in ["All refuse lists", "Print 7 sheets", "All refuse lists"] { tab.click(button) }
+  expect tab.is_visible("Did every page of the lists print?")
+  for button in [each("New refuse lists", "Gate cards"), "All refuse lists"] { tab.click(button) }
+  expect tab.count(css(".outcome")) == 0
 }
 
 test "a tab that slept through a report prints it, even from the browser's menu" {

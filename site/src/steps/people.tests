@@ -35,6 +35,16 @@ test "a namesake can be added on purpose, and Escape doesn't lose the list" {
   expect tab.count(css("tbody tr"), showing: "Bo Yi") == 2
 }
 
+test "pasted roles match whatever their case or extra spaces, but not with another apostrophe" {
+  tab = open_step("People")
+  paste_people(tab, "Ann Lee, Judge's Aide\nBo Chan, JUDGE'S  AIDE\nCy Dunn, Judge’s Aide")
+  expect tab.texts(css("dialog .notice"))
+    == ["New roles start with no zones, so set them in step 2: Judge's Aide, Judge’s Aide."]
+  tab.click("Add 3 people")
+  go_to(tab, "Roles")
+  expect tab.texts(css("article hgroup"))[5..] == ["Judge's Aide 2 people", "Judge’s Aide 1 person"]
+}
+
 test "an old list doesn't bring back someone who was removed" {
   tab = open_step("People")
   remove_person(tab, "Gus Delacroix")

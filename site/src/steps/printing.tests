@@ -1,10 +1,10 @@
 import random
 import test_tabs { BoundingBox, BrowserTab, css, open_tab, wait }
 import ../helpers {
-  add_person, begin_season, go_to, is_within, load_sample, on_sheets, open_fair, open_file,
-  open_step, paste_people, pick, pixels_per_mm, print_waiting, remove_zone, rename_person,
-  report_lost, reprint, save_copy, save_elsewhere, saved_fair, sheets_count, snip_list, spot_tile,
-  tab_words, waiting,
+  add_person, begin_season, chosen_job, go_to, is_within, load_sample, on_sheets, open_fair,
+  open_file, open_step, paste_people, pick, pixels_per_mm, print_waiting, remove_zone,
+  rename_person, report_lost, reprint, save_copy, save_elsewhere, saved_fair, sheets_count,
+  snip_list, spot_tile, tab_words, waiting,
 }
 import ../rules/fair { Fair, Person }
 import ../rules/fixtures { judge, printed, printed_unnumbered }
@@ -101,6 +101,33 @@ test "the step and every sheet say to print on one side only" {
   }
 }
 
+test "a new season only resets the choice of what to print in the window that began it" {
+  (first, second) = (open_step("Print"), open_tab("/"))
+  first.click("Gate cards")
+  begin_season(second)
+  expect chosen_job(first) == "Gate cards"
+  begin_season(first)
+  expect chosen_job(first) == "New and changed"
+}
+
+test "each choice has its own advice, and keeps the focus and the people who were picked" {
+  tab = open_step("Print")
+  tab.click("Pick people")
+  pick(tab, "Bo Yi", "Exhibitor")
+  for (job, advice, button) in [
+    ("Gate cards", "Hang one at each gate.", "Print 7 sheets"),
+    ("New refuse lists", "Give each gate its list, in place of its old one.", "Print 0 sheets"),
+    ("Pick people", "Cut along the solid black line, and punch the hole.", "Print 1 sheet"),
+  ] {
+    tab.click(job)
+    expect tab.is_focused(job) and tab.texts(css("main .primary")) == [button]
+    expect tab.texts(css("main hgroup p"))
+      == ["Use A4 or Letter card, at 100%. Print on one side only. {advice}"]
+  }
+
+  expect on_sheets(tab) == ["1 Bo Yi"]
+}
+
 test "a second try says to destroy the first, and counts as one copy" {
   tab = open_step("Print")
   tab.click("Print 3 sheets")
@@ -150,11 +177,36 @@ test "a second try after a name is mended has everyone, and the answer covers bo
   }
 }
 
+test "a second try on another size gets new numbers, and a yes records both tries" {
+  tab = open_step("Print")
+  tab.click("Print 3 sheets")
+  go_to(tab, "Zones")
+  tab.click("10 spots 150 × 85 mm")
+  go_to(tab, "Print")
+  tab.click("Print 5 sheets")
+  expect sheets_count(tab, 11, 20)
+  expect tab.has_text(css(".outcome"), "Destroy the sheets from the earlier try")
+  tab.click("Yes, all good")
+  go_to(tab, "Snip")
+  expect tab.is_visible("Of 20 printed passes, none opens a gate that it shouldn’t.")
+}
+
+test "undoing a new season brings back the printed passes, but not their question" {
+  tab = open_step("Print")
+  tab.click("Print 3 sheets")
+  expect tab.is_visible(question)
+  begin_season(tab)
+  tab.click("Undo")
+  expect not tab.is_visible(question) and tab.is_visible("Nobody is waiting for a pass.")
+  go_to(tab, "Snip")
+  expect tab.is_visible("Of 10 printed passes, none opens a gate that it shouldn’t.")
+}
+
 test "Print reopens on the choice that's in question, and scrapping spares a lost pass" {
   tab = open_step("Print")
   for button in ["Everyone", "Print 3 sheets", "Everyone"] { tab.click(button) }
   for step in ["Arrange", "Print"] { go_to(tab, step) }
-  expect tab.texts(css(".choices [aria-pressed=true]")) == ["Everyone"]
+  expect chosen_job(tab) == "Everyone"
   expect tab.is_visible(question) and sheets_count(tab, 1, 10)
   report_lost(tab, "8")
   go_to(tab, "Print")
@@ -165,7 +217,7 @@ test "Print reopens on the choice that's in question, and scrapping spares a los
 
   // With no question left, it's back to the passes that are waiting.
   expect sheets_count(tab, 11, 20)
-  expect tab.texts(css(".choices [aria-pressed=true]")) == ["New and changed"]
+  expect chosen_job(tab) == "New and changed"
 }
 
 test "Print reopens on the people who were picked, as they're now named" {
@@ -535,7 +587,7 @@ test "whatever she does between tries, the question and the record agree with a 
         expect saved.worn.map(paper => (paper.number else 0, paper.name, paper.is_lost))
           == model.cards.map(card => (card.number, card.name, card.is_lost))
         expect tab.is_visible(question) == not model.asked.is_empty()
-        expect tab.texts(css(".choices [aria-pressed=true]")) == [choice(model.is_everyone)]
+        expect chosen_job(tab) == choice(model.is_everyone)
         expect tab.texts(css(".serial text")) == model.sheets().map(card => "{card.number}")
       }
     }

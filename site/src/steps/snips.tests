@@ -98,6 +98,31 @@ test "a zone that comes back in another spot still has its worn tabs snipped and
   expect cards_in_doubt(tab).is_empty()
 }
 
+test "a zone's tabs count from each of its old spots, until it's given another name" {
+  set_time_limit(120s)
+  tab = open_step("Zones")
+  tab.click("10 spots 150 × 85 mm")
+  print_waiting(tab)
+  remove_zone(tab, 6)
+  name_zone(tab, 8, "Cash Office")
+  go_to(tab, "Roles")
+  tab.click("Vendor in Cash Office")
+  print_waiting(tab)
+  remove_zone(tab, 8)
+  name_zone(tab, 9, "CASH OFFICE")
+  expect snip_list(tab)
+    == ["June Abernathy", "Priya Raman", "Gus Delacroix", "Priya Raman", "Gus Delacroix"].map(
+      name => "{name} Snip off Cash Office."
+    )
+  expect tab.texts(css(".pass-number")) == ["No. 3", "No. 7", "No. 8", "No. 11", "No. 12"]
+  expect cards_in_doubt(tab) == [
+    "CASH OFFICE is in spot 9, but a pass has its tab in spot 6 or spot 8. Replace its gate card if it shows the old spot.",
+  ]
+
+  name_zone(tab, 9, "CashOffice")
+  expect cards_in_doubt(tab).is_empty() and tab.is_visible("Nothing to snip")
+}
+
 test "a printed zone's dialog says that removing it forgets its withdrawals" {
   tab = open_step("Zones")
   for is_printed in [false, true] {
