@@ -1,5 +1,3 @@
-.outcome > .stack { flex: 1 1 16rem; gap: 0.3rem }
-
 @media screen {
   .papers {
     display: grid;
