@@ -6,7 +6,8 @@ import ./fair { Person }
 import ./marks { Mark }
 import ./refusals
 
-// A slow model of numbers, lost passes and refuse lists, written from the ticket's words. Its fair
+// A slow model of three of README.md's rules: a fair never gives out a number twice, a lost pass
+// counts as nobody's, and a gate's refuse list has exactly the lost passes that open it. Its fair
 // has three people and three gates.
 type Few = Int where 0 <= it < 3
 

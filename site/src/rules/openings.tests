@@ -6,8 +6,9 @@ import ./marks { Mark }
 import ./pass { Format }
 import ./refusals
 
-// A slow model of who gets past a steward, written from the ticket's words. Its fair has two
-// people, and its zones come and go under three names.
+// A slow model of README.md's rule that a tab opens the gate in its spot and any zone that has its
+// name, which the Snip list and the refuse lists have to go by. Its fair has two people, and its
+// zones come and go under three names.
 table Place | spellings: List<Text> {
   barn      | ["Old Barn", "OLD BARN", "old  barn "]
   vault     | ["Vault", "vault", " VAULT"]

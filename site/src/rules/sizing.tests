@@ -59,7 +59,8 @@ test "a gate takes its last refuse list along, and not that of the zone that was
   expect fair.last_lists.keys() == [1]
 }
 
-// A slow model, written from the ticket's words and the rule that a worn tab's spot is left alone.
+// A slow model of README.md's rule for choosing a size: the zones that no longer fit take the spare
+// spots from the left, and a spot whose tab has been printed is left alone.
 type Use = spare | zone | printed_zone | retired
 
 fn fair_with(uses: [Use]) -> Fair {
