@@ -42,9 +42,9 @@ pub view Choices(label: Str, children: view(), ...div) {
   </fieldset>
 }
 
-// A dialog that names something. `conflict` says what another window has done to that thing, and
-// blocks both saving and removing it. `problem` is shown once a save has been tried, and blocks it.
-// Both are asked again at each tap, since a tab that was asleep may have missed a change.
+// A dialog that names something. `conflict` says what another window has done to that thing (see
+// conflicts.stet), and blocks both saving and removing it. `problem` is shown once a save has been
+// tried, and blocks it. Both are asked again at each tap, once this window has caught up.
 pub view NameDialog(
   title: Str,
   edit name: Text,
@@ -61,14 +61,14 @@ pub view NameDialog(
 
   fn submit() {
     @has_tried = true
-    _ = desk.newest()
+    desk.catch_up()
     if @objection is not none { return Window.focus("name") }
     on.save()
     on.close()
   }
 
   fn remove() {
-    _ = desk.newest()
+    desk.catch_up()
     if conflict() is not none { return Window.focus("name") }
     on.remove()
     on.close()
@@ -100,16 +100,6 @@ pub view ZoneToggle(mark: Mark, is_allowed: Bool, ...button) {
     <span>{mark.name}</span>
     <Icon name={if is_allowed { icons.check } else { icons.scissors }}/>
   </button>
-}
-
-// Says why a role that was chosen from `RoleOptions` can no longer be given to anyone. `offered`
-// has the roles that she could move them to when the dialog opened.
-pub fn role_problem(chosen: Int?, offered: Map<Int, Text>) -> Text? {
-  role = try chosen
-  name = desk.fair.roles.get(role)
-    else return "Another window has removed that role. Tap Cancel to see it."
-  if name == try offered.get(role) { return none }
-  "Another window has renamed or replaced that role. Tap Cancel to see it."
 }
 
 pub view RoleOptions(except: Int? = none) {

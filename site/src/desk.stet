@@ -55,10 +55,15 @@ fn forget_changes() {
   @moves = []
 }
 
-// A tab that was asleep may have missed what another one saved.
-pub fn newest() -> Fair {
+// Brings `fair`, and all that's worked out from it, up to date. A window that was asleep may have
+// missed what another one saved.
+pub fn catch_up() {
   @saved.read_again()
   @saved_edition.read_again()
+}
+
+pub fn newest() -> Fair {
+  catch_up()
   @fair
 }
 

@@ -1,5 +1,6 @@
 import icons { Icon }
-import ../controls { Heading, NameDialog, RoleOptions, ZoneToggle, role_problem }
+import ../conflicts
+import ../controls { Heading, NameDialog, RoleOptions, ZoneToggle }
 import ../desk
 import ../drawings/pass_art { PassPicture }
 import ../rules/names
@@ -67,21 +68,20 @@ view RoleCard(role: Int, name: Str, on.edit) {
 
 // Changes a role, or adds one if `role` is none.
 view RoleDialog(role: Int?, on.close) {
+  var before = desk.fair
   var name: Text = if role is some(id) { desk.fair.roles.get(id) else "" } else { "" }
   var heir: Int? = none
-  var original_roles = desk.fair.roles
-
-  // A copy from another device may have another role under this id.
-  fn conflict() -> Text? {
-    id = try role
-    now = desk.fair.roles.get(id)
-      else return "Another window has removed this role. Tap Cancel to see it."
-    if now == @original_roles.get(id) { return none }
-    "Another window has renamed or replaced this role. Tap Cancel to see it."
-  }
 
   live taken = desk.fair.roles.filter((id, _) => id != role).values()
   live is_in_use = role is some(id) and desk.fair.headcount(id) > 0
+
+  fn problem() -> Text? {
+    if @heir is some(heir) and conflicts.with_given_role(@before, heir) is some(words) {
+      return words
+    }
+
+    names.problem(@name, :role, taken: @taken)
+  }
 
   fn save() {
     desk.change(fair => match (role, @heir) {
@@ -94,10 +94,8 @@ view RoleDialog(role: Int?, on.close) {
   <NameDialog
     title={if role is none { "New role" } else { "Edit role" }}
     name={edit @name}
-    conflict={conflict}
-    problem={
-      () => role_problem(@heir, @original_roles) else names.problem(@name, :role, taken: @taken)
-    }
+    conflict={() => conflicts.with_role(@before, try role)}
+    problem={problem}
     can_remove={role is not none and not @is_in_use}
     on.save={save()}
     on.remove={if role is some(id) { desk.change(fair => fair.remove_role(id)) }}

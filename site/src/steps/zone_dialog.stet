@@ -1,3 +1,4 @@
+import ../conflicts
 import ../controls { Choices, NameDialog }
 import ../desk
 import ../drawings/shapes { Swatch }
@@ -8,21 +9,13 @@ import ../rules/symbol_choice
 
 // Changes the zone in a spot, or adds one if it's spare.
 pub view ZoneDialog(spot: Spot, on.close) {
+  var before = desk.fair
   var draft = desk.fair.edge.slots[spot].mark() else symbol_choice.suggested_mark(desk.fair, spot)
-  var original: Mark? = desk.fair.edge.zone(spot)?.mark
 
   live zone = desk.fair.edge.zone(spot)
   live taken = desk.fair.edge.gates().filter(gate => gate.spot != spot).map(gate => gate.mark.name)
   live symbols = symbol_choice.offered(desk.fair, spot)
-  live is_stale = @zone?.mark != @original
-    or desk.fair.edge.slots[spot] is :retired(_)
-    or spot >= desk.fair.format.spots
-
-  live conflict: Text? = if @is_stale {
-    "Another window has changed this spot. Tap Cancel to see it."
-  } else {
-    none
-  }
+  live conflict = conflicts.with_spot(@before, spot)
 
   live problem: Text? = if not @symbols.has(@draft.symbol) {
     "Another window has taken that symbol. Choose another."
@@ -32,7 +25,7 @@ pub view ZoneDialog(spot: Spot, on.close) {
 
   fn save() {
     mark = Mark { ..@draft, name: names.tidy(@draft.name) }
-    desk.change(fair => if @original is none {
+    desk.change(fair => if @before.edge.zone(spot) is none {
       fair.add_zone(spot, mark)
     } else {
       fair.set_mark(spot, mark)
@@ -44,7 +37,7 @@ pub view ZoneDialog(spot: Spot, on.close) {
     name={edit @draft.name}
     conflict={() => @conflict}
     problem={() => @problem}
-    can_remove={@zone is not none and not @is_stale}
+    can_remove={@zone is not none and @conflict is none}
     on.save={save()}
     on.remove={desk.change(fair => fair.remove_zone(spot))}
     on.close={on.close()}

@@ -24,7 +24,7 @@ pub helper list_print(job: Job) {
   pub live sheet_count = @lists.sum(list => list_pages.pages(list.entries).size)
 
   pub fn send() {
-    _ = desk.newest()
+    desk.catch_up()
     @time_on_lists = Clock.now()
     if not @lists.is_empty() { @unanswered = Sent { lists: @lists } }
   }
