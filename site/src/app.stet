@@ -54,7 +54,7 @@ view Page() {
           :people => <People/>
           :arrange => <Arrange/>
           :paces => <StepBack/>
-          :printing => <Printing key={desk.fresh_starts}/>
+          :printing => <Printing key={desk.editions_begun_here}/>
           :snips => <Snips/>
         }
       </tabs.Panel>

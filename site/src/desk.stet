@@ -13,11 +13,10 @@ data Version { fair: Fair, moves: List<Move> }
 
 var history = undo.History<Version>.new(max_steps: 100)
 
-// Whether this window's last save was a keystroke in the fair's name.
-var is_typing = false
+// A run of keystrokes in the fair's name is one step to undo, while nothing else comes between.
+type Cause = keystroke | other
 
-// This is the key of a view whose vars only make sense until `start_over`.
-pub var fresh_starts = 0
+var last_cause = Cause.other
 
 // The zones that the last choice of size moved, and that are still where it put them.
 pub var moves: List<Move> = []
@@ -30,10 +29,16 @@ live saved = storage.slot(
   on.outside_change: forget_changes(),
 )
 
-// This goes up at each `start_over`, in any window. The fair itself may look just as it did.
+// Each `replace_record` begins an edition. One count won't do: a print's question has to end
+// whichever window replaced the record, but another window mustn't reset her choices on a step.
 live saved_edition = storage.slot("edition", 0, area: :unsent, shows_notice: false)
 
+// This counts every window's editions, even one that leaves the fair looking just as it did.
 pub live edition: Int = @saved_edition.value
+
+// This counts only this window's, and is the key of a view that then starts again.
+pub var editions_begun_here = 0
+
 pub live fair: Fair = @saved.value
 pub live passes = @fair.passes()
 pub live chore_list = chores.list(@fair)
@@ -68,18 +73,20 @@ pub fn newest() -> Fair {
 }
 
 // Makes a change that Undo can take back.
-pub fn change(make_change: fn(edit Fair)) {
+pub fn change(make_change: fn(edit Fair)) { change_by(:other, make_change) }
+
+// Saves the fair's name as it's typed.
+pub fn set_title(title: Str) { change_by(:keystroke, fair => fair.title = title) }
+
+fn change_by(cause: Cause, make_change: fn(edit Fair)) {
   var next = newest()
   make_change(edit next)
   if next == @fair { return }
-  @history.record(Version { fair: @fair, moves: @moves })
+  joins_last_step = cause is :keystroke and @last_cause is :keystroke and @can_undo
+  if not joins_last_step { @history.record(Version { fair: @fair, moves: @moves }) }
   @moves.retain(move => next.edge.zone(move.to)?.mark.name == move.name)
-  save(next)
-}
-
-fn save(next: Fair, is_typing: Bool = false) {
   @saved.set(next)
-  @is_typing = is_typing
+  @last_cause = cause
 }
 
 pub fn set_format(format: Format) {
@@ -90,28 +97,19 @@ pub fn set_format(format: Format) {
   @moves = made
 }
 
-// Saves the fair's name as it's typed. A run of keystrokes is one step to undo, while no other
-// change comes between.
-pub fn set_title(title: Str) {
-  var next = newest()
-  if next.title == title { return }
-  if not (@is_typing and @can_undo) { @history.record(Version { fair: next, moves: @moves }) }
-  next.title = title
-  save(next, is_typing: true)
-}
-
 // Undo can't go back past a print, or it would free a spot whose tab is being worn.
 pub fn change_for_good(make_change: fn(edit Fair)) {
   change(make_change)
   @history.clear()
 }
 
-// Makes a change that replaces the record of what's been printed.
-pub fn start_over(make_change: fn(edit Fair)) {
+// Makes a change that replaces the record of printed passes: opening a copy, beginning a season or
+// starting afresh.
+pub fn replace_record(make_change: fn(edit Fair)) {
   @saved_edition.change(it => it += 1)
   change(make_change)
   @moves = []
-  @fresh_starts += 1
+  @editions_begun_here += 1
 }
 
 // Taking back the opening of a copy doesn't free the numbers that the copy had given out.
@@ -129,5 +127,6 @@ pub fn redo_change() {
 
 fn restore(version: Version) {
   @moves = version.moves
-  save(version.fair)
+  @saved.set(version.fair)
+  @last_cause = :other
 }

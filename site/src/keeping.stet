@@ -45,7 +45,7 @@ view FairDialog() {
       return
     }
 
-    desk.start_over(fair => fair = copies.opened(fair, asked.saved, keeps_passes))
+    desk.replace_record(fair => fair = copies.opened(fair, asked.saved, keeps_passes))
     @is_open = false
   }
 
@@ -128,7 +128,7 @@ action replace_with(next: Fair, question: Text) {
   skip if running
 
   if not await agrees(question, "Replace", fair => replacement_warning(fair, next)) { return }
-  desk.start_over(fair => fair = next)
+  desk.replace_record(fair => fair = next)
   @is_open = false
 }
 
@@ -152,7 +152,7 @@ action begin_season() {
     return
   }
 
-  desk.start_over(fair => fair.forget_printing())
+  desk.replace_record(fair => fair.forget_printing())
   @is_open = false
 }
 

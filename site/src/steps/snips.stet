@@ -64,7 +64,7 @@ pub view Snips() {
     }
     for chore in @shown key json.encode(chore.paper) { <ChoreCard chore={chore}/> }
     if not desk.fair.worn.is_empty() { <PassFinder/> }
-    <LostPasses key={desk.fresh_starts}/>
+    <LostPasses key={desk.editions_begun_here}/>
   </section>
 }
 
