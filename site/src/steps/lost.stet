@@ -4,11 +4,26 @@ import extra/data_table
 import ../controls { Heading }
 import ../desk
 import ../rules/pass { Pass }
-import ./snips { ReportButton, is_found }
+import ./pass_lists { is_found, short_list_size }
 
 // `at` is the pass's place in the list that the table was given.
 pub data Row { at: Int, number: Int?, name: Text, role: Text }
 pub Row is fields.Fields
+
+fn report(paper: Pass) {
+  desk.change(fair => fair.note_lost(paper))
+  pass_lists.rest_buttons()
+}
+
+pub view ReportButton(paper: Pass) {
+  <button
+    aria-label="Report lost: {paper.description()}"
+    disabled={pass_lists.rest_buttons.running}
+    on.click={report(paper)}
+  >
+    "Report lost"
+  </button>
+}
 
 pub view PassFinder() {
   var search = ""
@@ -53,7 +68,7 @@ pub view LostPasses() {
     })
 
     Window.focus("destroy")
-    snips.settle()
+    pass_lists.rest_buttons()
   }
 
   // This goes if Undo puts the pass back.
@@ -67,14 +82,14 @@ pub view LostPasses() {
       <Heading title="Lost passes">
         "{desk.lost.size.with_noun("pass is", "passes are")} lost. Only tap Handed in once you’re holding the pass."
       </Heading>
-      if desk.lost.size > snips.most_shown or not @search.is_empty() {
+      if desk.lost.size > short_list_size or not @search.is_empty() {
         <label>"Search the lost passes" <input type="search" value={edit @search}/></label>
       }
       <PassTable passes={@found} label="Lost passes">
         view control(paper) {
           <button
             aria-label="Handed in: {paper.description()}"
-            disabled={snips.settle.running}
+            disabled={pass_lists.rest_buttons.running}
             on.click={hand_in(paper)}
           >
             "Handed in"

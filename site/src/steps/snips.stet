@@ -1,6 +1,5 @@
 import icons { Icon }
 import json
-import text_search
 import ../controls { CardsInDoubt, Heading, ListsNeeded }
 import ../desk
 import ../drawings/pass_art { PassPicture, Tab }
@@ -8,10 +7,8 @@ import ../rules/chores { Chore }
 import ../rules/cuts
 import ../rules/edge { Spot }
 import ../rules/marks { Mark }
-import ../rules/pass { Pass }
-import ./lost { LostPasses, PassFinder }
-
-pub const most_shown = 8
+import ./lost { LostPasses, PassFinder, ReportButton }
+import ./pass_lists { is_found, rest_time, short_list_size }
 
 data Finishing { chore: Chore, list: List<Chore> }
 
@@ -20,33 +17,25 @@ data Finishing { chore: Chore, list: List<Chore> }
 var finishing: Finishing? = none
 live listed: List<Chore> = @finishing?.list else desk.chore_list
 
-// All of this step's buttons rest while this runs, since each of them moves the others.
-pub action settle() {
-  restart if running
-
-  await sleep(700ms)
-  @finishing = none
-}
-
 fn finish(chore: Chore) {
   @finishing = Finishing { chore, list: desk.chore_list }
   desk.change(fair => chore.finish(edit fair))
-  settle()
+  let_tabs_fall()
+  pass_lists.rest_buttons()
 }
 
-fn report(paper: Pass) {
-  desk.change(fair => fair.note_lost(paper))
-  settle()
-}
+// This takes as long as the buttons rest, so the list has moved on by the time that they wake.
+action let_tabs_fall() {
+  restart if running
 
-pub fn is_found(paper: Pass, search: Str) -> Bool {
-  text_search.contains(paper.description(), search.trim())
+  await sleep(rest_time)
+  @finishing = none
 }
 
 pub view Snips() {
   var search = ""
   live found = @listed.filter(chore => is_found(chore.paper, @search))
-  live shown: List<Chore> = @found[..min(@found.size, most_shown)]
+  live shown: List<Chore> = @found[..min(@found.size, short_list_size)]
 
   <section class="work" tabindex="-1">
     <Heading title="Go round with the scissors">
@@ -55,7 +44,7 @@ pub view Snips() {
     <ListsNeeded/>
     <CardsInDoubt/>
     if @listed.is_empty() { <NothingToSnip/> }
-    if @listed.size > most_shown or not @search.is_empty() {
+    if @listed.size > short_list_size or not @search.is_empty() {
       <label>
         "Find a name"
         <input type="search" value={edit @search}/>
@@ -66,16 +55,6 @@ pub view Snips() {
     if not desk.fair.worn.is_empty() { <PassFinder/> }
     <LostPasses key={desk.editions_begun_here}/>
   </section>
-}
-
-pub view ReportButton(paper: Pass) {
-  <button
-    aria-label="Report lost: {paper.description()}"
-    disabled={settle.running}
-    on.click={report(paper)}
-  >
-    "Report lost"
-  </button>
 }
 
 view NothingToSnip() {
@@ -140,7 +119,7 @@ view ChoreCard(chore: Chore) {
         <hgroup><h3>{chore.paper.name}</h3><p>{instruction(chore)}</p></hgroup>
         <button
           aria-label="{verb}: {chore.paper.description()}"
-          disabled={settle.running}
+          disabled={pass_lists.rest_buttons.running}
           on.click={finish(chore)}
         >
           <Icon name={icons.check}/>{verb}

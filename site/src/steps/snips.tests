@@ -1,9 +1,11 @@
 import test_tabs { css, wait }
 import ../helpers {
-  cards_in_doubt, gates_in_need, go_to, lists_shown, name_zone, open_step, print_new_lists,
-  print_waiting, remove_person, remove_zone, report_lost, snip_list, spot_tile, tab_words, tick,
-  waiting, withdraw,
+  cards_in_doubt, gates_in_need, go_to, lists_shown, name_zone, open_fair, open_step,
+  print_new_lists, print_waiting, remove_person, remove_zone, report_lost, snip_list, spot_tile,
+  tab_words, tick, waiting, withdraw,
 }
+import ../rules/fixtures { printed, vendor }
+import ../rules/sample { sample_fair }
 
 with test_tabs
 
@@ -27,6 +29,19 @@ test "a withdrawn zone is listed until it's snipped, and a double tap ticks off 
   tab.click("Vendor in Cash Office")
   go_to(tab, "Print")
   expect tab.texts(css(".name text")) == ["Priya Raman"]
+}
+
+test "a ticked pass stays on the list for as long as all of the buttons rest" {
+  var fair = printed(sample_fair())
+  fair.set_admitted(5, vendor, false)
+  tab = open_fair(fair, "Snip")
+  tab.click("Snipped: Priya Raman, 7")
+  wait(600ms)
+  expect tab.texts(css(".finishing h3")) == ["Priya Raman"]
+  expect tab.count(css("article button:disabled")) == 4
+  wait(200ms)
+  expect tab.texts(css("article h3")) == ["Gus Delacroix"]
+  expect tab.count(css("article button:disabled")) == 0
 }
 
 test "the pass of someone who has left is collected" {
