@@ -11,10 +11,10 @@ pub data Chore { paper: Pass, remedy: Remedy }
 
 // Whether a tab would get its wearer through a gate that's closed to them. Every gate is closed to
 // a stray. A lost pass is out of the scissors' reach, and is left to the refuse lists.
-pub spec fn wrongly_opens(fair: Fair, paper: Pass, spot: Spot) -> Bool {
-  not paper.is_lost and any gate in 0..spot_count {
-    opens(fair.edge, paper, spot, gate)
-      and (paper.is_stray() or not is_allowed(fair, paper.wearer, gate))
+pub spec fn wrongly_opens(fair: Fair, paper: Pass, tab_spot: Spot) -> Bool {
+  not paper.is_lost and any gate_spot in 0..spot_count {
+    opens(fair.edge, paper, tab_spot, gate_spot)
+      and (paper.is_stray() or not is_allowed(fair, paper.wearer, gate_spot))
   }
 }
 
@@ -103,12 +103,13 @@ fn remedy_for(fair: Fair, paper: Pass) -> Remedy? {
 }
 
 // Whether a pass's tab opens any gate that the due pass has no tab for.
-fn opens_more_than(due: Pass, edge: Edge, paper: Pass, spot: Spot) -> Bool {
-  claim result
-    == any gate in 0..spot_count { not due.keeps(gate) and opens(edge, paper, spot, gate) }
+fn opens_more_than(due: Pass, edge: Edge, paper: Pass, tab_spot: Spot) -> Bool {
+  claim result == any gate_spot in 0..spot_count {
+    not due.keeps(gate_spot) and opens(edge, paper, tab_spot, gate_spot)
+  }
 
-  for gate in 0..spot_count {
-    if not due.keeps(gate) and opens(edge, paper, spot, gate) { return true }
+  for gate_spot in 0..spot_count {
+    if not due.keeps(gate_spot) and opens(edge, paper, tab_spot, gate_spot) { return true }
   }
 
   false
@@ -161,5 +162,9 @@ pub fn Chore.finish(self, edit fair: Fair) {
     }
   }
 
-  if @remedy is :snip(spots) { fair.note_snipped(@paper, spots) } else { fair.note_gone(@paper) }
+  if @remedy is :snip(spots) {
+    fair.note_snipped(@paper, spots)
+  } else {
+    fair.forget_every_copy(@paper)
+  }
 }

@@ -9,19 +9,19 @@ import ./sample { sample_fair }
 
 // Whether a tab lets someone through a gate that it wasn't printed for, or that this fair doesn't
 // open to the person who is named on it.
-spec fn is_intruding(fair: Fair, paper: Pass, spot: Spot) -> Bool {
+spec fn is_intruding(fair: Fair, paper: Pass, tab_spot: Spot) -> Bool {
   is_theirs = fair.people.get(paper.wearer)?.name == paper.name
-  (paper.tabs[spot] is some(tab)
-      and fair.edge.slots[spot] is :open(zone)
+  (paper.tabs[tab_spot] is some(tab)
+      and fair.edge.slots[tab_spot] is :open(zone)
       and tab.name != zone.mark.name)
-    or any gate in 0..spot_count {
-      opens(fair.edge, paper, spot, gate)
-        and not (is_theirs and is_allowed(fair, paper.wearer, gate))
+    or any gate_spot in 0..spot_count {
+      opens(fair.edge, paper, tab_spot, gate_spot)
+        and not (is_theirs and is_allowed(fair, paper.wearer, gate_spot))
     }
 }
 
 // How many of these were printed just like one pass, whatever has become of them.
-spec fn count_like(papers: [Pass], printed: Pass) -> Int {
+spec fn count_printed_as(papers: [Pass], printed: Pass) -> Int {
   papers.count(paper => paper.as_printed() == printed)
 }
 
@@ -35,8 +35,8 @@ pub fn opened(here: Fair, saved: Fair, keeps_passes: Bool) -> Fair {
   // Unless she chooses that, no pass is forgotten. One that both know of isn't counted twice.
   claim if keeps_passes {
     every printed: Pass {
-      count_like(result.worn, printed)
-        == max(count_like(here.worn, printed), count_like(saved.worn, printed))
+      count_printed_as(result.worn, printed)
+        == max(count_printed_as(here.worn, printed), count_printed_as(saved.worn, printed))
     }
   } else {
     every paper in result.worn[saved.worn.size..] { paper.is_lost }
@@ -103,7 +103,9 @@ fn is_untouched_sample(fair: Fair) -> Bool {
 proof fn counts_agree(first: [Pass], second: [Pass]) {
   require first.size == second.size
   require every i in 0..first.size { first[i].as_printed() == second[i].as_printed() }
-  claim every printed: Pass { count_like(first, printed) == count_like(second, printed) }
+  claim every printed: Pass {
+    count_printed_as(first, printed) == count_printed_as(second, printed)
+  }
 
   if first.size > 0 { counts_agree(first[1..], second[1..]) }
 }
@@ -116,8 +118,8 @@ fn carried_over(here: Fair, saved: Fair, keeps_passes: Bool) -> List<Pass> {
 
   claim if keeps_passes {
     every printed: Pass {
-      count_like(result, printed)
-        == max(count_like(here.worn, printed) - count_like(saved.worn, printed), 0)
+      count_printed_as(result, printed)
+        == max(count_printed_as(here.worn, printed) - count_printed_as(saved.worn, printed), 0)
     }
   }
 
@@ -139,15 +141,15 @@ pub fn unknown_passes(here: Fair, other: Fair) -> List<Pass> {
   }
 
   claim every printed: Pass {
-    count_like(result, printed)
-      == max(count_like(here.worn, printed) - count_like(other.worn, printed), 0)
+    count_printed_as(result, printed)
+      == max(count_printed_as(here.worn, printed) - count_printed_as(other.worn, printed), 0)
   }
 
   var unmatched = other.worn.map(paper => paper.as_printed()), unknown = List<Pass>()
   for done, paper in here.worn {
     invariant every printed: Pass {
-      excess = count_like(here.worn[..done], printed) - count_like(other.worn, printed)
-      count_like(unknown, printed) == max(excess, 0)
+      excess = count_printed_as(here.worn[..done], printed) - count_printed_as(other.worn, printed)
+      count_printed_as(unknown, printed) == max(excess, 0)
         and unmatched.count(it => it == printed) == max(-excess, 0)
     }
 

@@ -76,9 +76,9 @@ pub type Fair {
   claim every method except [
     note_printed,
     note_batch,
-    note_scrapped,
+    forget_one_copy,
     note_snipped,
-    note_gone,
+    forget_every_copy,
     note_lost,
     note_handed_in,
     note_updates,
@@ -457,8 +457,8 @@ pub fn Fair.note_batch(edit self, batch: [Pass]) {
   for paper in batch { @note_printed(paper) }
 }
 
-// Forgets one copy, since any others are still being worn.
-pub fn Fair.note_scrapped(edit self, paper: Pass) {
+// This is for a pass that was scrapped or handed in. Any other copies are still out.
+pub fn Fair.forget_one_copy(edit self, paper: Pass) {
   claim @copies(paper) == max(old @copies(paper) - 1, 0)
   claim every other: Pass { other == paper or @copies(other) == old @copies(other) }
 
@@ -472,8 +472,9 @@ pub fn Fair.note_snipped(edit self, paper: Pass, spots: [Spot]) {
   @worn = @worn.map(other => if other == paper { paper.without(spots) } else { other })
 }
 
-// Forgets every copy. Its spots stay marked as printed, in case one was missed.
-pub fn Fair.note_gone(edit self, paper: Pass) {
+// This is for a pass that was collected. Its spots stay marked as printed, in case a copy was
+// missed.
+pub fn Fair.forget_every_copy(edit self, paper: Pass) {
   claim every other: Pass {
     @worn.has(other) == (other != paper and (old @worn).has(other))
   }
@@ -510,7 +511,7 @@ pub fn Fair.note_handed_in(edit self, paper: Pass) {
   claim @copies(paper) == max(old @copies(paper) - if paper.is_lost { 1 } else { 0 }, 0)
   claim every other: Pass { other == paper or @copies(other) == old @copies(other) }
 
-  if paper.is_lost { @note_scrapped(paper) }
+  if paper.is_lost { @forget_one_copy(paper) }
 }
 
 // Gives each pass the snips and the reports that either of two versions of the fair has for it.

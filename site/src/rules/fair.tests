@@ -54,7 +54,7 @@ test "a fair with no past names opens, and goes on knowing the name on a leaver'
   var fair = json.try_decode<Fair>(first_format) else panic("it didn't open")
   expect fair.people.size == 1 and fair.worn.map(paper => paper.is_stray()) == [false, false]
   paper = fair.worn[0]
-  if each(true, false) { fair.note_gone(paper) } else { fair.forget_printing() }
+  if each(true, false) { fair.forget_every_copy(paper) } else { fair.forget_printing() }
   expect fair.names_ever().has("Gus")
 }
 

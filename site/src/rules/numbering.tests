@@ -134,7 +134,7 @@ test "numbers, lost passes and refuse lists agree with a model" (events: List<Ev
         expect sent[0].number == number and not given_out.has(number)
         given_out.push(number)
         if is_scrapped {
-          fair.note_scrapped(sent[0])
+          fair.forget_one_copy(sent[0])
         } else {
           model.cards.push(Card { number, who, left })
         }

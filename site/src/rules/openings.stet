@@ -5,31 +5,34 @@ import ./pass { Pass }
 
 // A tab opens the gate in its spot. It also opens any zone that has the name on it, since that
 // gate's card may be from when the zone was in the tab's spot.
-pub fn opens(edge: Edge, paper: Pass, spot: Spot, gate: Spot) -> Bool {
-  paper.tabs[spot] is some(tab)
-    and edge.slots[gate] is :open(zone)
-    and (gate == spot or names.are_alike(tab.name, zone.mark.name))
+pub fn opens(edge: Edge, paper: Pass, tab_spot: Spot, gate_spot: Spot) -> Bool {
+  paper.tabs[tab_spot] is some(tab)
+    and edge.slots[gate_spot] is :open(zone)
+    and (gate_spot == tab_spot or names.are_alike(tab.name, zone.mark.name))
 }
 
-pub fn gets_through(edge: Edge, paper: Pass, gate: Spot) -> Bool {
-  claim result == any spot in 0..spot_count { opens(edge, paper, spot, gate) }
+pub fn gets_through(edge: Edge, paper: Pass, gate_spot: Spot) -> Bool {
+  claim result == any tab_spot in 0..spot_count { opens(edge, paper, tab_spot, gate_spot) }
 
-  for spot in 0..spot_count {
-    if opens(edge, paper, spot, gate) { return true }
+  for tab_spot in 0..spot_count {
+    if opens(edge, paper, tab_spot, gate_spot) { return true }
   }
 
   false
 }
 
 // The other spots where these passes have a gate's tab, from left to right.
-pub fn old_spots(edge: Edge, papers: [Pass], gate: Spot) -> List<Spot> {
-  claim every spot in 0..spot_count {
-    result.has(spot) == (spot != gate and any paper in papers { opens(edge, paper, spot, gate) })
+pub fn old_spots(edge: Edge, papers: [Pass], gate_spot: Spot) -> List<Spot> {
+  claim every tab_spot in 0..spot_count {
+    result.has(tab_spot)
+      == (tab_spot != gate_spot and any paper in papers { opens(edge, paper, tab_spot, gate_spot) })
   }
 
   var found = List<Spot>()
-  for spot in 0..spot_count {
-    if spot != gate and papers.any(paper => opens(edge, paper, spot, gate)) { found.push(spot) }
+  for tab_spot in 0..spot_count {
+    if tab_spot != gate_spot and papers.any(paper => opens(edge, paper, tab_spot, gate_spot)) {
+      found.push(tab_spot)
+    }
   }
 
   found

@@ -13,16 +13,16 @@ pub type LastList = printed(List<Entry>) | unknown
 pub data RefuseList { gate: Gate, entries: List<Entry> }
 
 // Whether a pass is lost, opens this gate, and is what this line describes.
-spec fn calls_for(edge: Edge, paper: Pass, gate: Spot, entry: Entry) -> Bool {
+spec fn calls_for(edge: Edge, paper: Pass, gate_spot: Spot, entry: Entry) -> Bool {
   paper.is_lost
-    and (any spot in 0..spot_count { opens(edge, paper, spot, gate) })
+    and (any tab_spot in 0..spot_count { opens(edge, paper, tab_spot, gate_spot) })
     and (paper.number, paper.name, paper.role) == (entry.number, entry.name, entry.role)
 }
 
-pub fn entries(fair: Fair, spot: Spot) -> List<Entry> {
+pub fn entries(fair: Fair, gate_spot: Spot) -> List<Entry> {
   // It has exactly the lost passes that open it. Unnumbered ones that are alike share a line.
   claim every entry: Entry {
-    passes = fair.worn.count(paper => calls_for(fair.edge, paper, spot, entry))
+    passes = fair.worn.count(paper => calls_for(fair.edge, paper, gate_spot, entry))
     result.count(it => it == entry) == if entry.number is none { min(passes, 1) } else { passes }
   }
 
@@ -35,7 +35,7 @@ pub fn entries(fair: Fair, spot: Spot) -> List<Entry> {
 
   var found = List<Entry>()
   for paper in fair.worn {
-    if not (paper.is_lost and openings.gets_through(fair.edge, paper, spot)) { continue }
+    if not (paper.is_lost and openings.gets_through(fair.edge, paper, gate_spot)) { continue }
     entry = Entry { number: paper.number, name: paper.name, role: paper.role }
     if entry.number is not none or not found.has(entry) { found.push(entry) }
   }
@@ -72,8 +72,8 @@ pub fn needed(fair: Fair) -> List<RefuseList> {
 }
 
 // She's told of every gate that a lost pass could get through.
-pub proof fn no_lost_pass_gets_by(fair: Fair, paper: Pass, spot: Spot, gate: Gate) {
-  require fair.worn.has(paper) and paper.is_lost and opens(fair.edge, paper, spot, gate.spot)
+pub proof fn no_lost_pass_gets_by(fair: Fair, paper: Pass, tab_spot: Spot, gate: Gate) {
+  require fair.worn.has(paper) and paper.is_lost and opens(fair.edge, paper, tab_spot, gate.spot)
   require fair.edge.gates().has(gate)
 
   spec entry = Entry { number: paper.number, name: paper.name, role: paper.role }

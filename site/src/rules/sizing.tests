@@ -32,7 +32,7 @@ test "a printed zone stays put until a new season, even if its pass was scrapped
   var fair = five_zones()
   print_tab(edit fair, 6)
   paper = copy fair.worn[0]
-  if each(true, false) { fair.note_scrapped(paper) }
+  if each(true, false) { fair.forget_one_copy(paper) }
   before = copy fair
   expect obstacle(fair.edge, :pocket) == :printed_zones([6])
   expect fair.set_format(:pocket).is_empty() and fair == before

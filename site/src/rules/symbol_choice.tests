@@ -7,6 +7,6 @@ test "a symbol that's still being worn is only offered to its old zone" {
   fair.set_mark(0, Mark { name: "Main Gate", symbol: :circle, ink: :red })
   expect offered(fair, 0).has(:star)
   expect suggested_mark(fair, 7) == Mark { name: "", symbol: :triangle, ink: :green }
-  fair.note_gone(paper)
+  fair.forget_every_copy(paper)
   expect suggested_mark(fair, 7).symbol == :star
 }

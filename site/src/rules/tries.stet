@@ -32,5 +32,5 @@ pub fn Tries.scrap(self, edit fair: Fair) {
     if paper.is_lost or paper.printed_tabs is not none { fair.worn.has(paper) }
   }
 
-  for paper in @papers { fair.note_scrapped(paper) }
+  for paper in @papers { fair.forget_one_copy(paper) }
 }

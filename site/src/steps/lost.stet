@@ -53,7 +53,9 @@ pub view PassFinder() {
 // `left` is how many passes like it were still on the record afterward.
 data HandedIn { paper: Pass, left: Int }
 
-fn count_like(paper: Pass) -> Int { desk.fair.worn.count(other => other.is_reported_with(paper)) }
+fn count_reported_with(paper: Pass) -> Int {
+  desk.fair.worn.count(other => other.is_reported_with(paper))
+}
 
 pub view LostPasses() {
   var search = ""
@@ -63,7 +65,7 @@ pub view LostPasses() {
   fn hand_in(paper: Pass) {
     desk.change(fair => {
       if not fair.worn.has(paper) { return }
-      @handed_in = HandedIn { paper, left: count_like(paper) - 1 }
+      @handed_in = HandedIn { paper, left: count_reported_with(paper) - 1 }
       fair.note_handed_in(paper)
     })
 
@@ -72,7 +74,7 @@ pub view LostPasses() {
   }
 
   // This goes if Undo puts the pass back.
-  if @handed_in is some(last) and count_like(last.paper) == last.left {
+  if @handed_in is some(last) and count_reported_with(last.paper) == last.left {
     <p id="destroy" class="notice problem" role="status" tabindex="-1">
       "Destroy the pass that was handed in: {last.paper.description()}. It’s off the record."
     </p>
