@@ -1,8 +1,8 @@
-// Reads a pasted list of people, which has a line for each.
-import csv
+// Who is on a pasted list of people, and which of them are held back.
 import unicode
 import ./fair { Fair, Person }
 import ./names
+import ./splitting { cells_of, lines_of }
 
 // Why a line has to be chosen by itself.
 pub type Hold = here_as(roles: List<Text>) | no_longer_listed | earlier_in_paste
@@ -17,7 +17,7 @@ pub data Extras { has_repeats: Bool = false, held: Set<(Text, Text)> = Set() }
 pub data Reject { line: Text, reason: Text }
 pub data Roster { entries: List<Entry> = [], rejects: List<Reject> = [] }
 
-// A line's last cell is its role, unless everyone is given the same one.
+// A line's last cell is its role, unless everyone is given the same one. A heading is skipped.
 pub fn read(pasted: Str, fair: Fair, shared_role: Str?) -> Roster {
   claim is_screened(result.entries, fair)
 
@@ -37,6 +37,12 @@ pub fn read(pasted: Str, fair: Fair, shared_role: Str?) -> Roster {
   }
 
   Roster { entries: screen(rows, fair), rejects }
+}
+
+fn problem(name_cells: [Text], name: Str, role: Str) -> Text? {
+  if name_cells.is_empty() or role.is_empty() { return "It has no role." }
+  if names.problem(name, :person) is some(reason) { return reason }
+  names.problem(role, :role)
 }
 
 // Whether a line is held back just when the fair has or has had its name, or that came earlier.
@@ -115,62 +121,6 @@ pub fn Entry.is_cleared(self, extras: Extras) -> Bool {
 }
 
 pub fn Entry.identity(self) -> (Text, Text) { (names.person_key(@name), unicode.name_key(@role)) }
-
-// Splits a list at its line breaks, apart from those inside a quoted cell.
-fn lines_of(pasted: Str) -> List<Text> {
-  // A byte order mark is invisible, but would be tidied into a space in the middle of a name.
-  text = pasted.replace("\u{feff}", "").replace("\r\n", "\n")
-  pieces = unicode.split_where(text, c => c is '\n'..='\r' | '\u{85}' | '\u{2028}' | '\u{2029}')
-  var lines = List<Text>(), at = 0
-  while at < pieces.size {
-    end = at + row_height(pieces[at..])
-    lines.push(pieces[at..end].join("\n"))
-    at = end
-  }
-
-  lines
-}
-
-// How many of these pieces the first row takes up.
-fn row_height(pieces: [Str]) -> Int {
-  is_ditto = quote_count(pieces[0]) == 1 and pieces[0].trim().ends_with(`"`)
-  if is_ditto or quote_count(pieces[0]) % 2 == 0 { return 1 }
-  height = 2 + (pieces[1..].find_where(piece => quote_count(piece) % 2 == 1) else return 1)
-  if csv_cells(pieces[..height].join("\n")) is none { 1 } else { height }
-}
-
-fn quote_count(text: Str) -> Int { text.bytes.count(byte => byte == '"') }
-
-fn separator(line: Str) -> csv.Separator {
-  has_stray_quote = quote_count(line) % 2 == 1
-  var unquoted = ""
-  for i, part in line.split('"').list() {
-    if i % 2 == 0 or has_stray_quote { unquoted += part }
-  }
-
-  if unquoted.has('\t') { '\t' } else if unquoted.has(';') { ';' } else { ',' }
-}
-
-fn csv_cells(line: Str) -> List<Text>? {
-  between = separator(line)
-  repaired =
-    csv.repair(line, between, csv.Leniency { quotes: :allow_bare, trim_around_quotes: true })
-  rows = csv.rows(repaired, between) catch _ { return none }
-  if rows.size == 1 { rows[0] } else { none }
-}
-
-fn cells_of(line: Str) -> List<Text> {
-  if csv_cells(line) is some(cells) { return cells.map(cell => names.tidy(cell)) }
-
-  // A quote that isn't CSV's, such as one round a nickname, is part of the name.
-  line.split(separator(line)).list().map(cell => names.tidy(cell))
-}
-
-fn problem(name_cells: [Text], name: Str, role: Str) -> Text? {
-  if name_cells.is_empty() or role.is_empty() { return "It has no role." }
-  if names.problem(name, :person) is some(reason) { return reason }
-  names.problem(role, :role)
-}
 
 fn find_role(fair: Fair, name: Str) -> Int? {
   fair.roles.filter((_, known) => names.are_alike(known, name)).keys().first()
