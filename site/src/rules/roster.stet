@@ -1,5 +1,5 @@
-// Who is on a pasted list of people, and which of them are held back.
-import unicode
+// Who is on a pasted list of people, and which of them are held back. People are compared by
+// `names.person_key`, and roles by `names.key`, as `names.are_alike` does.
 import ./fair { Fair, Person }
 import ./names
 import ./splitting { cells_of, lines_of }
@@ -69,10 +69,11 @@ fn screen(rows: [(Text, Text)], fair: Fair) -> List<Entry> {
 
     invariant is_screened(entries, fair)
 
-    key = names.person_key(name)
     var entry = Entry { name, role, is_repeat: false, hold: none }
+    identity = entry.identity()
+    (key, _) = identity
     if known.has(key) or earlier.has(key) {
-      if holds.get(entry.identity()) is some(hold) {
+      if holds.get(identity) is some(hold) {
         (entry.is_repeat, entry.hold) = (true, hold)
       } else if listed.get(key) is some(roles) {
         entry.is_repeat = roles.any(other => names.are_alike(other, role))
@@ -83,7 +84,7 @@ fn screen(rows: [(Text, Text)], fair: Fair) -> List<Entry> {
     }
 
     earlier.add(key)
-    holds[entry.identity()] = entry.hold
+    holds[identity] = entry.hold
     entries.push(entry)
   }
 
@@ -120,7 +121,7 @@ pub fn Entry.is_cleared(self, extras: Extras) -> Bool {
   @hold is none or extras.held.has(@identity())
 }
 
-pub fn Entry.identity(self) -> (Text, Text) { (names.person_key(@name), unicode.name_key(@role)) }
+pub fn Entry.identity(self) -> (Text, Text) { (names.person_key(@name), names.key(@role)) }
 
 fn find_role(fair: Fair, name: Str) -> Int? {
   fair.roles.filter((_, known) => names.are_alike(known, name)).keys().first()
@@ -128,10 +129,10 @@ fn find_role(fair: Fair, name: Str) -> Int? {
 
 // The roles that `enroll` would have to add.
 pub fn new_roles(fair: Fair, entries: [Entry]) -> List<Text> {
-  var known = Set.of(fair.roles.values().map(name => unicode.name_key(name)))
+  var known = Set.of(fair.roles.values().map(name => names.key(name)))
   var found = List<Text>()
   for entry in entries {
-    if known.add(unicode.name_key(entry.role)) { found.push(entry.role) }
+    if known.add(names.key(entry.role)) { found.push(entry.role) }
   }
 
   found

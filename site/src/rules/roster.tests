@@ -1,4 +1,5 @@
 import json
+import unicode
 import ./copies
 import ./sample { sample_fair }
 
@@ -47,6 +48,15 @@ test "an unknown role is added once, and may go nowhere" {
   enroll(edit fair, roster.entries)
   expect fair.passes()[10..].map(pass => "{pass.role}: {pass.zones_text()}")
     == ["Vet: no zones", "Vet: no zones", "Vendor: Main Gate, Food Court, Cash Office"]
+}
+
+test "a role that a saved fair has with extra spaces is neither added nor said to be new" {
+  var fair = Fair()
+  fair.add_role("Fair  Board")
+  roster = read("Ann, fair board", fair, none)
+  expect new_roles(fair, roster.entries).is_empty()
+  enroll(edit fair, roster.entries)
+  expect fair.roles.size == 1 and fair.people.size == 1
 }
 
 test "every entry becomes a person, whatever was pasted" (rows: List<(Text, Text)>) {
